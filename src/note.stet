@@ -1,0 +1,79 @@
+// Notes as they're written, and the intervals between them.
+
+// `semitones` counts up from C.
+pub table Letter | symbol: Str | semitones: Int {
+  c              | "C"         | 0
+  d              | "D"         | 2
+  e              | "E"         | 4
+  f              | "F"         | 5
+  g              | "G"         | 7
+  a              | "A"         | 9
+  b              | "B"         | 11
+}
+
+pub table Accidental | symbol: Str | semitones: Int {
+  double_flat        | "bb"        | -2
+  flat               | "b"         | -1
+  natural            | ""          | 0
+  sharp              | "#"         | 1
+  double_sharp       | "##"        | 2
+}
+
+// A note's name without its octave. G# and Ab are different spellings.
+pub data Spelling { letter: Letter, accidental: Accidental = :natural }
+
+// Middle C is C4. The number goes with the letter, so B#3 sounds as C4, and Cb4 as B3.
+pub type Octave = Int where 0 <= it <= 9
+
+pub data Note { spelling: Spelling, octave: Octave }
+
+pub Spelling is Shown {
+  fn text(self) -> Text { "{@letter.symbol}{@accidental.symbol}" }
+}
+
+pub Note is Shown {
+  fn text(self) -> Text { "{@spelling}{@octave}" }
+}
+
+// Reads a name such as "F#".
+pub fn Spelling.parse(text: Str) -> Spelling? {
+  letter = try Letter.all.first_where(letter => text.starts_with(letter.symbol))
+  signs = text.trim_prefix(letter.symbol)
+  accidental = try Accidental.all.first_where(accidental => accidental.symbol == signs)
+  Spelling { letter, accidental }
+}
+
+// Reads a note such as "F#4".
+pub fn Note.parse(text: Str) -> Note? {
+  digit = text.last_bytes(1)
+  octave = try Octave.of(try digit.to_int())
+  Note { spelling: try Spelling.parse(text.trim_suffix(digit)), octave }
+}
+
+pub fn Spelling.semitones(self) -> Int { @letter.semitones + @accidental.semitones }
+
+pub fn Spelling.sounds_like(self, other: Spelling) -> Bool {
+  (@semitones() - other.semitones()) % 12 == 0
+}
+
+// How high the note sounds, in semitones above C0.
+pub fn Note.pitch(self) -> Int { 12 * @octave + @spelling.semitones() }
+
+// How high the note is written, in lines and spaces above C0.
+pub fn Note.step(self) -> Int { 7 * @octave + Int(@spelling.letter) }
+
+pub type Perfect = fifth | octave
+
+// Returns the perfect fifth or octave that two notes make, in either order and with any octaves
+// added. A unison counts as an octave. Both the letters and the pitches have to agree, so C to Abb
+// isn't a fifth, although it sounds like one.
+pub fn perfect_interval(one: Note, other: Note) -> Perfect? {
+  (low, high) = if one.step() <= other.step() { (one, other) } else { (other, one) }
+  steps = high.step() - low.step()
+  semitones = high.pitch() - low.pitch() - steps / 7 * 12
+  match (steps % 7, semitones) {
+    (0, 0) => :octave
+    (4, 7) => :fifth
+    else => none
+  }
+}
