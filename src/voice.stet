@@ -1,0 +1,49 @@
+// The four voices, and what they sing in one chord.
+import ./chord { Chord }
+import ./note { Letter, Note, Octave, Spelling }
+
+// These go from the bottom up.
+pub table Voice | title: Str {
+  bass          | "Bass"
+  tenor         | "Tenor"
+  alto          | "Alto"
+  soprano       | "Soprano"
+}
+
+// The voices that the student writes.
+pub table Upper | voice: Voice | lowest: Note   | highest: Note {
+  tenor         | :tenor       | natural(:c, 3) | natural(:g, 4)
+  alto          | :alto        | natural(:g, 3) | natural(:d, 5)
+  soprano       | :soprano     | natural(:c, 4) | natural(:g, 5)
+}
+
+fn natural(letter: Letter, octave: Octave) -> Note {
+  Note { spelling: Spelling { letter }, octave }
+}
+
+// An upper note is none until it's written.
+pub data Voicing { bass: Note, tenor: Note? = none, alto: Note? = none, soprano: Note? = none }
+
+// One chord of an exercise, with the notes that it has so far.
+pub data Column { chord: Chord, voicing: Voicing }
+
+pub fn Voicing.note(self, voice: Voice) -> Note? {
+  match voice {
+    :bass => @bass
+    :tenor => @tenor
+    :alto => @alto
+    :soprano => @soprano
+  }
+}
+
+pub fn Voicing.set(edit self, upper: Upper, note: Note?) {
+  match upper {
+    :tenor => @tenor = note
+    :alto => @alto = note
+    :soprano => @soprano = note
+  }
+}
+
+pub fn Voicing.is_full(self) -> Bool {
+  @tenor is not none and @alto is not none and @soprano is not none
+}
