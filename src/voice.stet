@@ -21,6 +21,16 @@ fn natural(letter: Letter, octave: Octave) -> Note {
   Note { spelling: Spelling { letter }, octave }
 }
 
+// Each two voices, whether or not they're neighbors.
+pub table Pair  | low: Voice | high: Voice {
+  bass_tenor    | :bass      | :tenor
+  bass_alto     | :bass      | :alto
+  bass_soprano  | :bass      | :soprano
+  tenor_alto    | :tenor     | :alto
+  tenor_soprano | :tenor     | :soprano
+  alto_soprano  | :alto      | :soprano
+}
+
 // An upper note is none until it's written.
 pub data Voicing { bass: Note, tenor: Note? = none, alto: Note? = none, soprano: Note? = none }
 

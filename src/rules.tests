@@ -1,0 +1,69 @@
+import ./exercises { Exercise }
+import ./samples { answer, music, written }
+
+fn faults(chords: Str, bass: Str, notes: Str) -> List<Fault> {
+  complaints(music(chords, bass, notes)).map(complaint => complaint.fault)
+}
+
+test "every exercise has an answer that passes" {
+  exercise = each(Exercise.all)
+  expect passes(written(exercise.blank(), answer(exercise)))
+}
+
+test "an unfinished answer draws no complaint, and doesn't pass" {
+  columns = music("C G", "C3 B2", each("", "G3", "G3 C4 E4 | G3 - D4"))
+  expect complaints(columns).is_empty() and not passes(columns)
+}
+
+test "a note has to be in the chord, and spelled as it is there" {
+  expect faults("E", "E3", "B3 E4 G#4").is_empty()
+  expect faults("E", "E3", each("B3 E4 G4", "B3 E4 Ab4")) == [:wrong_note(:soprano)]
+  expect faults("G#", "G#2", "C4 D#4 G#4") == [:wrong_note(:tenor)]
+}
+
+test "every tone has to be sung, and the bass counts" {
+  expect faults("C", "E3", "G3 C4 G4").is_empty()
+  expect faults("C", "C3", "G3 C4 G4") == [:missing(Spelling { letter: :e })]
+  expect faults("G7", "G2", "B3 D4 G4") == [:missing(Spelling { letter: :f })]
+}
+
+test "a range includes its ends" {
+  expect faults("C", "C2", each("C3 G3 C4", "G4 - G5")).all(fault => fault is :missing(_))
+  expect faults("G", "G2", "- D5").is_empty()
+  expect faults("G#", "G#2", "- - B#3").is_empty()
+  all_three: List<Fault> = [:out_of_range(:tenor), :out_of_range(:alto), :out_of_range(:soprano)]
+  expect faults("B", "D#2", "B2 F#3 B3") == all_three
+  expect faults("G#", "B#2", "G#4 D#5 G#5") == all_three
+}
+
+test "voices may meet, but not cross" {
+  expect faults("C", "C3", "C3 E4 G4").is_empty()
+  expect faults("C", "C3", "G3 E4 C4") == [:crossed(:alto_soprano)]
+  expect faults("C", "C4", "G3 E4 G4") == [:crossed(:bass_tenor)]
+  expect faults("C", "C3", "G4 - E4") == [:crossed(:tenor_soprano)]
+}
+
+test "parallels are found in each pair, at the chord where they arrive" {
+  expect complaints(music("G G F", "G3 G3 F3", "- - - | D4 G4 B4 | C4 F4 A4")) == [
+    Complaint { at: 2, fault: :parallel(:bass_tenor, :fifth) },
+    Complaint { at: 2, fault: :parallel(:bass_alto, :octave) },
+  ]
+  expect faults("C Dm", "E3 D3", "- C4 G4 | - D4 A4") == [:parallel(:alto_soprano, :fifth)]
+  expect faults("C Dm", "E3 D3", "C4 C4 | D4 D4") == [:parallel(:tenor_alto, :octave)]
+}
+
+test "repeated notes, contrary motion, fourths and unequal fifths aren't parallels" {
+  expect faults("C C", "C3 C3", "G3 C4 E4 | G3 C4 E4").is_empty()
+  expect faults("G C", "G3 C3", "D4 G4 | G4 C5").is_empty()
+  expect faults("G F", "B2 A2", "D4 G4 | C4 F4").is_empty()
+  expect faults("C Bdim", "C3 B2", "G3 | F3").is_empty()
+}
+
+test "fifths that only sound parallel are a matter of spelling" {
+  expect faults("F E", "F3 E3", "C4 | Cb4") == [:wrong_note(:tenor)]
+}
+
+test "an upper voice may leap a fourth, and the bass any distance" {
+  expect faults("C C", "C3 C2", each("G3 | C4", "C4 | G3")).is_empty()
+  expect faults("G7 G7", "G2 G2", each("F3 | B3", "B3 | F3")) == [:leap(:tenor)]
+}

@@ -1,0 +1,41 @@
+// Music for the tests, written as text.
+import ./chord { Chord }
+import ./exercises { Exercise }
+import ./note { Note }
+import ./voice { Column, Upper, Voicing }
+
+pub fn note_of(text: Str) -> Note { Note.parse(text) else panic("{text} isn't a note") }
+
+// Adds upper notes such as "C4 E4 A4 | B3 - G4" to the first chords. Each group has the tenor, the
+// alto and the soprano, and a dash is a note that isn't written.
+pub fn written(take columns: List<Column>, notes: Str) -> List<Column> {
+  for at, group in notes.split('|').list() {
+    for position, word in group.words().list() {
+      if word != "-" { columns[at].voicing.set(Upper.all[position], note_of(word)) }
+    }
+  }
+
+  columns
+}
+
+pub fn music(chords: Str, bass: Str, notes: Str) -> List<Column> {
+  names = chords.words().list()
+  var columns = List<Column>()
+  for at, word in bass.words().list() {
+    chord = Chord.parse(names[at]) else panic("{names[at]} isn't a chord")
+    columns.push(Column { chord, voicing: Voicing { bass: note_of(word) } })
+  }
+
+  written(columns, notes)
+}
+
+pub table answer(exercise: Exercise) -> Str {
+  :four_steps_home    => "F4 A4 C5 | G4 G4 C5 | F4 G4 B4 | E4 G4 C5"
+  :down_to_a_cadence  => "C4 A4 C5 | C4 G4 C5 | D4 F4 A4 | E4 G4 C5 | F4 A4 C5"
+  :whole_scale        => "D4 B4 D5 | D4 A4 D5 | E4 G4 B4 | F#4 F#4 B4 | E4 G4 C5 | D4 G4 D5 | D4 F#4 C5 | D4 G4 B4"
+  :andalusian_cadence => "C4 C4 E4 | B3 D4 G4 | C4 F4 A4 | E4 G#4 B4"
+  :lament             => "Eb4 G4 C5 | D4 G4 D5 | E4 G4 C5 | F4 A4 C5 | Eb4 C5 C5 | G4 B4 D5 | G4 C5 Eb5"
+  :little_room        => "F4 A4 F5 | G4 C5 E5 | D4 D5 F5 | E4 A4 C#5 | E4 A4 C#5 | F4 A4 D5"
+  :sharp_descent      => "E4 G#4 C#5 | D#4 G#4 D#5 | E#4 G#4 C#5 | C#4 F#4 C#5 | C#4 E4 C#5 | D#4 F#4 B#4 | E4 G#4 C#5"
+  :narrow_stair       => "Gb4 Gb4 Bb4 | F4 Ab4 Db5 | Gb4 Cb5 Eb5 | D4 D5 F5 | D4 Bb4 F5 | Eb4 Bb4 Eb5 | F4 Ab4 D5 | Gb4 Bb4 Eb5"
+}
