@@ -1,4 +1,5 @@
 // Notes as they're written, and the intervals between them.
+import ./rulebook
 
 // `semitones` counts up from C.
 pub table Letter | symbol: Str | semitones: Int {
@@ -68,6 +69,10 @@ pub type Perfect = fifth | octave
 // added. A unison counts as an octave. Both the letters and the pitches have to agree, so C to Abb
 // isn't a fifth, although it sounds like one.
 pub fn perfect_interval(one: Note, other: Note) -> Perfect? {
+  claim every interval: Perfect {
+    (result == interval) == rulebook.are_apart(one, other, interval)
+  }
+
   (low, high) = if one.step() <= other.step() { (one, other) } else { (other, one) }
   steps = high.step() - low.step()
   semitones = high.pitch() - low.pitch() - steps / 7 * 12

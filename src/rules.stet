@@ -1,6 +1,7 @@
 // Finds the rules that an answer breaks. A note that isn't written yet breaks none.
 import ./chord { Chord }
 import ./note { Perfect, Spelling, perfect_interval }
+import ./rulebook
 import ./voice { Column, Pair, Upper, Voice, Voicing }
 
 // In semitones. This is a perfect fourth.
@@ -17,12 +18,48 @@ pub type Fault =
 // `at` is the chord's index. A parallel or a leap is in the move from the chord before to that one.
 pub data Complaint { at: Size, fault: Fault }
 
+// What each fault tells the student about one chord.
+spec fn is_true_of_chord(fault: Fault, chord: Chord, voicing: Voicing) -> Bool {
+  match fault {
+    :wrong_note(upper) => not rulebook.sings_chord_tone(chord, voicing, upper)
+    :missing(tone) => chord.tones.has(tone)
+      and not rulebook.is_sung(voicing, tone)
+      and voicing.is_full()
+      and every upper: Upper { rulebook.sings_chord_tone(chord, voicing, upper) }
+    :out_of_range(upper) => not rulebook.is_in_range(voicing, upper)
+    :crossed(pair) => rulebook.is_below(voicing, pair.high, pair.low)
+    :parallel(_, _) | :leap(_) => false
+  }
+}
+
+// What each fault tells the student about the move between two chords.
+spec fn is_true_of_move(fault: Fault, from: Voicing, to: Voicing) -> Bool {
+  match fault {
+    :parallel(pair, interval) => rulebook.are_parallel(from, to, pair.low, pair.high, interval)
+    :leap(upper) => not rulebook.moves_smoothly(from, to, upper)
+    :wrong_note(_) | :missing(_) | :out_of_range(_) | :crossed(_) => false
+  }
+}
+
+spec fn is_true(complaint: Complaint, columns: [Column]) -> Bool {
+  Complaint { at, fault } = complaint
+  column = columns.get(at) else return false
+  is_true_of_chord(fault, column.chord, column.voicing)
+    or (at > 0 and is_true_of_move(fault, columns[at - 1].voicing, column.voicing))
+}
+
 pub fn passes(columns: [Column]) -> Bool {
+  // Any solution passes, and nothing else does.
+  claim result == rulebook.is_solution(columns)
+
   columns.all(column => column.voicing.is_full()) and complaints(columns).is_empty()
 }
 
 // Returns them in the order of their chords.
 pub fn complaints(columns: [Column]) -> List<Complaint> {
+  // Every complaint is true of the voices and chords that it names, and none is left out.
+  claim every complaint: Complaint { result.has(complaint) == is_true(complaint, columns) }
+
   var found = List<Complaint>()
   for at, column in columns {
     var faults = chord_faults(column.chord, column.voicing)
@@ -37,33 +74,61 @@ pub fn complaints(columns: [Column]) -> List<Complaint> {
 }
 
 pub fn chord_faults(chord: Chord, voicing: Voicing) -> List<Fault> {
-  var faults = List<Fault>()
-  for upper in Upper.all {
-    if is_wrong_note(chord, voicing, upper) { faults.push(:wrong_note(upper)) }
-    if is_out_of_range(voicing, upper) { faults.push(:out_of_range(upper)) }
+  claim every fault: Fault { result.has(fault) == is_true_of_chord(fault, chord, voicing) }
+  claim (voicing.is_full() and result.is_empty()) == rulebook.is_good_chord(chord, voicing)
+
+  wrong = Upper.all.filter(upper => is_wrong_note(chord, voicing, upper))
+  missing = chord.tones.filter(tone => is_missing(chord, voicing, tone))
+  out_of_range = Upper.all.filter(upper => is_out_of_range(voicing, upper))
+  crossed = Pair.all.filter(pair => is_crossed(voicing, pair))
+  prove every upper: Upper {
+    wrong.has(upper) == is_true_of_chord(:wrong_note(upper), chord, voicing)
   }
 
-  for tone in chord.tones {
-    if is_missing(chord, voicing, tone) { faults.push(:missing(tone)) }
+  prove every tone: Spelling {
+    missing.has(tone) == is_true_of_chord(:missing(tone), chord, voicing)
   }
 
-  for pair in Pair.all {
-    if is_crossed(voicing, pair) { faults.push(:crossed(pair)) }
+  prove every upper: Upper {
+    out_of_range.has(upper) == is_true_of_chord(:out_of_range(upper), chord, voicing)
   }
 
-  faults
+  prove every pair: Pair {
+    crossed.has(pair) == is_true_of_chord(:crossed(pair), chord, voicing)
+  }
+
+  wrong.map(upper => Fault.wrong_note(upper))
+    + missing.map(tone => Fault.missing(tone))
+    + out_of_range.map(upper => Fault.out_of_range(upper))
+    + crossed.map(pair => Fault.crossed(pair))
 }
 
 pub fn move_faults(from: Voicing, to: Voicing) -> List<Fault> {
-  var faults = List<Fault>()
-  for pair in Pair.all {
-    if parallel(from, to, pair) is some(interval) { faults.push(:parallel(pair, interval)) }
+  claim every fault: Fault { result.has(fault) == is_true_of_move(fault, from, to) }
+  claim result.is_empty() == rulebook.is_good_move(from, to)
+
+  fifths = Pair.all.filter(pair => parallel(from, to, pair) == :fifth)
+  octaves = Pair.all.filter(pair => parallel(from, to, pair) == :octave)
+  leaping = Upper.all.filter(upper => leaps_too_far(from, to, upper))
+  prove every pair: Pair {
+    fifths.has(pair) == is_true_of_move(:parallel(pair, :fifth), from, to)
   }
 
-  for upper in Upper.all {
-    if leaps_too_far(from, to, upper) { faults.push(:leap(upper)) }
+  prove every pair: Pair {
+    octaves.has(pair) == is_true_of_move(:parallel(pair, :octave), from, to)
   }
 
+  prove every upper: Upper {
+    leaping.has(upper) == is_true_of_move(:leap(upper), from, to)
+  }
+
+  faults = fifths.map(pair => Fault.parallel(pair, :fifth))
+    + octaves.map(pair => Fault.parallel(pair, :octave))
+    + leaping.map(upper => Fault.leap(upper))
+  prove every pair: Pair { faults.has(:parallel(pair, :fifth)) == fifths.has(pair) }
+  prove every pair: Pair { faults.has(:parallel(pair, :octave)) == octaves.has(pair) }
+  prove every upper: Upper { faults.has(:leap(upper)) == leaping.has(upper) }
+  proof pairs_cover_the_voices(from, to)
   faults
 }
 
@@ -91,6 +156,10 @@ fn is_crossed(voicing: Voicing, pair: Pair) -> Bool {
 
 // Repeated notes and contrary motion aren't parallel.
 fn parallel(from: Voicing, to: Voicing, pair: Pair) -> Perfect? {
+  claim every interval: Perfect {
+    (result == interval) == rulebook.are_parallel(from, to, pair.low, pair.high, interval)
+  }
+
   low_move = try motion(from, to, pair.low)
   high_move = try motion(from, to, pair.high)
   if low_move == 0 or low_move.sign() != high_move.sign() { return none }
@@ -107,4 +176,21 @@ fn leaps_too_far(from: Voicing, to: Voicing, upper: Upper) -> Bool {
 // Returns how many semitones a voice rises, which is negative if it falls.
 pub fn motion(from: Voicing, to: Voicing, voice: Voice) -> Int? {
   (try to.note(voice)).pitch() - (try from.note(voice)).pitch()
+}
+
+proof fn pairs_cover_the_voices(from: Voicing, to: Voicing) {
+  claim rulebook.is_good_move(from, to)
+    == ((every upper: Upper { rulebook.moves_smoothly(from, to, upper) }) and every pair: Pair {
+      not rulebook.are_parallel(from, to, pair.low, pair.high, :fifth)
+        and not rulebook.are_parallel(from, to, pair.low, pair.high, :octave)
+    })
+
+  prove every one: Voice {
+    every other: Voice {
+      every interval: Perfect {
+        rulebook.are_parallel(from, to, one, other, interval)
+          == rulebook.are_parallel(from, to, other, one, interval)
+      }
+    }
+  }
 }

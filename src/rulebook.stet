@@ -1,0 +1,105 @@
+// The rules on the screen, stated for the prover. The checker and the look-ahead are proved against
+// these, so they must not call either one.
+import ./chord { Chord }
+import ./note { Note, Perfect, Spelling }
+import ./voice { Column, Upper, Voice, Voicing }
+
+pub spec fn is_solution(columns: [Column]) -> Bool {
+  (every at in 0..columns.size { is_good_chord(columns[at].chord, columns[at].voicing) })
+    and every at in 1..columns.size { is_good_move(columns[at - 1].voicing, columns[at].voicing) }
+}
+
+pub spec fn is_good_chord(chord: Chord, voicing: Voicing) -> Bool {
+  (some(tenor), some(alto), some(soprano)) =
+    (voicing.tenor, voicing.alto, voicing.soprano) else return false
+  (every upper: Upper {
+    sings_chord_tone(chord, voicing, upper) and is_in_range(voicing, upper)
+  })
+    and (every tone in chord.tones { is_sung(voicing, tone) })
+    and voicing.bass.pitch() <= tenor.pitch() <= alto.pitch() <= soprano.pitch()
+}
+
+pub spec fn is_good_move(from: Voicing, to: Voicing) -> Bool {
+  opaque
+  (every upper: Upper { moves_smoothly(from, to, upper) }) and every one: Voice {
+    every other: Voice {
+      one == other
+        or not (are_parallel(from, to, one, other, :fifth)
+          or are_parallel(from, to, one, other, :octave))
+    }
+  }
+}
+
+pub spec fn sings_chord_tone(chord: Chord, voicing: Voicing, upper: Upper) -> Bool {
+  sung = voicing.note(upper.voice) else return true
+  chord.tones.has(sung.spelling)
+}
+
+pub spec fn is_sung(voicing: Voicing, tone: Spelling) -> Bool {
+  voicing.bass.spelling == tone
+    or voicing.tenor?.spelling == tone
+    or voicing.alto?.spelling == tone
+    or voicing.soprano?.spelling == tone
+}
+
+// Middle C's pitch is 48.
+pub spec fn is_in_range(voicing: Voicing, upper: Upper) -> Bool {
+  sung = voicing.note(upper.voice) else return true
+  match upper {
+    :tenor => 36 <= sung.pitch() <= 55
+    :alto => 43 <= sung.pitch() <= 62
+    :soprano => 48 <= sung.pitch() <= 67
+  }
+}
+
+pub spec fn is_below(voicing: Voicing, one: Voice, other: Voice) -> Bool {
+  voicing.note(one) is some(a) and voicing.note(other) is some(b) and a.pitch() < b.pitch()
+}
+
+pub spec fn are_parallel(
+  from: Voicing,
+  to: Voicing,
+  one: Voice,
+  other: Voice,
+  interval: Perfect,
+) -> Bool {
+  opaque
+  (some(a), some(b)) = (from.note(one), from.note(other)) else return false
+  (some(next_a), some(next_b)) = (to.note(one), to.note(other)) else return false
+  both_rise = a.pitch() < next_a.pitch() and b.pitch() < next_b.pitch()
+  both_fall = a.pitch() > next_a.pitch() and b.pitch() > next_b.pitch()
+  (both_rise or both_fall) and are_apart(a, b, interval) and are_apart(next_a, next_b, interval)
+}
+
+pub spec fn are_apart(a: Note, b: Note, interval: Perfect) -> Bool {
+  opaque
+  match interval {
+    :octave => a.spelling == b.spelling
+    :fifth => is_fifth_below(a, b) or is_fifth_below(b, a)
+  }
+}
+
+// The checker counts letters and semitones. This goes by the circle of fifths instead, so that the
+// two can't share a slip.
+spec fn is_fifth_below(low: Note, high: Note) -> Bool {
+  low.pitch() < high.pitch() and fifths_above_f(high.spelling) == fifths_above_f(low.spelling) + 1
+}
+
+spec fn fifths_above_f(spelling: Spelling) -> Int {
+  of_letter = match spelling.letter {
+    :f => 0
+    :c => 1
+    :g => 2
+    :d => 3
+    :a => 4
+    :e => 5
+    :b => 6
+  }
+
+  of_letter + 7 * spelling.accidental.semitones
+}
+
+pub spec fn moves_smoothly(from: Voicing, to: Voicing, upper: Upper) -> Bool {
+  (some(first), some(second)) = (from.note(upper.voice), to.note(upper.voice)) else return true
+  -5 <= second.pitch() - first.pitch() <= 5
+}
