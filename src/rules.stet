@@ -2,7 +2,7 @@
 import ./chord { Chord }
 import ./note { Perfect, Spelling, perfect_interval }
 import ./rulebook
-import ./voice { Column, Pair, Upper, Voice, Voicing }
+import ./voice { Column, Pair, Place, Upper, Voice, Voicing }
 
 // In semitones. This is a perfect fourth.
 pub const max_leap = 5
@@ -17,6 +17,22 @@ pub type Fault =
 
 // `at` is the chord's index. A parallel or a leap is in the move from the chord before to that one.
 pub data Complaint { at: Size, fault: Fault }
+
+// Returns the voices that are involved, from the bottom up.
+pub fn Fault.voices(self) -> List<Voice> {
+  match self {
+    :wrong_note(upper) | :out_of_range(upper) | :leap(upper) => [upper.voice]
+    :missing(_) => [:tenor, :alto, :soprano]
+    :crossed(pair) | :parallel(pair, _) => [pair.low, pair.high]
+  }
+}
+
+pub fn Fault.is_in_move(self) -> Bool { self is :parallel(_, _) | :leap(_) }
+
+pub fn Complaint.involves(self, place: Place) -> Bool {
+  @fault.voices().has(place.voice)
+    and (place.at == @at or (@fault.is_in_move() and place.at == @at - 1))
+}
 
 // What each fault tells the student about one chord.
 spec fn is_true_of_chord(fault: Fault, chord: Chord, voicing: Voicing) -> Bool {
@@ -145,8 +161,7 @@ fn is_missing(chord: Chord, voicing: Voicing, tone: Spelling) -> Bool {
 }
 
 fn is_out_of_range(voicing: Voicing, upper: Upper) -> Bool {
-  sung = voicing.note(upper.voice) else return false
-  not (upper.lowest.pitch() <= sung.pitch() <= upper.highest.pitch())
+  voicing.note(upper.voice) is some(sung) and not upper.can_sing(sung)
 }
 
 fn is_crossed(voicing: Voicing, pair: Pair) -> Bool {

@@ -21,6 +21,10 @@ fn natural(letter: Letter, octave: Octave) -> Note {
   Note { spelling: Spelling { letter }, octave }
 }
 
+pub fn Upper.can_sing(self, sung: Note) -> Bool {
+  @lowest.pitch() <= sung.pitch() <= @highest.pitch()
+}
+
 // Each two voices, whether or not they're neighbors.
 pub table Pair  | low: Voice | high: Voice {
   bass_tenor    | :bass      | :tenor
@@ -36,6 +40,9 @@ pub data Voicing { bass: Note, tenor: Note? = none, alto: Note? = none, soprano:
 
 // One chord of an exercise, with the notes that it has so far.
 pub data Column { chord: Chord, voicing: Voicing }
+
+// One voice in the chord whose index is `at`.
+pub data Place { at: Size, voice: Voice }
 
 pub fn Voicing.note(self, voice: Voice) -> Note? {
   match voice {

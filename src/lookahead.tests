@@ -1,0 +1,92 @@
+import random
+import ./exercises { Exercise }
+import ./samples { answer, written }
+
+fn after_writing(exercise: Exercise, notes: Str) -> DeadEnd? {
+  dead_end(written(exercise.blank(), notes))
+}
+
+test "no exercise starts at a dead end, or is at one when it's solved" {
+  exercise = each(Exercise.all)
+  expect after_writing(exercise, each("", answer(exercise))) is none
+}
+
+test "a chord can be a dead end before it's full" {
+  // The soprano alone can't add both A and C.
+  expect after_writing(:four_steps_home, "F3 F4") == DeadEnd {
+    first: 0,
+    last: 0,
+    causes: [Place { at: 0, voice: :tenor }, Place { at: 0, voice: :alto }],
+  }
+}
+
+test "a legal chord can be a dead end two chords later" {
+  found = after_writing(:andalusian_cadence, "E4 C5 E5") else panic("no warning")
+  expect (found.first, found.last) == (0, 2)
+}
+
+test "notes on either side of a gap can be too far apart, and only they are blamed" {
+  expect after_writing(:whole_scale, "B3 | A3 - D4 | - | - - F#5") == DeadEnd {
+    first: 1,
+    last: 3,
+    causes: [Place { at: 1, voice: :soprano }, Place { at: 3, voice: :soprano }],
+  }
+}
+
+test "a mistake isn't a dead end, and doesn't hide one" {
+  expect after_writing(:four_steps_home, "F#3") is none
+  expect after_writing(:four_steps_home, "F#3 | - | D4")
+    == DeadEnd { first: 2, last: 2, causes: [Place { at: 2, voice: :tenor }] }
+}
+
+// Each pick writes a tone of the chord that's in the voice's range.
+fn scattered(exercise: Exercise, picks: [(u8, Upper, u8)]) -> List<Column> {
+  var columns = exercise.blank()
+  for (chord, upper, choice) in picks {
+    edit column = columns[chord % columns.size]
+    notes = choices(column, upper)
+    column.voicing.set(upper, notes[choice % notes.size])
+  }
+
+  columns
+}
+
+fn keeping_only(take columns: List<Column>, places: [Place]) -> List<Column> {
+  for at in 0..columns.size {
+    for upper in Upper.all {
+      if not places.has(Place { at, voice: upper.voice }) { columns[at].voicing.set(upper, none) }
+    }
+  }
+
+  columns
+}
+
+test "the notes that are blamed block their chords, and each is needed" (
+  exercise: Exercise,
+  picks: List<(u8, Upper, u8)>,
+) {
+  columns = scattered(exercise, picks)
+  DeadEnd { first, last, causes } = dead_end(columns) else return
+  expect not causes.is_empty()
+  expect blocked_at(keeping_only(columns, causes)[first..=last]) is not none
+  for cause in causes {
+    others = causes.filter(other => other != cause)
+    expect blocked_at(keeping_only(columns, others)[first..=last]) is none
+  }
+}
+
+test "a student who heeds every warning always finishes" (exercise: Exercise, seed: u64) {
+  var columns = exercise.blank(), rng = random.new(seed)
+  for at in 0..columns.size {
+    for upper in Upper.all {
+      var notes = choices(columns[at], upper)
+      rng.shuffle(edit notes)
+      for sung in notes {
+        columns[at].voicing.set(upper, sung)
+        if rules.complaints(columns).is_empty() and dead_end(columns) is none { break }
+      }
+    }
+  }
+
+  expect rules.passes(columns)
+}
