@@ -9,6 +9,20 @@ pub spec fn is_solution(columns: [Column]) -> Bool {
     and every at in 1..columns.size { is_good_move(columns[at - 1].voicing, columns[at].voicing) }
 }
 
+// Whether `answer` is a solution that has the same chords, and every note that's written so far.
+pub spec fn finishes(answer: [Column], columns: [Column]) -> Bool {
+  answer.size == columns.size and is_solution(answer) and every at in 0..columns.size {
+    answer[at].chord == columns[at].chord and has_notes_of(answer[at].voicing, columns[at].voicing)
+  }
+}
+
+pub spec fn has_notes_of(voicing: Voicing, begun: Voicing) -> Bool {
+  voicing.bass == begun.bass
+    and (begun.tenor is none or voicing.tenor == begun.tenor)
+    and (begun.alto is none or voicing.alto == begun.alto)
+    and (begun.soprano is none or voicing.soprano == begun.soprano)
+}
+
 pub spec fn is_good_chord(chord: Chord, voicing: Voicing) -> Bool {
   (some(tenor), some(alto), some(soprano)) =
     (voicing.tenor, voicing.alto, voicing.soprano) else return false
