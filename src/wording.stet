@@ -1,0 +1,97 @@
+// The rules, the complaints and the warning, in the words that the student reads. Chords are
+// numbered from 1 here.
+import ./chord { Chord }
+import ./lookahead { DeadEnd }
+import ./note { Note, Octave }
+import ./rules { Complaint, Fault, max_leap }
+import ./voice { Column, Upper, Voice, Voicing }
+
+pub type Rule = chord_tones | complete | range | crossing | parallels | leaps
+
+pub table rule_of(fault: Fault) -> Rule {
+  :wrong_note(_)   => :chord_tones
+  :missing(_)      => :complete
+  :out_of_range(_) => :range
+  :crossed(_)      => :crossing
+  :parallel(_, _)  => :parallels
+  :leap(_)         => :leaps
+}
+
+pub fn Rule.number(self) -> Int { Int(self) + 1 }
+
+pub fn Rule.statement(self) -> Text {
+  match self {
+    :chord_tones => "Use only the chord's notes, spelled its way."
+    :complete => "Use all of its notes. The bass counts."
+    :range => "Ranges: T {range(:tenor)}, A {range(:alto)}, S {range(:soprano)}."
+    :crossing => "Voices may meet, but may not cross."
+    :parallels => "No two voices move the same way in perfect fifths or octaves. Unisons and compound intervals count too."
+    :leaps => "S, A and T move at most {max_leap} semitones (a fourth)."
+  }
+}
+
+fn range(upper: Upper) -> Text { "{upper.lowest}–{upper.highest}" }
+
+// The complaint has to be one that was found in these columns.
+pub fn complaint_text(complaint: Complaint, columns: [Column]) -> Text {
+  Complaint { at, fault } = complaint
+  Column { chord, voicing } = columns[at]
+  chords = if fault.is_in_move() { span(at - 1, at) } else { span(at, at) }
+  match fault {
+    :wrong_note(upper) => {
+      sung = written(voicing, upper.voice)
+      named = "{chord.name} ({chord.spelled_out()})"
+      if respelled(sung, chord) is some(right) {
+        "Misspelled note in {chords}: {singing(voicing, upper.voice)} is {right} in {named}."
+      } else {
+        "Wrong note in {chords}: {singing(voicing, upper.voice)} isn't in {named}."
+      }
+    }
+    :missing(tone) =>
+      "Missing note in {chords}: {chord.name} needs {tone} in Tenor, Alto or Soprano."
+    :out_of_range(upper) =>
+      "Out of range in {chords}: {singing(voicing, upper.voice)} is outside {range(upper)}."
+    :crossed(pair) => "Crossed voices in {chords}: {singing(voicing, pair.high)} is below {singing(voicing, pair.low)}."
+    :parallel(pair, interval) => {
+      from = columns[at - 1].voicing
+      moves = "{moving(from, voicing, pair.low)} and {moving(from, voicing, pair.high)}"
+      "Parallel {interval.name}s in {chords}: {moves}."
+    }
+    :leap(upper) => {
+      move = moving(columns[at - 1].voicing, voicing, upper.voice)
+      "Leap in {chords}: {move} is more than {max_leap} semitones."
+    }
+  }
+}
+
+// The dead end has to be one that was found in these columns.
+pub fn dead_end_text(dead_end: DeadEnd, columns: [Column]) -> Text {
+  var groups = List<Text>()
+  for at in dead_end.first..=dead_end.last {
+    causes = dead_end.causes.filter(place => place.at == at)
+    notes = causes.map(place => singing(columns[at].voicing, place.voice))
+    if not notes.is_empty() { groups.push("{notes.join(", ")} in {span(at, at)}") }
+  }
+
+  "Dead end: no legal way to finish {span(dead_end.first, dead_end.last)} with {groups.join(" and ")}."
+}
+
+// Returns the chord's own way to write this pitch, if it has one.
+fn respelled(sung: Note, chord: Chord) -> Note? {
+  spelling = try chord.tones.first_where(tone => tone.sounds_like(sung.spelling))
+  Note { spelling, octave: try Octave.of((sung.pitch() - spelling.semitones()) / 12) }
+}
+
+fn span(first: Int, last: Int) -> Text {
+  if first == last { "chord {first + 1}" } else { "chords {first + 1}–{last + 1}" }
+}
+
+fn singing(voicing: Voicing, voice: Voice) -> Text { "{voice.title} {written(voicing, voice)}" }
+
+fn moving(from: Voicing, to: Voicing, voice: Voice) -> Text {
+  "{singing(from, voice)}→{written(to, voice)}"
+}
+
+fn written(voicing: Voicing, voice: Voice) -> Note {
+  voicing.note(voice) else panic("only a note that's written can be blamed")
+}

@@ -1,0 +1,46 @@
+import ./exercises { Exercise }
+import ./samples { music }
+
+fn said(chords: Str, bass: Str, notes: Str) -> Text {
+  columns = music(chords, bass, notes)
+  rules.complaints(columns).map(complaint => complaint_text(complaint, columns)).join("\n")
+}
+
+fn warning(exercise: Exercise, notes: Str) -> Text {
+  columns = samples.written(exercise.blank(), notes)
+  dead_end_text(lookahead.dead_end(columns) else panic("no dead end"), columns)
+}
+
+test "a wrong note is told apart from a misspelled one" {
+  expect said("F E", "F3 E3", "- | - - G4")
+    == "Wrong note in chord 2: Soprano G4 isn't in E (E G# B)."
+  expect said("E", "E3", "- Ab4") == "Misspelled note in chord 1: Alto Ab4 is G#4 in E (E G# B)."
+}
+
+test "a respelled note may have another octave's number" {
+  expect said("G#", "G#3", "C4") == "Misspelled note in chord 1: Tenor C4 is B#3 in G# (G# B# D#)."
+  expect said("Cb", "Cb4", "- B4") == "Misspelled note in chord 1: Alto B4 is Cb5 in Cb (Cb Eb Gb)."
+}
+
+test "a complaint about one chord names it and its voices" {
+  expect said("G7", "G2", "B3 D4 G4")
+    == "Missing note in chord 1: G7 needs F in Tenor, Alto or Soprano."
+  expect said("F", "F3", "A4") == "Out of range in chord 1: Tenor A4 is outside C3–G4."
+  expect said("C", "C3", "G3 E4 C4") == "Crossed voices in chord 1: Soprano C4 is below Alto E4."
+}
+
+test "a complaint about a move names both chords" {
+  expect said("Am G F", "A3 G3 F3", "- | D4 - G4 | C4 - F4") == """
+    Parallel fifths in chords 2–3: Bass G3→F3 and Tenor D4→C4.
+    Parallel octaves in chords 2–3: Bass G3→F3 and Soprano G4→F4.
+    """
+  expect said("F C", "F3 E3", "C4 | G4")
+    == "Leap in chords 1–2: Tenor C4→G4 is more than 5 semitones."
+}
+
+test "a warning names the notes to blame and the chords that they block" {
+  expect warning(:four_steps_home, "F3 F4")
+    == "Dead end: no legal way to finish chord 1 with Tenor F3, Alto F4 in chord 1."
+  expect warning(:whole_scale, "- | - - D4 | - | - - F#5")
+    == "Dead end: no legal way to finish chords 2–4 with Soprano D4 in chord 2 and Soprano F#5 in chord 4."
+}
