@@ -23,7 +23,7 @@ pub fn Rule.statement(self) -> Text {
   match self {
     :chord_tones => "Use only the chord's notes, spelled its way."
     :complete => "Use all of its notes. The bass counts."
-    :range => "Ranges: T {range(:tenor)}, A {range(:alto)}, S {range(:soprano)}."
+    :range => "Ranges: Soprano {range(:soprano)}, Alto {range(:alto)}, Tenor {range(:tenor)}."
     :crossing => "Voices may meet, but may not cross."
     :parallels => "No two voices move the same way in perfect fifths or octaves. Unisons and compound intervals count too."
     :leaps => "S, A and T move at most {max_leap} semitones (a fourth)."
