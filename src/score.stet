@@ -1,8 +1,10 @@
-// Draws an exercise as a table of notes.
+// Draws an exercise as a line for each voice, above a table of its notes.
 import extra/tui { Color, Frame, Style }
 import ./app { App }
+import ./plot { Plot, Point, dots_across, dots_down }
+import ./rules { Complaint }
 import ./sheet { Sheet }
-import ./voice { Place, Voice }
+import ./voice { Place, Upper, Voice }
 import ./wording { Rule }
 
 const label_width = 8
@@ -22,7 +24,110 @@ pub table rule_color(rule: Rule) -> Color {
 pub fn draw(edit frame: Frame, state: App) {
   current = state.sheet()
   spacing = (frame.columns - label_width) / current.columns.size
-  draw_table(edit frame, state, frame.rows - table_rows, spacing)
+  graph = Graph { sheet: current, rows: frame.rows - table_rows, spacing }
+  graph.draw(edit frame)
+  draw_table(edit frame, state, graph.rows, spacing)
+}
+
+// `spacing` is the number of columns from one chord to the next.
+type Graph { sheet: read Sheet, rows: Int, spacing: Int }
+
+fn Graph.draw(self, edit frame: Frame) {
+  @draw_axis(edit frame)
+  var lines = Plot.new()
+  plain = if @sheet.is_solved() { Style { color: :green } } else { Style { dim: true } }
+  for place in @places() {
+    if place.at > 0 {
+      @join(edit lines, Place { ..place, at: place.at - 1 }, place, plain)
+    }
+  }
+
+  // A fault in a move has only its lines to show it, so it's drawn over a fault in a note.
+  for complaint in @sheet.complaints.sorted_by(complaint => complaint.fault.is_in_move()) {
+    style = Style { color: rule_color(wording.rule_of(complaint.fault)), bold: true }
+    for (from, to) in @faulty_lines(complaint) { @join(edit lines, from, to, style) }
+  }
+
+  lines.draw(edit frame)
+  @draw_heads(edit frame)
+}
+
+fn Graph.draw_axis(self, edit frame: Frame) {
+  (lowest, highest) = @pitch_range()
+  for octave in lowest.ceil_div(12)..=highest / 12 {
+    frame.put(2, @height(12 * octave) / dots_down, "C{octave} ╴", Style { dim: true })
+  }
+}
+
+// Each note is its voice's initial. Those that fall in one cell stand side by side.
+fn Graph.draw_heads(self, edit frame: Frame) {
+  var taken = List<(Int, Int)>()
+  for place in @places() {
+    point = @point(place) else continue
+    (column, row) = point.cell()
+    (sign, color) = marking(@sheet, place)
+    style = Style { color, bold: true, reverse: not sign.is_empty() }
+    frame.put(
+      column + taken.count(other => other == (column, row)),
+      row,
+      place.voice.title.first_bytes(1),
+      style,
+    )
+    taken.push((column, row))
+  }
+}
+
+// A crossing is a line between the two voices, and a wrong note colors the lines on both sides.
+fn Graph.faulty_lines(self, complaint: Complaint) -> List<(Place, Place)> {
+  Complaint { at, fault } = complaint
+  if fault is :crossed(pair) {
+    return [(Place { at, voice: pair.low }, Place { at, voice: pair.high })]
+  }
+
+  if fault is :missing(_) {
+    return [(Place { at, voice: :tenor }, Place { at, voice: :soprano })]
+  }
+
+  var lines = List<(Place, Place)>()
+  for singer in fault.voices() {
+    place = Place { at, voice: singer }
+    if at > 0 { lines.push((Place { ..place, at: at - 1 }, place)) }
+    if at + 1 < @sheet.columns.size and not fault.is_in_move() {
+      lines.push((place, Place { ..place, at: at + 1 }))
+    }
+  }
+
+  lines
+}
+
+fn Graph.join(self, edit lines: Plot, from: Place, to: Place, style: Style) {
+  if @point(from) is some(start) and @point(to) is some(end) { lines.line(start, end, style) }
+}
+
+fn Graph.places(self) -> List<Place> {
+  var places = List<Place>()
+  for at in 0..@sheet.columns.size {
+    places += Voice.all.map(singer => Place { at, voice: singer })
+  }
+
+  places
+}
+
+fn Graph.point(self, place: Place) -> Point? {
+  sung = try @sheet.columns[place.at].voicing.note(place.voice)
+  Point { x: (label_width + place.at * @spacing) * dots_across, y: @height(sung.pitch()) }
+}
+
+// Returns how many dots below the top a pitch is. A note that's off the scale is drawn at its edge,
+// so that the picture holds still while notes are typed.
+fn Graph.height(self, pitch: Int) -> Int {
+  (lowest, highest) = @pitch_range()
+  (highest - pitch.clamp(lowest, highest)) * (@rows * dots_down - 1) / (highest - lowest)
+}
+
+// The bass falls, so its last note is its lowest.
+fn Graph.pitch_range(self) -> (Int, Int) {
+  (@sheet.columns[@sheet.columns.size - 1].voicing.bass.pitch(), Upper.soprano.highest.pitch())
 }
 
 fn draw_table(edit frame: Frame, state: App, top: Int, spacing: Int) {

@@ -1,0 +1,60 @@
+// The first exercise is drawn with its chords ten columns apart.
+fn drawn(keys: Str) -> Frame {
+  var state = App.new(), frame = Frame.new((label_width + 40, 40))
+  for char in keys.chars { state.type_char(char) }
+  draw(edit frame, state)
+  frame
+}
+
+// Counts the lines of this color in one column of the graph. One that slopes may take several rows.
+fn lines_at(frame: Frame, column: Int, color: Color) -> Int {
+  is_inked = frame.runs().map(row => {
+    cells = row.flat_map(run => run.text.char_list().map(char => (char, run.style.color)))
+    cells.get(label_width + column) is some((char, found)) and char is '⠁'..='⣿' and found == color
+  })
+
+  is_inked.chunks_by(inked => inked).count(rows => rows[0])
+}
+
+// Returns how many lines of this color leave each of the first three chords.
+fn lines_leaving(keys: Str, color: Color) -> List<Int> {
+  frame = drawn(keys)
+  [1, 11, 21].map(column => lines_at(frame, column, color))
+}
+
+test "a wrong note colors the lines on both sides of it" {
+  expect lines_leaving("a3f4c5 g3g4c5 ab3f4b4 g3e4c5", :red) == [0, 1, 1]
+}
+
+test "parallels that leave a wrong note are drawn over its color" {
+  keys = "a3f4c5 g3g4c5 a3f4b4 g3e4c5"
+  expect lines_leaving(keys, :red) == [0, 1, 0] and lines_leaving(keys, :magenta) == [0, 0, 2]
+}
+
+test "parallels color the two voices' lines, in that move only" {
+  expect lines_leaving("a3f4c5 c4g4c5 b3f4b4", :magenta) == [0, 2, 0]
+}
+
+test "crossed voices are joined by a line in their chord" {
+  frame = drawn("c4a4f4 c4g4g4")
+  expect lines_at(frame, 0, :yellow) > 0 and lines_at(frame, 10, :yellow) == 0
+}
+
+test "all four lines turn green when the exercise is solved" {
+  expect lines_leaving("a3f4c5 g3g4c5 g3f4b4 g3e4", :green) == [0, 0, 0]
+  expect lines_leaving("a3f4c5 g3g4c5 g3f4b4 g3e4c5", :green) == [4, 4, 4]
+}
+
+test "higher notes are drawn higher, unisons side by side, and far notes at the edge" {
+  for (keys, heads) in [("c4a4f4", "A S T B"), ("f3a4c5", "S A BT"), ("c9", "T B")] {
+    rows = drawn(keys).text().lines().first_items(40 - table_rows).map(line => {
+      line.char_list()
+        .first_items(label_width + 2)
+        .filter(char => char is 'S' | 'A' | 'T' | 'B')
+        .map(char => "{char}")
+        .join("")
+    })
+
+    expect rows.filter(row => not row.is_empty()).join(" ") == heads
+  }
+}
