@@ -2,7 +2,7 @@
 import ./exercises { Exercise }
 import ./note { Accidental, Letter, Note, Octave, Spelling }
 import ./sheet { Sheet }
-import ./voice { Upper }
+import ./voice { Column, Upper }
 
 pub const typing_help = "Type a letter, then any # or b, then the octave: c4 (middle C), f#4, bb3."
 
@@ -17,6 +17,9 @@ pub data App {
   draft: Spelling? = none,
   // A reply to the last key.
   notice: Text = "",
+  // The answers that have been written to a file during this run.
+  saved: List<List<Column>> = [],
+  is_confirming_quit: Bool = false,
 }
 
 pub fn App.new() -> App {
@@ -24,6 +27,12 @@ pub fn App.new() -> App {
 }
 
 pub fn App.sheet(self) -> read Sheet { @sheets[@page] }
+
+pub fn App.is_saved(self, work: Sheet) -> Bool { @saved.has(work.columns) }
+
+pub fn App.has_unsaved_notes(self) -> Bool {
+  @sheets.any(work => work.notes_written() > 0 and not @is_saved(work))
+}
 
 // After a letter, a small b is a flat. Any other letter starts the note again.
 pub fn App.type_char(edit self, char: Char) {

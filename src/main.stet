@@ -9,7 +9,10 @@ import extra/term_ui as ui
 import ./app { App }
 import ./view
 
-// Harmony exercises over a falling bass.
+// No file is ever replaced, changed or removed.
+claim never uses files except [io.save_new]
+
+// Harmony exercises over a falling bass. Finished ones are saved in the working folder.
 data Options is cli.Cli {}
 
 // How long the program has to finish after a signal such as SIGTERM.

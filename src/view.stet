@@ -1,7 +1,9 @@
 // What the screen shows, and what each key does.
+import io
 import extra/term_ui as ui
 import extra/tui { Event, Style }
 import ./app { App, typing_help }
+import ./saving
 import ./score
 import ./sheet { Sheet }
 import ./wording { Rule }
@@ -11,7 +13,7 @@ const min_columns = 80
 const min_rows = 24
 const rules_width = 28
 
-const key_help = "a–g # b 0–9 note  arrows move  Bksp erase  n/p exercise  q quit"
+const key_help = "a–g # b 0–9 note  ←↑↓→ move  Bksp erase  PgDn more  n/p exercise  s save  q quit"
 
 // This runs again after every key, so the state only changes inside a handler.
 pub fn show(edit state: App) {
@@ -31,13 +33,15 @@ pub fn show(edit state: App) {
   })
 
   ui.on_event(event => handle_key(edit state, event))
+  if state.is_confirming_quit { quit_dialog(edit state) }
 }
 
 fn handle_key(edit state: App, event: Event) -> Bool {
   :key(key, :plain) = event else return false
   state.notice.clear()
   match key {
-    :char('q') => ui.quit()
+    :char('q') => quit_or_ask(edit state)
+    :char('s') => save(edit state)
     :char('n') => state.turn_page(1)
     :char('p') => state.turn_page(-1)
     :char(char) => state.type_char(char)
@@ -53,6 +57,36 @@ fn handle_key(edit state: App, event: Event) -> Bool {
   }
 
   true
+}
+
+fn save(edit state: App) {
+  name = saving.save(state.sheet()) catch e {
+    state.notice = match e {
+      saving.NotSolved(_) => "Not saved: write every note and clear every complaint first."
+      io.Error(problem) => "Not saved: {problem}"
+    }
+
+    return
+  }
+
+  state.saved.push(state.sheet().columns)
+  state.notice = "Saved as {name}."
+}
+
+fn quit_or_ask(edit state: App) {
+  if state.has_unsaved_notes() { state.is_confirming_quit = true } else { ui.quit() }
+}
+
+fn quit_dialog(edit state: App) {
+  ui.dialog("quit", "Quit?", () => {
+    ui.text("Notes that you haven't saved will be lost.")
+    if ui.is_pressed(:char('y'), help: "quit") { ui.quit() }
+    if ui.is_pressed(:char('n'), help: "stay") or ui.is_pressed(:escape) {
+      state.is_confirming_quit = false
+    }
+
+    ui.key_help()
+  })
 }
 
 fn heading(state: App) {
@@ -124,13 +158,14 @@ fn finding_lines(state: App) -> List<Line> {
     lines.push(Line { text, style: Style { color: score.rule_color(rule) } })
   }
 
-  if lines.is_empty() { lines.push(all_clear(current)) }
+  if lines.is_empty() { lines.push(all_clear(current, state.is_saved(current))) }
   lines
 }
 
-fn all_clear(current: Sheet) -> Line {
+fn all_clear(current: Sheet, is_saved: Bool) -> Line {
   if current.is_solved() {
-    Line { text: "Solved! Every rule is kept.", style: Style { color: :green, bold: true } }
+    next = if is_saved { "n for the next exercise" } else { "s to save it" }
+    Line { text: "Solved! Press {next}.", style: Style { color: :green, bold: true } }
   } else if current.notes_written() == 0 {
     Line { text: typing_help }
   } else {

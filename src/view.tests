@@ -1,8 +1,13 @@
 // A Session runs the view with no terminal.
+import system { FakeDisk }
 import extra/tui { Frame }
 import ./app { Cursor }
+import ./exercises { Exercise }
 import ./note { Note }
+import ./samples
 import ./voice { Upper }
+
+with Fs, Disk, FileInfo, FileControl = FakeDisk.new()
 
 const up = "\x1b[A"
 const down = "\x1b[B"
@@ -116,4 +121,48 @@ test "any notes can be drawn in any exercise" (page: u8, notes: List<Note>) {
 test "a screen of any size can be drawn" (columns: u8, rows: u8) {
   (_, frame) = after_typing("c4f4a4 c0", (Int(columns), Int(rows)))
   expect frame.text().contains("Rules") == (columns >= 80 and rows >= 24)
+}
+
+test "every exercise can be solved from the keyboard, and is saved as it was typed" {
+  exercise = each(Exercise.all)
+  answer = samples.answer(exercise)
+  expect screen_after("n".repeat(Int(exercise)) + answer.lower_ascii() + "s").contains("Saved as")
+
+  [file] = Fs.files.values() else panic("there should be one file")
+  lines = file.utf8_lossy().lines().map(line => line.words().map(word => "{word}"))
+  chords =
+    List.filled_by(lines[2].size - 1, at => [4, 3, 2].map(row => lines[row][at + 1]).join(" "))
+  expect chords.join(" | ") == answer
+  expect lines[5][1..].join(" ") == exercise.bass and lines[6][1..].join(" ") == exercise.chords
+}
+
+test "an unfinished or faulty exercise isn't saved" {
+  expect screen_after(each("s", "c4s", "{first_answer}b#4s")).contains("Not saved")
+  expect Fs.files.is_empty()
+}
+
+test "a name that's taken gets a number" {
+  Fs.files["four-steps-home.txt"] = copy "mine".bytes
+  Fs.folders["four-steps-home-2.txt"] = true
+  expect screen_after("{first_answer}s").contains("Saved as four-steps-home-3.txt.")
+  expect Fs.files["four-steps-home.txt"] == "mine"
+}
+
+fn quits_after(keys: Str) -> Bool {
+  var state = App.new(), session = ui.Session.new((80, 24))
+  session.send_keys(keys)
+  _ = render(edit session, edit state)
+  session.has_quit()
+}
+
+test "q asks first if any exercise has notes that aren't saved" {
+  expect quits_after(each("q", "c4qy", "{first_answer}sq"))
+  expect not quits_after(each("c4q", "c4nq", "c4qny", "{first_answer}sg4q"))
+  expect notes_after("c4qe4nf4") == "C4 F4"
+}
+
+test "a save that fails says so, and the notes still count as unsaved" {
+  Fs.free_bytes = 0
+  expect screen_after("{first_answer}s").contains("Not saved")
+  expect not quits_after("{first_answer}sq") and Fs.files.is_empty()
 }

@@ -2,6 +2,7 @@
 //
 // Keep this to starting, a key or two and quitting. Test whole screens with a ui.Session.
 import exec
+import io
 import net
 import settings
 import tasks
@@ -30,8 +31,17 @@ fn main() {
   terminal = Exec.stream(child, :input) else panic("it has no terminal")
   var screen = tui.Pane.new(80, 24, 0)
   wait_for(terminal, edit screen, "Four steps home")
-  terminal.add("f4a4c5 g4g4c5 f4g4b4 e4g4c5".bytes)
+
+  // The last exercise is the longest. This walks into a dead end there, backs out and solves it.
+  terminal.add("p gb4bb4eb5".bytes)
+  wait_for(terminal, edit screen, "Dead end")
+  terminal.add("\x7f\x7f gb4bb4 f4ab4db5 gb4cb5eb5 d4d5f5".bytes)
+  terminal.add("d4bb4f5 eb4bb4eb5 f4ab4d5 gb4bb4eb5".bytes)
   wait_for(terminal, edit screen, "Solved!")
+  terminal.add("s".bytes)
+  wait_for(terminal, edit screen, "Saved as narrow-stair.txt")
+  saved = io.read_text("narrow-stair.txt")
+  if not saved.contains("Soprano  Bb4  Db5  Eb5") { panic("it saved {saved}") }
   terminal.add("q".bytes)
 
   // Read to the end, since it can't end while the terminal's buffer is full.
