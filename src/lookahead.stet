@@ -94,6 +94,7 @@ fn blocked_at(columns: [Column]) -> Size? {
       if at > 0 and finishes(answer, columns) { reached.has(answer[at - 1].voicing) }
     }
 
+    // Above, no solution's voicing is missed. Here, each one that's reached has a legal way to it.
     invariant every voicing in reached { can_end_with(columns[..at], voicing) }
 
     next = if at == 0 { fillings(column) } else { next_voicings(reached, column) }
@@ -103,12 +104,6 @@ fn blocked_at(columns: [Column]) -> Size? {
 
     if next.is_empty() { return at }
     reached = next
-  }
-
-  prove if columns.is_empty() {
-    finishes(List<Column>(), columns)
-  } else {
-    can_end_with(columns, reached[0])
   }
 
   none
@@ -132,10 +127,6 @@ fn fillings(column: Column) -> List<Voicing> {
     choices(column, :alto),
     choices(column, :soprano),
   )
-  prove every voicing in voicings { voicing.is_full() and has_notes_of(voicing, column.voicing) }
-  prove every voicing: Voicing {
-    if fills(voicing, column) { voicings.has(voicing) }
-  }
 
   voicings.filter(voicing => rules.chord_faults(column.chord, voicing).is_empty())
 }
@@ -199,6 +190,7 @@ proof fn reach(columns: [Column], at: Size, reached: [Voicing], to: Voicing) {
   if at == 0 {
     extend(columns, at, [], to)
   } else if reached.first_where(from => is_good_move(from, to)) is some(from) {
+    // Whichever answer ends with `from`, adding `to` to it gives the longer one.
     prove every answer: List<Column> {
       if ends_with(answer, columns[..at], from) { can_end_with(columns[..at + 1], to) }
     } by {

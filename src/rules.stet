@@ -78,6 +78,11 @@ pub fn complaints(columns: [Column]) -> List<Complaint> {
 
   var found = List<Complaint>()
   for at, column in columns {
+    // The proof is much quicker with this.
+    invariant every complaint: Complaint {
+      found.has(complaint) == (complaint.at < at and is_true(complaint, columns))
+    }
+
     var faults = chord_faults(column.chord, column.voicing)
     if at > 0 {
       faults += move_faults(columns[at - 1].voicing, column.voicing)
