@@ -158,7 +158,10 @@ fn finding_lines(state: App) -> List<Line> {
     lines.push(Line { text, style: Style { color: score.rule_color(rule) } })
   }
 
-  if lines.is_empty() { lines.push(all_clear(current, state.is_saved(current))) }
+  if lines.is_empty() or current.is_solved() {
+    lines.push(all_clear(current, state.is_saved(current)))
+  }
+
   lines
 }
 

@@ -136,6 +136,11 @@ test "every exercise can be solved from the keyboard, and is saved as it was typ
   expect lines[5][1..].join(" ") == exercise.bass and lines[6][1..].join(" ") == exercise.chords
 }
 
+test "a solved exercise says what to do next" {
+  expect screen_after(first_answer).contains("Press s to save it.")
+  expect screen_after("{first_answer}s").contains("Press n for the next exercise.")
+}
+
 test "an unfinished or faulty exercise isn't saved" {
   expect screen_after(each("s", "c4s", "{first_answer}b#4s")).contains("Not saved")
   expect Fs.files.is_empty()
