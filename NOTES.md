@@ -14,5 +14,16 @@
 2. Any answer that follows those rules passes, and no other does.
 3. My notes are judged by spelling as well as pitch: Ab is never taken for G#.
 4. Each complaint is true, and names the exact voices and chords involved.
-5. I'm warned as soon as my notes leave no way to finish, and never while there is one.
+5. As soon as my notes leave no way to finish, a complaint or a warning says so, and never before.
 6. What's saved is the finished exercise as I wrote it, and saving never destroys another file.
+
+## Other rules
+- The octave's number goes with the letter, so B#3 sounds as C4. Parallels go by spelling and pitch, and ranges, crossings and leaps by pitch alone.
+- A chord's name doesn't give its inversion. The bass shows that.
+- Notes can be written in any order, and neither a complaint nor a warning stops the typing.
+- The look-ahead treats a note that has a complaint as unwritten, so a dead end that depends on it shows once the complaint is gone.
+- A warning names the earliest chords that are blocked, and only notes that are needed to block them. Changing one may uncover another dead end.
+- The warning is listed first, and then the complaints, from those nearest the cursor.
+- A note above G5 or below the bass's last note is drawn at the edge of the picture.
+- Each save makes a new file, and adds -2, -3 and so on if the name is taken. Files aren't read back.
+- Each exercise keeps its notes until the program ends. `q` asks first if any aren't saved, and Ctrl-C doesn't.
