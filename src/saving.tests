@@ -15,18 +15,17 @@ fn solved(notes: Str) -> Sheet {
   work
 }
 
-fn two_answers() -> List<Sheet> {
-  [solved("A3 F4 C5 G3 G4 C5 G3 F4 B4 G3 E4 C5"), solved("F4 A4 C5 G4 G4 C5 F4 G4 B4 E4 G4 C5")]
-}
+const answers: List<Sheet> = [
+  solved("A3 F4 C5 G3 G4 C5 G3 F4 B4 G3 E4 C5"),
+  solved("F4 A4 C5 G4 G4 C5 F4 G4 B4 E4 G4 C5"),
+]
 
 test "two students who save in one folder at once each get their own file" {
-  answers = two_answers()
   names = tasks.map(answers, work => save(work))
   for index, name in names { expect Fs.files[name] == as_text(answers[index]) }
 }
 
 test "whatever fails, an earlier file is kept, and a save that's reported is whole" {
-  answers = two_answers()
   earlier = save(answers[0])
   var later: Text? = none
   simulate(() => {
