@@ -60,6 +60,11 @@ pub fn Spelling.sounds_like(self, other: Spelling) -> Bool {
 // How high the note sounds, in semitones above C0.
 pub fn Note.pitch(self) -> Int { 12 * @octave + @spelling.semitones() }
 
+// The rulebook calls `pitch` as the checker does, so a slip in it would be in both.
+pub proof fn pitch_follows_the_circle_of_fifths(sung: Note) {
+  claim sung.pitch() == rulebook.pitch_by_fifths(sung)
+}
+
 // How high the note is written, in lines and spaces above C0.
 pub fn Note.step(self) -> Int { 7 * @octave + Int(@spelling.letter) }
 

@@ -8,6 +8,43 @@ test "other text isn't a note" {
   expect Note.parse(each("", "4", "C", "H4", "C#b4", "C###4", "C44", "C-1", "Cé")) is none
 }
 
+// The keys from the second below a C to the second above the next B, with every name for each.
+const keyboard: List<Text> = [
+  "Cbb",
+  "Cb",
+  "C Dbb",
+  "C# Db",
+  "C## D Ebb",
+  "D# Eb Fbb",
+  "D## E Fb",
+  "E# F Gbb",
+  "E## F# Gb",
+  "F## G Abb",
+  "G# Ab",
+  "G## A Bbb",
+  "A# Bb",
+  "A## B",
+  "B#",
+  "B##",
+]
+
+test "every note is written with the name of its key on a piano" {
+  spelling = Spelling { letter: each(Letter.all), accidental: each(Accidental.all) }
+  key = keyboard.find_where(names => names.words().has("{spelling}")) else panic("no such name")
+  for octave in 0..=9 {
+    sung = Note { spelling, octave }
+    expect parsed("{spelling}{octave}") == sung and "{sung}" == "{spelling}{octave}"
+    expect sung.pitch() == 12 * octave + key - 2
+  }
+}
+
+test "a name has its own letter" {
+  letter = each(Letter.all)
+  expect "{Spelling { letter, accidental: each(Accidental.all) }}".starts_with(
+    letter.name.upper_ascii()
+  )
+}
+
 test "the octave's number goes with the letter" {
   expect parsed("B#3").pitch() == parsed("C4").pitch()
   expect parsed("Cb4").pitch() == parsed("B3").pitch()

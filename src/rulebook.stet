@@ -110,7 +110,22 @@ spec fn fifths_above_f(spelling: Spelling) -> Int {
     :b => 6
   }
 
-  of_letter + 7 * spelling.accidental.semitones
+  sharps = match spelling.accidental {
+    :double_flat => -2
+    :flat => -1
+    :natural => 0
+    :sharp => 1
+    :double_sharp => 2
+  }
+
+  of_letter + 7 * sharps
+}
+
+// Goes from C to the note by fifths, each of which is seven semitones and four letters, and comes
+// back an octave for every seven letters.
+pub spec fn pitch_by_fifths(sung: Note) -> Int {
+  fifths = fifths_above_f(sung.spelling) - 1
+  7 * fifths + 12 * (sung.octave - (4 * fifths).floor_div(7))
 }
 
 pub spec fn moves_smoothly(from: Voicing, to: Voicing, upper: Upper) -> Bool {

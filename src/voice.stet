@@ -44,6 +44,14 @@ pub data Column { chord: Chord, voicing: Voicing }
 // One voice in the chord whose index is `at`.
 pub data Place { at: Size, voice: Voice }
 
+// The rulebook looks notes up as the checker does, so a mix-up of voices would be in both.
+pub proof fn each_voice_has_its_own_note(voicing: Voicing) {
+  claim voicing.note(:bass) == voicing.bass
+  claim voicing.note(Upper.tenor.voice) == voicing.tenor
+  claim voicing.note(Upper.alto.voice) == voicing.alto
+  claim voicing.note(Upper.soprano.voice) == voicing.soprano
+}
+
 pub fn Voicing.note(self, voice: Voice) -> Note? {
   match voice {
     :bass => @bass
