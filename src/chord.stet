@@ -1,5 +1,6 @@
 // Chord names, and the notes that they stand for.
 import ./note { Accidental, Letter, Spelling }
+import ./rulebook
 
 // `tones` starts at the root and goes up in thirds.
 pub data Chord { name: Text, tones: List<Spelling> }
@@ -14,6 +15,9 @@ table Quality      | suffix: Str | semitones: [Int] {
 
 // Reads a name such as "F#m" or "Bb7". It's none if a tone would need a triple sharp or flat.
 pub fn Chord.parse(name: Str) -> Chord? {
+  // The rulebook takes a chord's tones on trust, so here they're proved to be those of its name.
+  claim if result is some(chord) { chord.name == name and rulebook.is_spelled_as_named(chord) }
+
   // Every name ends with the major chord's empty suffix, so that one is tried last.
   quality = try Quality.all.last_where(quality => name.ends_with(quality.suffix))
   root = try Spelling.parse(name.trim_suffix(quality.suffix))

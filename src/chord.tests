@@ -16,6 +16,24 @@ test "remote chords keep their letters" {
   expect spelled("Gbm") == "Gb Bbb Db"
 }
 
+const circle_of_fifths = """
+  Fbb Cbb Gbb Dbb Abb Ebb Bbb Fb Cb Gb Db Ab Eb Bb F C G D A E B
+  F# C# G# D# A# E# B# F## C## G## D## A## E## B##
+  """
+
+test "every name is a chord, unless a tone would need a triple sharp or flat" {
+  names = circle_of_fifths.words().list()
+  (suffix, places) = each(("", "0 4 1"), ("m", "0 -3 1"), ("dim", "0 -3 -6"), ("7", "0 4 1 -2"))
+  for at, root in names {
+    tones = places.words().filter_map(place => names.get(at + try place.to_int()))
+    if tones.size == places.words().count() {
+      expect spelled(root + suffix) == tones.join(" ")
+    } else {
+      expect Chord.parse(root + suffix) is none
+    }
+  }
+}
+
 test "other names aren't chords" {
   expect Chord.parse(each("", "m", "H", "Cm7", "C9", "B##")) is none
 }

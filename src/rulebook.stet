@@ -128,6 +128,18 @@ pub spec fn pitch_by_fifths(sung: Note) -> Int {
   7 * fifths + 12 * (sung.octave - (4 * fifths).floor_div(7))
 }
 
+// Whether the tones are exactly those that the name stands for. A fifth is one place up the circle
+// of fifths, a major third four up, a minor third three down, and so on.
+pub spec fn is_spelled_as_named(chord: Chord) -> Bool {
+  root = chord.tones.first() else return false
+  places = chord.tones.map(tone => fifths_above_f(tone) - fifths_above_f(root))
+  name = root.letter.symbol + root.accidental.symbol
+  (chord.name == name and places == [0, 4, 1])
+    or (chord.name == name + "m" and places == [0, -3, 1])
+    or (chord.name == name + "dim" and places == [0, -3, -6])
+    or (chord.name == name + "7" and places == [0, 4, 1, -2])
+}
+
 pub spec fn moves_smoothly(from: Voicing, to: Voicing, upper: Upper) -> Bool {
   (some(first), some(second)) = (from.note(upper.voice), to.note(upper.voice)) else return true
   -5 <= second.pitch() - first.pitch() <= 5
