@@ -1,6 +1,9 @@
 // The exercises that the program supplies, from easy to hard.
 import ./chord { Chord }
+import ./lookahead
 import ./note { Note }
+import ./rulebook
+import ./rules
 import ./voice { Column, Voicing }
 
 // `chords` and `bass` have a word for each chord.
@@ -17,6 +20,28 @@ pub table Exercise   | title: Str                       | chords: Str           
 
 // Returns the chords and the bass, with no upper notes.
 pub fn Exercise.blank(self) -> List<Column> {
+  // Every exercise has a solution.
+  claim rulebook.can_be_finished(result)
+
+  blanks[Int(self)].columns
+}
+
+type Solvable { columns: List<Column> }
+  claim rulebook.can_be_finished(@columns)
+
+// The build works these out, so it stops at an exercise that has no solution.
+const blanks: List<Solvable> = Exercise.all.map(exercise => exercise.solvable())
+
+fn Exercise.solvable(self) -> Solvable {
+  columns = @parsed()
+  if not rules.complaints(columns).is_empty() or lookahead.dead_end(columns) is not none {
+    panic("{@name} has no solution")
+  }
+
+  Solvable { columns }
+}
+
+fn Exercise.parsed(self) -> List<Column> {
   names = @chords.words().list()
   var columns = List<Column>()
   for at, word in @bass.words().list() {

@@ -1,6 +1,6 @@
 // Works out whether the notes written so far can still become a solution.
 import ./note { Note, Octave }
-import ./rulebook { finishes, has_notes_of, is_good_chord, is_good_move }
+import ./rulebook { can_be_finished, finishes, has_notes_of, is_good_chord, is_good_move }
 import ./rules { Complaint }
 import ./voice { Column, Place, Upper, Voicing }
 
@@ -161,10 +161,6 @@ fn choices(column: Column, upper: Upper) -> List<Note> {
   prove every choice: Note { octaves.has(choice.octave) }
   prove every choice: Note { notes.has(choice) == column.chord.tones.has(choice.spelling) }
   notes.filter(sung => upper.can_sing(sung))
-}
-
-spec fn can_be_finished(columns: [Column]) -> Bool {
-  any answer: List<Column> { finishes(answer, columns) }
 }
 
 spec fn fills(voicing: Voicing, column: Column) -> Bool {

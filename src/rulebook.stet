@@ -9,6 +9,10 @@ pub spec fn is_solution(columns: [Column]) -> Bool {
     and every at in 1..columns.size { is_good_move(columns[at - 1].voicing, columns[at].voicing) }
 }
 
+pub spec fn can_be_finished(columns: [Column]) -> Bool {
+  any answer: List<Column> { finishes(answer, columns) }
+}
+
 // Whether `answer` is a solution that has the same chords, and every note that's written so far.
 pub spec fn finishes(answer: [Column], columns: [Column]) -> Bool {
   answer.size == columns.size and is_solution(answer) and every at in 0..columns.size {
