@@ -20,6 +20,13 @@ pub spec fn finishes(answer: [Column], columns: [Column]) -> Bool {
   }
 }
 
+// Whether the two have the same chords and the same bass.
+pub spec fn is_same_exercise(one: [Column], other: [Column]) -> Bool {
+  one.size == other.size and every at in 0..one.size {
+    one[at].chord == other[at].chord and one[at].voicing.bass == other[at].voicing.bass
+  }
+}
+
 pub spec fn has_notes_of(voicing: Voicing, begun: Voicing) -> Bool {
   voicing.bass == begun.bass
     and (begun.tenor is none or voicing.tenor == begun.tenor)

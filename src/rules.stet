@@ -57,11 +57,43 @@ spec fn is_true_of_move(fault: Fault, from: Voicing, to: Voicing) -> Bool {
   }
 }
 
-spec fn is_true(complaint: Complaint, columns: [Column]) -> Bool {
+pub spec fn is_true(complaint: Complaint, columns: [Column]) -> Bool {
   Complaint { at, fault } = complaint
   column = columns.get(at) else return false
   is_true_of_chord(fault, column.chord, column.voicing)
     or (at > 0 and is_true_of_move(fault, columns[at - 1].voicing, column.voicing))
+}
+
+// A complaint names every upper note that it's about: it stays, whatever happens to the others.
+pub proof fn unnamed_notes_are_blameless(
+  complaint: Complaint,
+  columns: [Column],
+  edited: [Column],
+) {
+  require is_true(complaint, columns), rulebook.is_same_exercise(edited, columns)
+  require every at in 0..columns.size {
+    every upper: Upper {
+      if complaint.involves(Place { at, voice: upper.voice }) {
+        edited[at].voicing.note(upper.voice) == columns[at].voicing.note(upper.voice)
+      }
+    }
+  }
+
+  claim is_true(complaint, edited)
+}
+
+// And it names no others: it can't be true while any note that it names is erased.
+pub proof fn named_notes_are_needed(complaint: Complaint, columns: [Column], place: Place) {
+  require is_true(complaint, columns), complaint.involves(place)
+
+  claim place.at < columns.size and columns[place.at].voicing.note(place.voice) is not none
+}
+
+// No complaint is made of notes that could still become a solution.
+pub proof fn no_complaint_is_early(complaint: Complaint, columns: [Column], answer: [Column]) {
+  require rulebook.finishes(answer, columns)
+
+  claim not is_true(complaint, columns)
 }
 
 pub fn passes(columns: [Column]) -> Bool {
