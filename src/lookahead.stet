@@ -2,7 +2,7 @@
 import ./note { Note, Octave }
 import ./rulebook { can_be_finished, finishes, has_notes_of, is_good_chord, is_good_move }
 import ./rules { Complaint }
-import ./voice { Column, Place, Upper, Voicing }
+import ./voice { Column, Place, Upper, Voice, Voicing }
 
 const octaves: List<Octave> = [0, 1, 2, 3, 4, 5, 6, 7, 8, 9]
 
@@ -20,10 +20,29 @@ pub fn dead_end(columns: [Column]) -> DeadEnd? {
   // If there's no complaint and no warning, there's a way to finish.
   claim if rules.complaints(columns).is_empty() and result is none { can_be_finished(columns) }
 
+  // Complaints or not, there's a warning just when the notes that have none can't be finished.
+  claim (result is none) == can_be_finished(unblamed(columns))
+
+  // Its chords are blocked. No passage that ends earlier is, and nor is a shorter one that ends
+  // here.
+  claim if result is some(DeadEnd { first, last, .. }) {
+    first <= last < columns.size
+      and not can_be_finished(unblamed(columns)[first..=last])
+      and can_be_finished(unblamed(columns)[..last])
+      and can_be_finished(unblamed(columns)[first + 1..last + 1])
+  }
+
   trusted = without_faulty_notes(columns, rules.complaints(columns))
+  prove trusted == unblamed(columns)
   last = try blocked_at(trusted)
   var first = last
-  while blocked_at(trusted[first..=last]) is none { first -= 1 }
+  prove finishes([], trusted[last + 1..last + 1])
+  while blocked_at(trusted[first..=last]) is none {
+    invariant first <= last and can_be_finished(trusted[first + 1..last + 1])
+
+    first -= 1
+  }
+
   causes = needed_to_block(trusted[first..=last])
   DeadEnd { first, last, causes: causes.map(place => Place { ..place, at: first + place.at }) }
 }
@@ -35,6 +54,16 @@ fn without_faulty_notes(columns: [Column], complaints: [Complaint]) -> List<Colu
   }
 
   claim if complaints.is_empty() { result == columns }
+  claim every at in 0..columns.size {
+    every upper: Upper {
+      result[at].voicing.note(upper.voice)
+        == if is_named(complaints, Place { at, voice: upper.voice }) {
+          none
+        } else {
+          columns[at].voicing.note(upper.voice)
+        }
+    }
+  }
 
   var trusted = List<Column>()
   for at, column in columns {
@@ -50,6 +79,14 @@ fn without_faulty_notes(columns: [Column], complaints: [Complaint]) -> List<Colu
 fn faultless_part(voicing: Voicing, at: Size, complaints: [Complaint]) -> Voicing {
   claim has_notes_of(voicing, result)
   claim if complaints.is_empty() { result == voicing }
+  claim every upper: Upper {
+    result.note(upper.voice)
+      == if is_named(complaints, Place { at, voice: upper.voice }) {
+        none
+      } else {
+        voicing.note(upper.voice)
+      }
+  }
 
   var kept = voicing
   for upper in Upper.all {
@@ -86,12 +123,17 @@ fn blocked_at(columns: [Column]) -> Size? {
   }
 
   claim if result is none { can_be_finished(columns) }
+  claim if result is some(last) {
+    last < columns.size
+      and can_be_finished(columns[..last])
+      and not can_be_finished(columns[..=last])
+  }
 
   var reached = List<Voicing>()
   for at, column in columns {
     invariant at == 0 or not reached.is_empty()
     invariant every answer: List<Column> {
-      if at > 0 and finishes(answer, columns) { reached.has(answer[at - 1].voicing) }
+      if at > 0 and finishes(answer, columns[..at]) { reached.has(answer[at - 1].voicing) }
     }
 
     // Above, no solution's voicing is missed. Here, each one that's reached has a legal way to it.
@@ -102,6 +144,17 @@ fn blocked_at(columns: [Column]) -> Size? {
       reach(columns, at, reached, to)
     }
 
+    prove every answer: List<Column> {
+      if finishes(answer, columns[..at + 1]) { next.has(answer[at].voicing) }
+    } by {
+      prove finishes(answer[..at], columns[..at])
+    }
+
+    prove every answer: List<Column> {
+      if finishes(answer, columns) { finishes(answer[..at + 1], columns[..at + 1]) }
+    }
+
+    prove finishes([], columns[..0])
     if next.is_empty() { return at }
     reached = next
   }
@@ -161,6 +214,41 @@ fn choices(column: Column, upper: Upper) -> List<Note> {
   prove every choice: Note { octaves.has(choice.octave) }
   prove every choice: Note { notes.has(choice) == column.chord.tones.has(choice.spelling) }
   notes.filter(sung => upper.can_sing(sung))
+}
+
+// The exercise as it would be if every upper note that has a complaint were erased.
+spec fn unblamed(columns: [Column]) -> [Column] {
+  claim result.size == columns.size
+
+  range_list(0, columns.size).map(at => Column {
+    chord: columns[at].chord,
+    voicing: Voicing {
+      bass: columns[at].voicing.bass,
+      tenor: unblamed_note(columns, at, :tenor),
+      alto: unblamed_note(columns, at, :alto),
+      soprano: unblamed_note(columns, at, :soprano),
+    },
+  })
+}
+
+spec fn unblamed_note(columns: [Column], at: Int, singer: Voice) -> Note? {
+  column = columns.get(at) else return none
+  index = Size.of(at) else return none
+  if is_blamed(columns, Place { at: index, voice: singer }) {
+    none
+  } else {
+    column.voicing.note(singer)
+  }
+}
+
+spec fn is_blamed(columns: [Column], place: Place) -> Bool {
+  any complaint: Complaint {
+    rules.is_true(complaint, columns) and complaint.involves(place)
+  }
+}
+
+spec fn is_named(complaints: [Complaint], place: Place) -> Bool {
+  any complaint in complaints { complaint.involves(place) }
 }
 
 spec fn fills(voicing: Voicing, column: Column) -> Bool {

@@ -39,6 +39,20 @@ test "a mistake isn't a dead end, and doesn't hide one" {
     == DeadEnd { first: 2, last: 2, causes: [Place { at: 2, voice: :tenor }] }
 }
 
+test "no kind of complaint is a dead end, or hides one in another chord" {
+  // These are out of range, crossed, a leap, a missing note and parallel octaves.
+  mistake = each("A4 | -", "- A4 F4 | -", "C4 | G4", "F3 F4 F5 | -", "- F4 | - E4")
+  expect not rules.complaints(written(Exercise.four_steps_home.blank(), mistake)).is_empty()
+  expect after_writing(:four_steps_home, mistake) is none
+  expect after_writing(:four_steps_home, "{mistake} | D4")
+    == DeadEnd { first: 2, last: 2, causes: [Place { at: 2, voice: :tenor }] }
+}
+
+test "a dead end waits while one of its causes has a complaint, but not for a neighbor's" {
+  expect after_writing(:four_steps_home, "F3 F4 | C4") is none
+  expect after_writing(:four_steps_home, "F3 F4 F#4") == after_writing(:four_steps_home, "F3 F4")
+}
+
 // Each pick writes a tone of the chord that's in the voice's range.
 fn scattered(exercise: Exercise, picks: [(u8, Upper, u8)]) -> List<Column> {
   var columns = exercise.blank()
