@@ -2,7 +2,7 @@
 import ./note { Note, Octave }
 import ./rulebook { can_be_finished, finishes, has_notes_of, is_good_chord, is_good_move }
 import ./rules { Complaint }
-import ./voice { Column, Place, Upper, Voice, Voicing }
+import ./voice { Column, Place, Upper, Voicing }
 
 const octaves: List<Octave> = [0, 1, 2, 3, 4, 5, 6, 7, 8, 9]
 
@@ -23,13 +23,22 @@ pub fn dead_end(columns: [Column]) -> DeadEnd? {
   // Complaints or not, there's a warning just when the notes that have none can't be finished.
   claim (result is none) == can_be_finished(unblamed(columns))
 
-  // Its chords are blocked. No passage that ends earlier is, and nor is a shorter one that ends
-  // here.
+  // Its chords are blocked. No passage that ends earlier is, nor a shorter one that ends here.
   claim if result is some(DeadEnd { first, last, .. }) {
     first <= last < columns.size
       and not can_be_finished(unblamed(columns)[first..=last])
       and can_be_finished(unblamed(columns)[..last])
       and can_be_finished(unblamed(columns)[first + 1..last + 1])
+  }
+
+  // The notes that it names are written in those chords, have no complaint, and are enough to block
+  // them. If any one of them were erased, the others wouldn't be.
+  claim if result is some(DeadEnd { first, last, causes }) {
+    not can_be_finished(keeping(columns, causes)[first..=last]) and every cause in causes {
+      first <= cause.at <= last
+        and is_written(unblamed(columns), cause)
+        and can_be_finished(erasing(keeping(columns, causes), cause)[first..=last])
+    }
   }
 
   trusted = without_faulty_notes(columns, rules.complaints(columns))
@@ -43,8 +52,10 @@ pub fn dead_end(columns: [Column]) -> DeadEnd? {
     first -= 1
   }
 
-  causes = needed_to_block(trusted[first..=last])
-  DeadEnd { first, last, causes: causes.map(place => Place { ..place, at: first + place.at }) }
+  needed = needed_to_block(trusted[first..=last])
+  causes = needed.map(place => Place { ..place, at: first + place.at })
+  proof same_passage(columns, first, last, needed, causes)
+  DeadEnd { first, last, causes }
 }
 
 fn without_faulty_notes(columns: [Column], complaints: [Complaint]) -> List<Column> {
@@ -100,18 +111,41 @@ fn faultless_part(voicing: Voicing, at: Size, complaints: [Complaint]) -> Voicin
 // Erases each note of a blocked passage in turn, and returns those that had to be put back to keep
 // it blocked.
 fn needed_to_block(take columns: List<Column>) -> List<Place> {
+  proved require not can_be_finished(columns)
+
+  claim not can_be_finished(keeping(old columns, result))
+  claim every place in result {
+    is_written(old columns, place) and can_be_finished(erasing(keeping(old columns, result), place))
+  }
+
   var needed = List<Place>()
   for at in 0..columns.size {
-    for upper in Upper.all {
+    invariant is_sifted(columns, old columns, needed, 3 * at)
+    invariant is_blocked_by(columns, needed)
+
+    for position, upper in Upper.all {
+      invariant is_sifted(columns, old columns, needed, 3 * at + position)
+      invariant is_blocked_by(columns, needed)
+
+      prove Int(upper) == position
+      spec before = columns
+      spec place = Place { at, voice: upper.voice }
       sung = columns[at].voicing.note(upper.voice) else continue
       columns[at].voicing.set(upper, none)
+      prove columns == erasing(before, place)
       if blocked_at(columns) is none {
         columns[at].voicing.set(upper, sung)
+        prove columns == before
         needed.push(Place { at, voice: upper.voice })
+      } else {
+        prove every other in needed { can_be_finished(erasing(columns, other)) } by {
+          erasing_keeps_a_way(erasing(before, other), erasing(columns, other))
+        }
       }
     }
   }
 
+  prove columns == keeping(old columns, needed)
   needed
 }
 
@@ -218,26 +252,97 @@ fn choices(column: Column, upper: Upper) -> List<Note> {
 
 // The exercise as it would be if every upper note that has a complaint were erased.
 spec fn unblamed(columns: [Column]) -> [Column] {
-  claim result.size == columns.size
+  only_where(columns, place => not is_blamed(columns, place))
+}
 
-  range_list(0, columns.size).map(at => Column {
-    chord: columns[at].chord,
-    voicing: Voicing {
-      bass: columns[at].voicing.bass,
-      tenor: unblamed_note(columns, at, :tenor),
-      alto: unblamed_note(columns, at, :alto),
-      soprano: unblamed_note(columns, at, :soprano),
-    },
+spec fn keeping(columns: [Column], places: [Place]) -> [Column] {
+  only_where(columns, place => places.has(place))
+}
+
+spec fn erasing(columns: [Column], erased: Place) -> [Column] {
+  only_where(columns, place => place != erased)
+}
+
+// The chords and the bass always stay.
+spec fn only_where(columns: [Column], stays: fn(Place) -> Bool) -> [Column] {
+  range_list(0, columns.size).map(index => {
+    Column { chord, voicing } = columns[index]
+    at = Size(index)
+    Column {
+      chord,
+      voicing: Voicing {
+        bass: voicing.bass,
+        tenor: if stays(Place { at, voice: :tenor }) { voicing.tenor } else { none },
+        alto: if stays(Place { at, voice: :alto }) { voicing.alto } else { none },
+        soprano: if stays(Place { at, voice: :soprano }) { voicing.soprano } else { none },
+      },
+    }
   })
 }
 
-spec fn unblamed_note(columns: [Column], at: Int, singer: Voice) -> Note? {
-  column = columns.get(at) else return none
-  index = Size.of(at) else return none
-  if is_blamed(columns, Place { at: index, voice: singer }) {
-    none
-  } else {
-    column.voicing.note(singer)
+// Whether there's an upper note at this place.
+spec fn is_written(columns: [Column], place: Place) -> Bool {
+  place.voice is not :bass
+    and columns.get(place.at) is some(column)
+    and column.voicing.note(place.voice) is not none
+}
+
+// Of the first `done` upper notes in the order of typing, only the needed ones are left.
+spec fn is_sifted(columns: [Column], original: [Column], needed: [Place], done: Int) -> Bool {
+  rulebook.is_same_exercise(columns, original)
+    and (every place in needed {
+      3 * place.at + Int(place.voice) - 1 < done and is_written(original, place)
+    })
+    and every at in 0..columns.size {
+      every upper: Upper {
+        columns[at].voicing.note(upper.voice)
+          == if 3 * at + Int(upper) >= done or needed.has(Place { at, voice: upper.voice }) {
+            original[at].voicing.note(upper.voice)
+          } else {
+            none
+          }
+      }
+    }
+}
+
+// The columns are blocked, and each of these notes is needed for that.
+spec fn is_blocked_by(columns: [Column], needed: [Place]) -> Bool {
+  not can_be_finished(columns)
+    and every place in needed { can_be_finished(erasing(columns, place)) }
+}
+
+proof fn erasing_keeps_a_way(more: [Column], fewer: [Column]) {
+  require can_be_finished(more), more.size == fewer.size
+  require every at in 0..more.size {
+    more[at].chord == fewer[at].chord and has_notes_of(more[at].voicing, fewer[at].voicing)
+  }
+
+  claim can_be_finished(fewer)
+
+  prove every answer: List<Column> {
+    if finishes(answer, more) { finishes(answer, fewer) }
+  }
+}
+
+// `needed` counts chords from the start of the passage, and `causes` from that of the exercise.
+proof fn same_passage(
+  columns: [Column],
+  first: Size,
+  last: Size,
+  needed: [Place],
+  causes: [Place],
+) {
+  require first <= last < columns.size <= 1 << 48
+  require every place in needed { is_written(unblamed(columns)[first..=last], place) }
+  require causes.size == needed.size
+  require every index in 0..needed.size {
+    causes[index].voice == needed[index].voice and causes[index].at == first + needed[index].at
+  }
+
+  claim keeping(columns, causes)[first..=last] == keeping(unblamed(columns)[first..=last], needed)
+  claim every index in 0..needed.size {
+    erasing(keeping(columns, causes), causes[index])[first..=last]
+      == erasing(keeping(unblamed(columns)[first..=last], needed), needed[index])
   }
 }
 
