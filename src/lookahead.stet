@@ -1,4 +1,6 @@
 // Works out whether the notes written so far can still become a solution.
+part proofs/lookahead
+
 import ./note { Note, Octave }
 import ./rulebook { can_be_finished, finishes, has_notes_of, is_good_chord, is_good_move }
 import ./rules { Complaint }
@@ -255,6 +257,12 @@ spec fn unblamed(columns: [Column]) -> [Column] {
   only_where(columns, place => not is_blamed(columns, place))
 }
 
+spec fn is_blamed(columns: [Column], place: Place) -> Bool {
+  any complaint: Complaint {
+    rules.is_true(complaint, columns) and complaint.involves(place)
+  }
+}
+
 spec fn keeping(columns: [Column], places: [Place]) -> [Column] {
   only_where(columns, place => places.has(place))
 }
@@ -287,116 +295,10 @@ spec fn is_written(columns: [Column], place: Place) -> Bool {
     and column.voicing.note(place.voice) is not none
 }
 
-// Of the first `done` upper notes in the order of typing, only the needed ones are left.
-spec fn is_sifted(columns: [Column], original: [Column], needed: [Place], done: Int) -> Bool {
-  rulebook.is_same_exercise(columns, original)
-    and (every place in needed {
-      3 * place.at + Int(place.voice) - 1 < done and is_written(original, place)
-    })
-    and every at in 0..columns.size {
-      every upper: Upper {
-        columns[at].voicing.note(upper.voice)
-          == if 3 * at + Int(upper) >= done or needed.has(Place { at, voice: upper.voice }) {
-            original[at].voicing.note(upper.voice)
-          } else {
-            none
-          }
-      }
-    }
-}
-
-// The columns are blocked, and each of these notes is needed for that.
-spec fn is_blocked_by(columns: [Column], needed: [Place]) -> Bool {
-  not can_be_finished(columns)
-    and every place in needed { can_be_finished(erasing(columns, place)) }
-}
-
-proof fn erasing_keeps_a_way(more: [Column], fewer: [Column]) {
-  require can_be_finished(more), more.size == fewer.size
-  require every at in 0..more.size {
-    more[at].chord == fewer[at].chord and has_notes_of(more[at].voicing, fewer[at].voicing)
-  }
-
-  claim can_be_finished(fewer)
-
-  prove every answer: List<Column> {
-    if finishes(answer, more) { finishes(answer, fewer) }
-  }
-}
-
-// `needed` counts chords from the start of the passage, and `causes` from that of the exercise.
-proof fn same_passage(
-  columns: [Column],
-  first: Size,
-  last: Size,
-  needed: [Place],
-  causes: [Place],
-) {
-  require first <= last < columns.size <= 1 << 48
-  require every place in needed { is_written(unblamed(columns)[first..=last], place) }
-  require causes.size == needed.size
-  require every index in 0..needed.size {
-    causes[index].voice == needed[index].voice and causes[index].at == first + needed[index].at
-  }
-
-  claim keeping(columns, causes)[first..=last] == keeping(unblamed(columns)[first..=last], needed)
-  claim every index in 0..needed.size {
-    erasing(keeping(columns, causes), causes[index])[first..=last]
-      == erasing(keeping(unblamed(columns)[first..=last], needed), needed[index])
-  }
-}
-
-spec fn is_blamed(columns: [Column], place: Place) -> Bool {
-  any complaint: Complaint {
-    rules.is_true(complaint, columns) and complaint.involves(place)
-  }
-}
-
 spec fn is_named(complaints: [Complaint], place: Place) -> Bool {
   any complaint in complaints { complaint.involves(place) }
 }
 
 spec fn fills(voicing: Voicing, column: Column) -> Bool {
   has_notes_of(voicing, column.voicing) and is_good_chord(column.chord, voicing)
-}
-
-spec fn can_end_with(columns: [Column], last: Voicing) -> Bool {
-  any answer: List<Column> { ends_with(answer, columns, last) }
-}
-
-spec fn ends_with(answer: [Column], columns: [Column], last: Voicing) -> Bool {
-  finishes(answer, columns) and answer.size > 0 and answer[answer.size - 1].voicing == last
-}
-
-// A legal move from a voicing that was reached makes a solution one chord longer.
-proof fn reach(columns: [Column], at: Size, reached: [Voicing], to: Voicing) {
-  require at < columns.size <= 1 << 48, fills(to, columns[at])
-  require every from in reached { can_end_with(columns[..at], from) }
-  require at == 0 or any from in reached { is_good_move(from, to) }
-
-  claim can_end_with(columns[..at + 1], to)
-
-  if at == 0 {
-    extend(columns, at, [], to)
-  } else if reached.first_where(from => is_good_move(from, to)) is some(from) {
-    // Whichever answer ends with `from`, adding `to` to it gives the longer one.
-    prove every answer: List<Column> {
-      if ends_with(answer, columns[..at], from) { can_end_with(columns[..at + 1], to) }
-    } by {
-      extend(columns, at, answer, to)
-    }
-  }
-}
-
-proof fn extend(columns: [Column], at: Size, answer: [Column], to: Voicing) {
-  require at < columns.size <= 1 << 48, fills(to, columns[at]), finishes(answer, columns[..at])
-  require at == 0 or is_good_move(answer[at - 1].voicing, to)
-
-  claim can_end_with(columns[..at + 1], to)
-
-  prove ends_with(
-    answer + [Column { chord: columns[at].chord, voicing: to }],
-    columns[..at + 1],
-    to,
-  )
 }
