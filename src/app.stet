@@ -36,6 +36,13 @@ pub fn App.has_unsaved_notes(self) -> Bool {
 
 // After a letter, a small b is a flat. Any other letter starts the note again.
 pub fn App.type_char(edit self, char: Char) {
+  // A digit writes the draft at the cursor, spelled as it was typed. Nothing else changes a note.
+  claim if (old self).draft is some(spelling) and char.to_digit(10) is some(digit) {
+    has_written(self, old self, (old self).cursor, Note { spelling, octave: Octave(digit) })
+  } else {
+    @sheets == old @sheets
+  }
+
   if @draft is some(spelling) {
     if char is '#' | 'b' {
       return @alter_draft(spelling, if char == '#' { 1 } else { -1 })
@@ -74,11 +81,23 @@ fn App.write(edit self, sung: Note?) { @sheets[@page].write(@cursor.at, @cursor.
 
 // Drops the draft, or else the note at the cursor.
 pub fn App.erase(edit self) {
+  claim if old @draft is none {
+    has_written(self, old self, @cursor, none)
+  } else {
+    @sheets == old @sheets
+  }
+
   if @draft.take() is none { @write(none) }
 }
 
 // Like `erase`, but on an empty place it first steps back in the order of typing.
 pub fn App.erase_back(edit self) {
+  claim if old @draft is none {
+    has_written(self, old self, @cursor, none)
+  } else {
+    @sheets == old @sheets
+  }
+
   if @draft is none and @sheet().columns[@cursor.at].voicing.note(@cursor.upper.voice) is none {
     if @cursor.upper is not :tenor {
       @move_cursor(voices: -1)
@@ -92,6 +111,8 @@ pub fn App.erase_back(edit self) {
 
 // Drops the draft. The cursor stays where it is if the move would take it off the sheet.
 pub fn App.move_cursor(edit self, chords: Int = 0, voices: Int = 0) {
+  claim @sheets == old @sheets
+
   @draft = none
   at = @cursor.at + chords
   upper = Upper.all.get(Int(@cursor.upper) + voices) else return
@@ -100,7 +121,20 @@ pub fn App.move_cursor(edit self, chords: Int = 0, voices: Int = 0) {
 
 // The last exercise is followed by the first.
 pub fn App.turn_page(edit self, pages: Int) {
+  claim @sheets == old @sheets
+
   @page = (@page + pages).floor_mod(@sheets.size)
   @cursor = Cursor {}
   @draft = none
+}
+
+// Whether the only change to any exercise is that the open one has `sung` at this place.
+spec fn has_written(after: App, before: App, place: Cursor, sung: Note?) -> Bool {
+  after.sheets.size == before.sheets.size and every page in 0..before.sheets.size {
+    if page == before.page {
+      sheet.is_rewritten(after.sheets[page], before.sheets[page], place.at, place.upper, sung)
+    } else {
+      after.sheets[page] == before.sheets[page]
+    }
+  }
 }

@@ -17,9 +17,18 @@ pub type Sheet {
   claim @complaints == rules.complaints(@columns)
   claim @dead_end == lookahead.dead_end(@columns)
 
-pub fn Sheet.new(exercise: Exercise) -> Sheet { checked(exercise, exercise.blank()) }
+  // The chords and the bass are always the exercise's own.
+  claim rulebook.is_same_exercise(@columns, @exercise.blank())
+
+pub fn Sheet.new(exercise: Exercise) -> Sheet {
+  claim result.exercise == exercise and result.columns == exercise.blank()
+
+  checked(exercise, exercise.blank())
+}
 
 fn checked(exercise: Exercise, columns: [Column]) -> Sheet {
+  proved require rulebook.is_same_exercise(columns, exercise.blank())
+
   Sheet {
     exercise,
     columns,
@@ -32,9 +41,27 @@ fn checked(exercise: Exercise, columns: [Column]) -> Sheet {
 pub fn Sheet.write(edit self, at: Size, upper: Upper, sung: Note?) {
   require at < @columns.size
 
+  claim is_rewritten(self, old self, at, upper, sung)
+
   var columns = @columns
   columns[at].voicing.set(upper, sung)
   self = checked(@exercise, columns)
+}
+
+// Whether `after` has `sung` in this one place, and is otherwise the same work as `before`.
+pub spec fn is_rewritten(after: Sheet, before: Sheet, at: Size, upper: Upper, sung: Note?) -> Bool {
+  after.exercise == before.exercise
+    and rulebook.is_same_exercise(after.columns, before.columns)
+    and every chord in 0..before.columns.size {
+      every other: Upper {
+        after.columns[chord].voicing.note(other.voice)
+          == if chord == at and other == upper {
+            sung
+          } else {
+            before.columns[chord].voicing.note(other.voice)
+          }
+      }
+    }
 }
 
 pub fn Sheet.is_solved(self) -> Bool {

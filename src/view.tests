@@ -3,7 +3,7 @@ import system { FakeDisk }
 import extra/tui { Frame }
 import ./app { Cursor }
 import ./exercises { Exercise }
-import ./note { Note }
+import ./note { Note, Spelling }
 import ./samples
 import ./voice { Upper }
 
@@ -83,6 +83,83 @@ test "the cursor stays on the upper voices" {
 test "each exercise keeps its own notes" {
   expect notes_after("c4na3") == "A3" and notes_after("c4na3p") == "C4"
   expect screen_after("p").contains("Exercise 8 of 8")
+}
+
+type Step =
+  | write(Note)
+  | abandon(Spelling)
+  | across(Bool)
+  | along(Bool)
+  | turn(Bool)
+  | erase
+  | erase_back
+
+type Steps = List<Step> where it.size <= 30
+
+// The README's table of keys. `place` counts an exercise's upper notes in the order of typing.
+type Model { notes: Map<(Int, Int), Note> = Map(), page: Int = 0, place: Int = 0 }
+
+fn Model.apply(edit self, step: Step) {
+  places = 3 * Exercise.all[@page].chords.words().count()
+  match step {
+    :write(sung) => {
+      @notes[(@page, @place)] = sung
+      if @place + 1 < places { @place += 1 }
+    }
+    :abandon(_) => {}
+    :across(true) => if @place + 3 < places { @place += 3 }
+    :across(false) => if @place >= 3 { @place -= 3 }
+    :along(true) => if @place % 3 != 2 { @place += 1 }
+    :along(false) => if @place % 3 != 0 { @place -= 1 }
+    :turn(is_next) => (@page, @place) = ((@page + if is_next { 1 } else { 7 }) % 8, 0)
+    :erase => _ = @notes.swap_remove((@page, @place))
+    :erase_back => {
+      if @place > 0 and not @notes.has((@page, @place)) { @place -= 1 }
+      @apply(:erase)
+    }
+  }
+}
+
+fn press(edit session: ui.Session, step: Step) {
+  session.send_keys(match step {
+    :write(sung) => "{sung}".lower_ascii()
+    :abandon(spelling) => "{spelling}"
+    :across(is_right) => if is_right { right } else { left }
+    :along(is_up) => if is_up { up } else { down }
+    :turn(is_next) => if is_next { "n" } else { "p" }
+    :erase => delete
+    :erase_back => backspace
+  })
+
+  // With the draft dropped, the digit has nothing to finish.
+  if step is :abandon(_) {
+    session.send_event(:key(:escape, :plain))
+    session.send_keys("4")
+  }
+}
+
+test "any keys leave every exercise with the notes that a plain model has" (steps: Steps) {
+  var state = App.new(), session = ui.Session.new((80, 24)), model = Model {}
+  for step in steps {
+    press(edit session, step)
+    model.apply(step)
+  }
+
+  _ = render(edit session, edit state)
+  expect (state.page, 3 * state.cursor.at + Int(state.cursor.upper)) == (model.page, model.place)
+  for page, work in state.sheets {
+    expect work.exercise == Exercise.all[page]
+    for at, column in work.columns {
+      for position, sung in [column.voicing.tenor, column.voicing.alto, column.voicing.soprano] {
+        expect sung == model.notes.get((page, 3 * at + position))
+      }
+    }
+  }
+}
+
+test "a letter with Ctrl or Alt isn't a note or a command" {
+  expect notes_after(each("\x01", "\x1ba", "\x1bn") + "4 c4") == "C4"
+  expect screen_after("\x1bn").contains("Exercise 1 of 8")
 }
 
 test "every rule is shown in full on the smallest screen" {
