@@ -7,10 +7,14 @@ import screen_io { ScreenIo }
 import terminal
 import extra/term_ui as ui
 import ./app { App }
+import ./saving
 import ./view
 
 // No file is ever replaced, changed or removed.
 claim never uses files except [io.save_new]
+
+// So the claims on `saving.save` cover every file that's written.
+claim never uses io.save_new except [saving.save]
 
 // Harmony exercises over a falling bass. Finished ones are saved in the working folder.
 data Options is cli.Cli {}

@@ -1,9 +1,10 @@
 // Saves a finished exercise as text.
 import io
 import unicode
+import ./note { Note }
 import ./rulebook
 import ./sheet { Sheet }
-import ./voice { Voice }
+import ./voice { Column, Voice }
 
 pub data NotSolved {}
 
@@ -13,6 +14,15 @@ pub fn save(finished: Sheet) -> Text {
   // Only a solution is saved, and success is only reported after a file has been written.
   claim before io.save_new(_, _, _) { rulebook.is_solution(finished.columns) }
   claim if succeeds { io.save_new returned _ }
+
+  // What's written is the title, and then a table with just this sheet's notes and chords.
+  claim before io.save_new(_, contents, _) {
+    contents
+      == "{finished.exercise.title}\n\n{unicode.format_table(table_of(finished.columns), [])}".bytes
+  }
+
+  // A solution is never refused.
+  claim (fails NotSolved) == not rulebook.is_solution(finished.columns)
 
   if not finished.is_solved() { fail NotSolved {} }
 
@@ -28,16 +38,35 @@ pub fn save(finished: Sheet) -> Text {
 }
 
 fn as_text(finished: Sheet) -> Text {
+  "{finished.exercise.title}\n\n{unicode.format_table(table_of(finished.columns), [])}"
+}
+
+fn table_of(columns: [Column]) -> List<List<Text>> {
+  // Each note is in its own voice's row, above its chord's name, and spelled as it was written.
+  claim result.size == 5 and every row in result { row.size == columns.size + 1 }
+  claim result.map(row => row[0]) == ["Soprano", "Alto", "Tenor", "Bass", "Chord"]
+  claim every at, column in columns {
+    is_written_as(column.voicing.soprano, result[0][at + 1])
+      and is_written_as(column.voicing.alto, result[1][at + 1])
+      and is_written_as(column.voicing.tenor, result[2][at + 1])
+      and is_written_as(column.voicing.bass, result[3][at + 1])
+      and column.chord.name == result[4][at + 1]
+  }
+
   var rows = List<List<Text>>()
   for singer in reverse Voice.all {
-    notes = finished.columns.map(
-      column => column.voicing.note(singer) else panic("a solution has no gaps")
-    )
+    notes = columns.map(column => column.voicing.note(singer) else panic("a solution has no gaps"))
     rows.push(labeled(singer.title, notes.map(sung => "{sung}")))
   }
 
-  rows.push(labeled("Chord", finished.columns.map(column => column.chord.name)))
-  "{finished.exercise.title}\n\n{unicode.format_table(rows, [])}"
+  rows.push(labeled("Chord", columns.map(column => column.chord.name)))
+  rows
+}
+
+spec fn is_written_as(sung: Note?, cell: Str) -> Bool {
+  sung is some(Note { spelling, octave })
+    and cell.bytes
+      == spelling.letter.symbol.bytes + spelling.accidental.symbol.bytes + signed_decimal(octave)
 }
 
 fn labeled(label: Str, take cells: List<Text>) -> List<Text> {

@@ -6,7 +6,7 @@ import ./voice { Upper }
 
 with Fs, Disk, FileInfo, FileControl = FakeDisk.new()
 
-fn solved(notes: Str) -> Sheet {
+fn filled(notes: Str) -> Sheet {
   var work = Sheet.new(:four_steps_home)
   for index, word in notes.words().list() {
     work.write(index / 3, Upper.all[index % 3], samples.note_of(word))
@@ -16,9 +16,25 @@ fn solved(notes: Str) -> Sheet {
 }
 
 const answers: List<Sheet> = [
-  solved("A3 F4 C5 G3 G4 C5 G3 F4 B4 G3 E4 C5"),
-  solved("F4 A4 C5 G4 G4 C5 F4 G4 B4 E4 G4 C5"),
+  filled("A3 F4 C5 G3 G4 C5 G3 F4 B4 G3 E4 C5"),
+  filled("F4 A4 C5 G4 G4 C5 F4 G4 B4 E4 G4 C5"),
 ]
+
+// The layout is left to a library, which the claims don't look into.
+test "any notes are written in columns, two spaces apart" (notes: [Note; 12]) {
+  chords = ["F", "C", "G7", "C"]
+  bass = ["F3", "E3", "D3", "C3"]
+  var lines: List<Text> = ["Soprano", "Alto", "Tenor", "Bass", "Chord"]
+  for at in 0..4 {
+    width = lines.map(line => line.size).max() else 0
+    sung = notes[3 * at..3 * at + 3]
+    cells = ["{sung[2]}", "{sung[1]}", "{sung[0]}", "{bass[at]}", "{chords[at]}"]
+    for row, cell in cells { lines[row] = lines[row].pad_end(width + 2) + cell }
+  }
+
+  work = filled(notes.map(sung => "{sung}").join(" "))
+  expect as_text(work) == "Four steps home, in C major\n\n{lines.join("\n")}\n"
+}
 
 test "two students who save in one folder at once each get their own file" {
   names = tasks.map(answers, work => save(work))

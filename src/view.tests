@@ -213,6 +213,15 @@ test "every exercise can be solved from the keyboard, and is saved as it was typ
   expect lines[5][1..].join(" ") == exercise.bass and lines[6][1..].join(" ") == exercise.chords
 }
 
+test "a save holds the open exercise as it is then, and leaves the earlier saves alone" {
+  andalusian = "c4c4e4 b3d4g4 c4f4a4 e4g#4b4"
+  _ = after_typing("{first_answer}s {down}{down}{left}{left}c4 s nnn{andalusian}s")
+  expect Fs.files.size == 3
+  expect Fs.files["four-steps-home.txt"].contains("Tenor    F4  G4  F4  E4\n")
+  expect Fs.files["four-steps-home-2.txt"].contains("Tenor    F4  C4  F4  E4\n")
+  expect Fs.files["andalusian-cadence.txt"].contains("Alto     C4  D4  F4  G#4\n")
+}
+
 test "a solved exercise says what to do next" {
   expect screen_after(first_answer).contains("Press s to save it.")
   expect screen_after("{first_answer}s").contains("Press n for the next exercise.")
