@@ -3,7 +3,8 @@ import system { FakeDisk }
 import extra/tui { Frame }
 import ./app { Cursor }
 import ./exercises { Exercise }
-import ./note { Note, Spelling }
+import ./note { Accidental, Letter, Note, Octave, Spelling }
+import ./rules
 import ./samples
 import ./voice { Upper }
 
@@ -162,10 +163,94 @@ test "a letter with Ctrl or Alt isn't a note or a command" {
   expect screen_after("\x1bn").contains("Exercise 1 of 8")
 }
 
-test "every rule is shown in full on the smallest screen" {
+fn shown_rules() -> Text {
   panel = screen_after("p").lines().filter_map(line => line.split_text("│").get(1)).join(" ")
-  shown = panel.words().list().join(" ")
+  panel.words().list().join(" ")
+}
+
+test "every rule is shown in full on the smallest screen" {
+  shown = shown_rules()
   for rule in Rule.all { expect shown.contains("{rule.number()} {rule.statement()}") }
+}
+
+// Returns the screen with these notes in the first exercise.
+fn screen_with(notes: Str) -> Frame {
+  var state = App.new(), session = ui.Session.new((80, 40))
+  for at, column in samples.written(state.sheet().columns, notes) {
+    for upper in Upper.all {
+      if column.voicing.note(upper.voice) is some(sung) { state.sheets[0].write(at, upper, sung) }
+    }
+  }
+
+  render(edit session, edit state)
+}
+
+// Returns the numbers that the screen has beside its complaints.
+fn rules_cited(notes: Str) -> Text {
+  screen = screen_with(notes).text()
+  screen.lines().filter_map(line => line.strip_prefix("[")?.cut(']').0).join(" ")
+}
+
+// Each rule's number, notes that break it alone, and notes that only just keep it. The chords are
+// F C G7 C, over F3 E3 D3 C3.
+const examples: List<(Int, List<Text>, List<Text>)> = [
+  (1, ["D4", "B#3"], ["C4"]),
+  (2, ["A3 F4 A4"], ["A3 A4 C5"]),
+  (3, ["A4"], ["- | G4"]),
+  (4, ["C4 A3", "C3"], ["C4 C4", "F3"]),
+  // Fifths, twelfths, octaves and unisons, and then fourths and a fifth that's reached obliquely.
+  (
+    5,
+    ["- | C4 G4 | G3 D4", "- | C4 - G5 | G3 - D5", "F4 | E4", "F3 | E3"],
+    ["C4 F4 | G3 C4", "- | - | G3 | G3"],
+  ),
+  (6, ["C4 | G4", "- | - | F3 | C4"], ["F4 | C4"]),
+]
+
+// The words are written out here beside what they allow and forbid, so neither can change alone.
+test "each rule forbids what its words say, and its complaints cite its number" {
+  expect shown_rules()
+    == [
+      "1 Use only the chord's notes, spelled its way.",
+      "2 Use all of its notes. The bass counts.",
+      "3 Ranges: Soprano C4–G5, Alto G3–D5, Tenor C3–G4.",
+      "4 Voices may meet, but may not cross.",
+      "5 No two voices move the same way in perfect fifths or octaves.",
+      "Unisons and compound intervals count too.",
+      "6 S, A and T move at most 5 semitones (a fourth).",
+    ].join(" ")
+
+  for (number, forbidden, allowed) in examples {
+    for notes in forbidden { expect rules_cited(notes) == "{number}" }
+    for notes in allowed { expect rules_cited(notes) == "" }
+  }
+}
+
+// Returns the word that follows this one in the rules on the screen.
+fn shown_after(word: Str) -> Text {
+  rest = shown_rules().cut_text("{word} ").1 else panic("the rules don't say {word}")
+  rest.cut(' ').0.trim_chars(ascii_set(",."))
+}
+
+const every_note: List<Note> = Letter.all.flat_map(letter => Accidental.all.flat_map(accidental => {
+  List.filled_by(10, octave => Note {
+    spelling: Spelling { letter, accidental },
+    octave: Octave(octave),
+  })
+}))
+
+test "the ranges and the leap on the screen are those that are enforced, for every note" {
+  upper = each(Upper.all)
+  ends = shown_after(upper.voice.title).split_text("–").map(end => samples.note_of(end).pitch())
+  widest = shown_after("at most").to_int() else panic("the leap isn't a number")
+  var columns = samples.music("C C", "C3 C3", "E4 E4 E4")
+  for sung in every_note {
+    columns[1].voicing.set(upper, sung)
+    faults = rules.complaints(columns).map(complaint => complaint.fault)
+    expect faults.has(:out_of_range(upper)) == not ends[0] <= sung.pitch() <= ends[1]
+    expect faults.has(:leap(upper))
+      == ((sung.pitch() - samples.note_of("E4").pitch()).abs() > widest)
+  }
 }
 
 test "complaints, warnings and success appear as the notes are typed" {
