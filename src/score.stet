@@ -2,7 +2,7 @@
 import extra/tui { Color, Frame, Style }
 import ./app { App }
 import ./plot { Plot, Point, dots_across, dots_down }
-import ./rules { Complaint }
+import ./rules { Complaint, Fault }
 import ./sheet { Sheet }
 import ./voice { Place, Upper, Voice }
 import ./wording { Rule }
@@ -42,14 +42,21 @@ fn Graph.draw(self, edit frame: Frame) {
     }
   }
 
-  // A fault in a move has only its lines to show it, so it's drawn over a fault in a note.
-  for complaint in @sheet.complaints.sorted_by(complaint => complaint.fault.is_in_move()) {
+  for complaint in @sheet.complaints.sorted_by(complaint => layer(complaint.fault)) {
     style = Style { color: rule_color(wording.rule_of(complaint.fault)), bold: true }
     for (from, to) in @faulty_lines(complaint) { @join(edit lines, from, to, style) }
   }
 
   lines.draw(edit frame)
   @draw_heads(edit frame)
+}
+
+// A higher layer is drawn over a lower one. A fault in a move has only its lines to show it, and a
+// leap still shows by its slope when it's part of a parallel.
+table layer(fault: Fault) -> Int {
+  :parallel(_, _) => 2
+  :leap(_)        => 1
+  :wrong_note(_) or :missing(_) or :out_of_range(_) or :crossed(_) => 0
 }
 
 fn Graph.draw_axis(self, edit frame: Frame) {

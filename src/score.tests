@@ -40,6 +40,55 @@ test "crossed voices are joined by a line in their chord" {
   expect lines_at(frame, 0, :yellow) > 0 and lines_at(frame, 10, :yellow) == 0
 }
 
+const blue = Color.numbered(12)
+
+test "a leap colors that voice's line, in that move only" {
+  expect lines_leaving("a3f4c5 c4g4g5 b3f4g5", blue) == [1, 0, 0]
+}
+
+test "parallels keep their color when the voices also leap" {
+  expect lines_leaving("f3f4a4 c4c5c5", :magenta) == [2, 0, 0]
+}
+
+test "a note that's out of range colors the lines on both sides of it" {
+  expect lines_leaving("a3c5f5 c4e5g5 g3b4f5", :red) == [1, 1, 0]
+}
+
+test "a missing note is a line through the upper voices of its chord" {
+  frame = drawn("a3f4a4 c4g4g4")
+
+  // The alto's initial cuts the line in two.
+  expect [0, 1, 10].map(column => lines_at(frame, column, :red)) == [2, 0, 0]
+}
+
+// Returns the initials and then the table's notes that have this color, from the top down.
+fn marked(keys: Str, color: Color) -> Text {
+  runs = drawn(keys).runs().flat_map(row => row.filter(run => run.style.color == color))
+  chars = runs.map(run => run.text).join(" ").char_list().filter(char => char is not '⠁'..='⣿')
+  chars.map(char => "{char}").join("").words().list().join(" ")
+}
+
+test "just the notes that are to blame are marked, in the color of their rule" {
+  cases: List<(Text, Color, Text)> = [
+    ("c4g4", :red, "A G4!"),
+    ("a3f4a4", :red, "S A T A4! F4! A3!"),
+    ("a3c5f5 c4e5", :red, "A E5!"),
+    ("c4a4f4", :yellow, "A S F4! A4!"),
+    ("c4f4a4 c4e4", :magenta, "A A B B F4! E4! F3! E3!"),
+    ("a3f4c5 c4g4g5", blue, "S S C5! G5!"),
+    ("f3f4", :cyan, "A T F4? F3?"),
+  ]
+  for (keys, color, notes) in cases {
+    for other in [:red, :yellow, :magenta, blue, :cyan, :green] {
+      expect marked(keys, other) == if other == color { notes } else { "" }
+    }
+  }
+}
+
+test "a dead end and a complaint are marked side by side" {
+  expect marked("f3f4f#4", :cyan) == "A T F4? F3?" and marked("f3f4f#4", :red) == "S F#4!"
+}
+
 test "all four lines turn green when the exercise is solved" {
   expect lines_leaving("a3f4c5 g3g4c5 g3f4b4 g3e4", :green) == [0, 0, 0]
   expect lines_leaving("a3f4c5 g3g4c5 g3f4b4 g3e4c5", :green) == [4, 4, 4]

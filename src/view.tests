@@ -1,6 +1,6 @@
 // A Session runs the view with no terminal.
 import system { FakeDisk }
-import extra/tui { Frame }
+import extra/tui { Color, Frame }
 import ./app { Cursor }
 import ./exercises { Exercise }
 import ./note { Accidental, Letter, Note, Octave, Spelling }
@@ -224,6 +224,22 @@ test "each rule forbids what its words say, and its complaints cite its number" 
     for notes in forbidden { expect rules_cited(notes) == "{number}" }
     for notes in allowed { expect rules_cited(notes) == "" }
   }
+}
+
+fn color_of(frame: Frame, start: Str, is_reversed: Bool) -> Color? {
+  runs = frame.runs().flat_map(row => row.filter(run => run.style.reverse == is_reversed))
+  runs.first_where(run => run.text.starts_with(start))?.style.color
+}
+
+test "a rule's number and its complaints have the color that the README gives" {
+  colors: List<Color> = [:red, :red, :red, :yellow, :magenta, :numbered(12)]
+  for (number, forbidden, _) in examples {
+    frame = screen_with(forbidden[0])
+    expect color_of(frame, "{number}", is_reversed: true) == colors[number - 1]
+    expect color_of(frame, "[{number}]", is_reversed: false) == colors[number - 1]
+  }
+
+  expect color_of(screen_with("F3 F4"), "Dead end", is_reversed: false) == :cyan
 }
 
 // Returns the word that follows this one in the rules on the screen.
