@@ -1,5 +1,7 @@
 import ./exercises { Exercise }
+import ./note { Spelling }
 import ./samples { music }
+import ./voice { Place }
 
 fn said(chords: Str, bass: Str, notes: Str) -> Text {
   columns = music(chords, bass, notes)
@@ -43,4 +45,75 @@ test "a warning names the notes to blame and the chords that they block" {
     == "Dead end: no legal way to finish chord 1 with Tenor F3, Alto F4 in chord 1."
   expect warning(:whole_scale, "- | - - D4 | - | - - F#5")
     == "Dead end: no legal way to finish chords 2–4 with Soprano D4 in chord 2 and Soprano F#5 in chord 4."
+}
+
+// Notes near the voices' ranges, so that most of the complaints aren't about those.
+type NearOctave = Int where 3 <= it <= 5
+type Change { at: u8, upper: Upper, tone: u8, octave: NearOctave, stray: Spelling? }
+type Changes = List<Change> where it.size <= 12
+
+// Starts from a solution or from nothing. Each change writes a tone of the chord, or a stray note.
+fn changed(exercise: Exercise, is_begun: Bool, changes: Changes) -> List<Column> {
+  var columns =
+    samples.written(exercise.blank(), if is_begun { samples.answer(exercise) } else { "" })
+  for change in changes {
+    edit column = columns[change.at % columns.size]
+    tone = column.chord.tones[change.tone % column.chord.tones.size]
+    spelling = if change.tone % 4 == 3 { change.stray else tone } else { tone }
+    column.voicing.set(change.upper, Note { spelling, octave: change.octave })
+  }
+
+  columns
+}
+
+// Reads "chord 2" or "chords 2–3" back as indexes.
+fn chords_in(words: Str) -> List<Int> {
+  numbers = words.trim_prefix("chords ").trim_prefix("chord ").split_text("–")
+  numbers.map(number => (number.to_int() else panic("{words} names no chord")) - 1)
+}
+
+test "every complaint's words name just the places that it involves, and their notes" (
+  exercise: Exercise,
+  is_begun: Bool,
+  changes: Changes,
+) {
+  columns = changed(exercise, is_begun, changes)
+  for complaint in rules.complaints(columns) {
+    text = complaint_text(complaint, columns)
+    (heading, some(detail)) = text.cut(':') else panic("{text} has no colon")
+    chords = chords_in(heading.cut_text(" in ").1 else "")
+    for at in 0..columns.size {
+      for singer in Voice.all {
+        is_named = chords.has(at) and detail.contains(singer.title)
+        expect is_named == complaint.involves(Place { at, voice: singer })
+        if is_named and complaint.fault is not :missing(_) {
+          notes = chords.map(chord => "{written(columns[chord].voicing, singer)}")
+          expect detail.contains("{singer.title} {notes.join("→")}")
+        }
+      }
+    }
+  }
+}
+
+test "every warning's words name just its chords and its causes" (
+  exercise: Exercise,
+  changes: Changes,
+) {
+  columns = changed(exercise, is_begun: false, changes)
+  found = lookahead.dead_end(columns) else return
+  text = dead_end_text(found, columns).trim_prefix("Dead end: no legal way to finish ")
+  (passage, some(blamed)) =
+    text.trim_suffix(".").cut_text(" with ") else panic("{text} blames nothing")
+  chords = chords_in(passage)
+  expect (chords[0], chords[chords.size - 1]) == (found.first, found.last)
+
+  var named = List<(Int, Text)>()
+  for group in blamed.split_text(" and ") {
+    (notes, some(chord)) = group.cut_text(" in ") else panic("{group} names no chord")
+    for sung in notes.split_text(", ") { named.push((chords_in(chord)[0], sung)) }
+  }
+
+  expect named == found.causes.map(cause => {
+    (Int(cause.at), "{cause.voice.title} {written(columns[cause.at].voicing, cause.voice)}")
+  })
 }
