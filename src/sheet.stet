@@ -17,6 +17,9 @@ pub type Sheet {
   claim @complaints == rules.complaints(@columns)
   claim @dead_end == lookahead.dead_end(@columns)
 
+  // There's a complaint or a warning just when there's no way to finish.
+  claim (@complaints.is_empty() and @dead_end is none) == rulebook.can_be_finished(@columns)
+
   // The chords and the bass are always the exercise's own.
   claim rulebook.is_same_exercise(@columns, @exercise.blank())
 
@@ -29,12 +32,16 @@ pub fn Sheet.new(exercise: Exercise) -> Sheet {
 fn checked(exercise: Exercise, columns: [Column]) -> Sheet {
   proved require rulebook.is_same_exercise(columns, exercise.blank())
 
-  Sheet {
-    exercise,
-    columns,
-    complaints: rules.complaints(columns),
-    dead_end: lookahead.dead_end(columns),
+  claim result.exercise == exercise and result.columns == columns
+
+  complaints = rules.complaints(columns)
+  prove every answer: List<Column> {
+    if rulebook.finishes(answer, columns) { complaints.is_empty() }
+  } by {
+    if complaints.first() is some(first) { rules.no_complaint_is_early(first, columns, answer) }
   }
+
+  Sheet { exercise, columns, complaints, dead_end: lookahead.dead_end(columns) }
 }
 
 // Writes a note, or erases it if it's none.

@@ -3,6 +3,8 @@ import io
 import extra/term_ui as ui
 import extra/tui { Event, Style }
 import ./app { App, typing_help }
+import ./rulebook
+import ./rules { Complaint }
 import ./saving
 import ./score
 import ./sheet { Sheet }
@@ -138,6 +140,15 @@ fn findings(state: App) {
 }
 
 fn finding_lines(state: App) -> List<Line> {
+  // The warning and every complaint have a line.
+  claim if state.sheet().dead_end is some(dead_end) {
+    result.any(line => line.text == wording.dead_end_text(dead_end, state.sheet().columns))
+  }
+
+  claim every complaint in state.sheet().complaints {
+    result.any(line => line.text == cited(complaint, state.sheet()))
+  }
+
   current = state.sheet()
   var lines = List<Line>()
   if not state.notice.is_empty() {
@@ -154,8 +165,14 @@ fn finding_lines(state: App) -> List<Line> {
     complaint => (complaint.at - state.cursor.at).abs()
   ) {
     rule = wording.rule_of(complaint.fault)
-    text = "[{rule.number()}] {wording.complaint_text(complaint, current.columns)}"
-    lines.push(Line { text, style: Style { color: score.rule_color(rule) } })
+    lines.push(Line {
+      text: cited(complaint, current),
+      style: Style { color: score.rule_color(rule) },
+    })
+  }
+
+  prove if rulebook.is_solution(current.columns) {
+    rulebook.finishes(current.columns, current.columns)
   }
 
   if lines.is_empty() or current.is_solved() {
@@ -165,7 +182,15 @@ fn finding_lines(state: App) -> List<Line> {
   lines
 }
 
+fn cited(complaint: Complaint, current: Sheet) -> Text {
+  number = wording.rule_of(complaint.fault).number()
+  "[{number}] {wording.complaint_text(complaint, current.columns)}"
+}
+
 fn all_clear(current: Sheet, is_saved: Bool) -> Line {
+  // The student is only told that all is well while there's a way to finish.
+  proved require rulebook.can_be_finished(current.columns)
+
   if current.is_solved() {
     next = if is_saved { "n for the next exercise" } else { "s to save it" }
     Line { text: "Solved! Press {next}.", style: Style { color: :green, bold: true } }
