@@ -190,7 +190,6 @@ fn blocked_at(columns: [Column]) -> Size? {
       if finishes(answer, columns) { finishes(answer[..at + 1], columns[..at + 1]) }
     }
 
-    prove finishes([], columns[..0])
     if next.is_empty() { return at }
     reached = next
   }

@@ -171,10 +171,6 @@ fn finding_lines(state: App) -> List<Line> {
     })
   }
 
-  prove if rulebook.is_solution(current.columns) {
-    rulebook.finishes(current.columns, current.columns)
-  }
-
   if lines.is_empty() or current.is_solved() {
     lines.push(all_clear(current, state.is_saved(current)))
   }

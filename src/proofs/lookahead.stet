@@ -24,6 +24,7 @@ proof fn reach(columns: [Column], at: Size, reached: [Voicing], to: Voicing) {
     prove every answer: List<Column> {
       if ends_with(answer, columns[..at], from) { can_end_with(columns[..at + 1], to) }
     } by {
+      // This builds the longer answer.
       extend(columns, at, answer, to)
     }
   }
@@ -73,10 +74,6 @@ proof fn erasing_keeps_a_way(more: [Column], fewer: [Column]) {
   }
 
   claim can_be_finished(fewer)
-
-  prove every answer: List<Column> {
-    if finishes(answer, more) { finishes(answer, fewer) }
-  }
 }
 
 // `needed` counts chords from the start of the passage, and `causes` from that of the exercise.
