@@ -49,24 +49,58 @@ They're always on the screen.
 6. An upper voice moves at most five semitones, a perfect fourth (blue).
 
 ## What's proved, and what's tested
-src/rulebook.stet states the rules apart from the code that checks them. These are proved against
-it, for any chords, bass and notes:
+src/rulebook.stet states the rules apart from the code that checks them. What follows is proved
+against it, for any notes, and for calls that return. It isn't proved that the program never panics
+or always answers. Indexes and arithmetic are checked at run time.
 
+**Exercises and notes**
+- Every exercise has a solution. The build runs the look-ahead on each, and stops if one has none.
+- A note's pitch and a chord's tones agree with the circle of fifths, and the tones are those of
+  the chord's name.
+
+Only tested: that notes are read and shown by their right names (all 350), that no chord's name is
+refused wrongly (all 140), and that each exercise has the chords and the falling bass of its row in
+src/exercises.stet.
+
+**Complaints**
 - Any solution passes, and nothing else does.
 - Every complaint is true of the voices and chords that it records, and none is left out, except
   that a missing note is only reported once its chord is full and has no wrong note.
-- There's never a dead-end warning while the exercise can still be finished. If there's no warning
-  and no complaint, it can be.
-- The stored complaints and warning are always those of the current notes.
-- An exercise is only saved when it's solved. The compiler also checks that the program's only use
-  of files is to create a new one.
+- A complaint involves just the upper notes that cause it. Erasing any of them ends it, and
+  changing the others doesn't.
 
-These are only tested:
+Only tested: that the rules' words on the screen say what the rulebook does, and that a complaint's
+sentence has the right rule's number, voices, chords and notes.
 
-- Each of the eight exercises has a solution. One is typed in and saved for each.
-- Reading notes and chord names, spelling chords, and working out a note's pitch, which the
-  rulebook shares with the checker.
-- Which notes and chords a dead-end warning blames.
-- The wording of rules and complaints, the colors, the keys, and the text of a saved file.
+**Dead ends**
+- There's a complaint or a warning exactly when there's no way to finish.
+- There's a warning exactly when there would be no way to finish even with every note that has a
+  complaint erased.
+- With those erased, a warning's chords are blocked, no passage that ends earlier is, and nor is a
+  shorter one that ends at the same chord.
+- The notes that it blames are written in those chords and have no complaint. They block the chords
+  by themselves, and wouldn't if any one of them were erased.
+- The stored complaints and warning are always those of the current notes, and each gets a line in
+  the list under the picture. The list only says that all is well when there's a way to finish.
 
-Indexes and arithmetic are checked at run time. It isn't proved that the program never panics.
+Only tested: the warning's sentence, drawing and scrolling that list, and the lines, marks and
+colors of each rule and of a dead end.
+
+**Writing**
+- Finishing a note puts it at the cursor, and erasing one empties a single place. Neither changes
+  any other note, in that exercise or another. Moving the cursor and turning the page change none.
+- An exercise always keeps its own chords and bass.
+
+Only tested, partly against a plain model: what each key does, how letters and signs make up a
+note, where the cursor goes, and when `q` asks first.
+
+**Saving**
+- An exercise is only saved when it's solved, and a solved one is never refused as unsolved.
+  Success is only reported once a file has been written.
+- The file holds the title, and then a table whose cells are just that exercise's notes and chords,
+  each in its own row and column and spelled as it was written.
+- The compiler checks that this is the program's only use of files, and that it only creates new
+  ones.
+
+Only tested: laying the cells out as text, which a library does, that `s` saves the open exercise,
+the file's name, and saving on a failing disk or by two students at once.
