@@ -96,11 +96,11 @@ note, where the cursor goes, and when `q` asks first.
 
 **Saving**
 - An exercise is only saved when it's solved, and a solved one is never refused as unsolved.
-  Success is only reported once a file has been written.
+  A save only succeeds once a file has been written.
 - The file holds the title, and then a table whose cells are just that exercise's notes and chords,
   each in its own row and column and spelled as it was written.
 - The compiler checks that this is the program's only use of files, and that it only creates new
   ones.
 
 Only tested: laying the cells out as text, which a library does, that `s` saves the open exercise,
-the file's name, and saving on a failing disk or by two students at once.
+the file's name, the notice on the screen, and saving on a failing disk or by two students at once.
