@@ -1,6 +1,6 @@
 // The first exercise is drawn with its chords ten columns apart.
-fn drawn(keys: Str) -> Frame {
-  var state = App.new(), frame = Frame.new((label_width + 40, 40))
+fn drawn(keys: Str, rows: Int = 40) -> Frame {
+  var state = App.new(), frame = Frame.new((label_width + 40, rows))
   for char in keys.chars { state.type_char(char) }
   draw(edit frame, state)
   frame
@@ -38,6 +38,25 @@ test "parallels color the two voices' lines, in that move only" {
 test "crossed voices are joined by a line in their chord" {
   frame = drawn("c4a4f4 c4g4g4")
   expect lines_at(frame, 0, :yellow) > 0 and lines_at(frame, 10, :yellow) == 0
+}
+
+// The picture and the table get this much of a terminal that's 80 by 24.
+const least_rows = 18
+
+fn has_line(frame: Frame, color: Color, first: Int, last: Int) -> Bool {
+  for column in first..=last {
+    if lines_at(frame, column, color) > 0 { return true }
+  }
+
+  false
+}
+
+test "voices that cross by a step have a line on the smallest screen" {
+  expect has_line(drawn("a3f4c5 g3g4c5 b3g4f4", least_rows), :yellow, 18, 22)
+}
+
+test "a wrong note has a line before its neighbors are written" {
+  expect has_line(drawn("c4g4c5"), :red, -2, 2)
 }
 
 const blue = Color.numbered(12)
