@@ -1,7 +1,8 @@
 // Music for the tests, written as text.
+import ./app { App }
 import ./chord { Chord }
 import ./exercises { Exercise }
-import ./note { Note }
+import ./note { Note, Spelling }
 import ./voice { Column, Upper, Voicing }
 
 pub fn note_of(text: Str) -> Note { Note.parse(text) else panic("{text} isn't a note") }
@@ -27,6 +28,38 @@ pub fn music(chords: Str, bass: Str, notes: Str) -> List<Column> {
   }
 
   written(columns, notes)
+}
+
+// Notes near the voices' ranges, so that most of the complaints aren't about those.
+pub type NearOctave = Int where 3 <= it <= 5
+pub type Change { at: u8, upper: Upper, tone: u8, octave: NearOctave, stray: Spelling? }
+pub type Changes = List<Change> where it.size <= 12
+
+// Starts from a solution or from nothing. Each change writes a tone of the chord, or a stray note.
+pub fn changed(exercise: Exercise, is_begun: Bool, changes: Changes) -> List<Column> {
+  var columns = written(exercise.blank(), if is_begun { answer(exercise) } else { "" })
+  for change in changes {
+    edit column = columns[change.at % columns.size]
+    tone = column.chord.tones[change.tone % column.chord.tones.size]
+    spelling = if change.tone % 4 == 3 { change.stray else tone } else { tone }
+    column.voicing.set(change.upper, Note { spelling, octave: change.octave })
+  }
+
+  columns
+}
+
+// Returns the program with this exercise open, and with the upper notes of `columns` written in it.
+pub fn opened(exercise: Exercise, columns: [Column]) -> App {
+  var state = App.new()
+  state.turn_page(Int(exercise))
+  for at, column in columns {
+    for upper in Upper.all {
+      sung = column.voicing.note(upper.voice) else continue
+      state.sheets[state.page].write(at, upper, sung)
+    }
+  }
+
+  state
 }
 
 pub table answer(exercise: Exercise) -> Str {

@@ -1,3 +1,6 @@
+import ./exercises { Exercise }
+import ./samples { Changes }
+
 // The first exercise is drawn with its chords ten columns apart.
 fn drawn(keys: Str, rows: Int = 40) -> Frame {
   var state = App.new(), frame = Frame.new((label_width + 40, rows))
@@ -41,6 +44,7 @@ test "crossed voices are joined by a line in their chord" {
 }
 
 // The picture and the table get this much of a terminal that's 80 by 24.
+const least_columns = 52
 const least_rows = 18
 
 fn has_line(frame: Frame, color: Color, first: Int, last: Int) -> Bool {
@@ -78,6 +82,45 @@ test "a missing note is a line through the upper voices of its chord" {
 
   // The alto's initial cuts the line in two.
   expect [0, 1, 10].map(column => lines_at(frame, column, :red)) == [2, 0, 0]
+}
+
+// The most initials that one row has in these columns.
+fn most_initials(frame: Frame, first: Int, last: Int) -> Int {
+  counts = frame.text().lines().first_items(frame.rows - table_rows).map(line => {
+    chars = line.pad_end(frame.columns).char_list()
+    chars[label_width + first..=label_width + last].count(char => char is 'S' | 'A' | 'T' | 'B')
+  })
+
+  counts.max() else panic("the picture has no rows")
+}
+
+test "every complaint has a line of its color beside its notes" (
+  exercise: Exercise,
+  is_begun: Bool,
+  changes: Changes,
+) {
+  state = samples.opened(exercise, samples.changed(exercise, is_begun, changes))
+  for size in [(least_columns, least_rows), (72, 23)] {
+    var frame = Frame.new(size)
+    draw(edit frame, state)
+    spacing = (frame.columns - label_width) / state.sheet().columns.size
+    for Complaint { at, fault } in state.sheet().complaints {
+      (before, here) = ((at - 1) * spacing, at * spacing)
+      (first, last) = if fault.is_in_move() { (before + 1, here - 1) } else { (here - 2, here) }
+
+      // A character has one color, so a gap needs three of them to show red, yellow and magenta.
+      is_crowded = at > 0 and spacing - most_initials(frame, before, here - 1) < 3
+      colors: List<Color> = if is_crowded {
+        Rule.all.map(rule_color)
+      } else if fault is :leap(_) {
+        [blue, :magenta]
+      } else {
+        [rule_color(wording.rule_of(fault))]
+      }
+
+      expect colors.any(color => has_line(frame, color, first, last))
+    }
+  }
 }
 
 // Returns the initials and then the table's notes that have this color, from the top down.

@@ -175,13 +175,8 @@ test "every rule is shown in full on the smallest screen" {
 
 // Returns the screen with these notes in the first exercise.
 fn screen_with(notes: Str) -> Frame {
-  var state = App.new(), session = ui.Session.new((80, 40))
-  for at, column in samples.written(state.sheet().columns, notes) {
-    for upper in Upper.all {
-      if column.voicing.note(upper.voice) is some(sung) { state.sheets[0].write(at, upper, sung) }
-    }
-  }
-
+  columns = samples.written(Exercise.four_steps_home.blank(), notes)
+  var state = samples.opened(:four_steps_home, columns), session = ui.Session.new((80, 40))
   render(edit session, edit state)
 }
 

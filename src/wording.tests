@@ -1,6 +1,5 @@
 import ./exercises { Exercise }
-import ./note { Spelling }
-import ./samples { music }
+import ./samples { Changes, changed, music }
 import ./voice { Place }
 
 fn said(chords: Str, bass: Str, notes: Str) -> Text {
@@ -45,25 +44,6 @@ test "a warning names the notes to blame and the chords that they block" {
     == "Dead end: no legal way to finish chord 1 with Tenor F3, Alto F4 in chord 1."
   expect warning(:whole_scale, "- | - - D4 | - | - - F#5")
     == "Dead end: no legal way to finish chords 2–4 with Soprano D4 in chord 2 and Soprano F#5 in chord 4."
-}
-
-// Notes near the voices' ranges, so that most of the complaints aren't about those.
-type NearOctave = Int where 3 <= it <= 5
-type Change { at: u8, upper: Upper, tone: u8, octave: NearOctave, stray: Spelling? }
-type Changes = List<Change> where it.size <= 12
-
-// Starts from a solution or from nothing. Each change writes a tone of the chord, or a stray note.
-fn changed(exercise: Exercise, is_begun: Bool, changes: Changes) -> List<Column> {
-  var columns =
-    samples.written(exercise.blank(), if is_begun { samples.answer(exercise) } else { "" })
-  for change in changes {
-    edit column = columns[change.at % columns.size]
-    tone = column.chord.tones[change.tone % column.chord.tones.size]
-    spelling = if change.tone % 4 == 3 { change.stray else tone } else { tone }
-    column.voicing.set(change.upper, Note { spelling, octave: change.octave })
-  }
-
-  columns
 }
 
 // Reads "chord 2" or "chords 2–3" back as indexes.
