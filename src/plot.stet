@@ -19,6 +19,8 @@ pub fn Plot.new() -> Plot { Plot { cells: Map() } }
 // Returns the column and the row of the character that holds this dot.
 pub fn Point.cell(self) -> (Int, Int) { (@x.floor_div(dots_across), @y.floor_div(dots_down)) }
 
+pub fn Point.left_by(self, columns: Int) -> Point { Point { x: @x - columns * dots_across, y: @y } }
+
 // A character has only one style, so where lines share one, the later line's style wins.
 pub fn Plot.line(edit self, from: Point, to: Point, style: Style) {
   steps = max(1, max((to.x - from.x).abs(), (to.y - from.y).abs()))

@@ -43,12 +43,19 @@ fn Graph.draw(self, edit frame: Frame) {
   }
 
   for complaint in @sheet.complaints.sorted_by(complaint => layer(complaint.fault)) {
-    style = Style { color: rule_color(wording.rule_of(complaint.fault)), bold: true }
+    style = line_style(complaint.fault)
     for (from, to) in @faulty_lines(complaint) { @join(edit lines, from, to, style) }
   }
 
+  // The shortest go on top, so that the longer ones still show beside them.
+  @add_dashes(edit lines)
+  @add_brackets(edit lines)
   lines.draw(edit frame)
   @draw_heads(edit frame)
+}
+
+fn line_style(fault: Fault) -> Style {
+  Style { color: rule_color(wording.rule_of(fault)), bold: true }
 }
 
 // A higher layer is drawn over a lower one. A fault in a move has only its lines to show it, and a
@@ -84,13 +91,10 @@ fn Graph.draw_heads(self, edit frame: Frame) {
   }
 }
 
-// A crossing is a line between the two voices, and a wrong note colors the lines on both sides.
+// A wrong note colors the lines on both sides of it. A crossing has only its bracket.
 fn Graph.faulty_lines(self, complaint: Complaint) -> List<(Place, Place)> {
   Complaint { at, fault } = complaint
-  if fault is :crossed(pair) {
-    return [(Place { at, voice: pair.low }, Place { at, voice: pair.high })]
-  }
-
+  if fault is :crossed(_) { return [] }
   if fault is :missing(_) {
     return [(Place { at, voice: :tenor }, Place { at, voice: :soprano })]
   }
@@ -105,6 +109,32 @@ fn Graph.faulty_lines(self, complaint: Complaint) -> List<(Place, Place)> {
   }
 
   lines
+}
+
+// Two characters lead into each note that's at fault in its own chord, since it may have no
+// neighbors to be joined to.
+fn Graph.add_dashes(self, edit lines: Plot) {
+  for Complaint { at, fault } in @sheet.complaints {
+    if fault.is_in_move() or fault is :crossed(_) { continue }
+    for singer in fault.voices() {
+      head = @blamed_point(at, singer)
+      lines.line(head.left_by(2), head, line_style(fault))
+    }
+  }
+}
+
+// Crossed voices are joined on their left, since their initials could cover a line between them.
+fn Graph.add_brackets(self, edit lines: Plot) {
+  for Complaint { at, fault } in @sheet.complaints {
+    :crossed(pair) = fault else continue
+    (one, other) = (@blamed_point(at, pair.low), @blamed_point(at, pair.high))
+    lines.line(one.left_by(1), other.left_by(1), line_style(fault))
+    for head in [one, other] { lines.line(head.left_by(1), head, line_style(fault)) }
+  }
+}
+
+fn Graph.blamed_point(self, at: Size, singer: Voice) -> Point {
+  @point(Place { at, voice: singer }) else panic("only a note that's written can be blamed")
 }
 
 fn Graph.join(self, edit lines: Plot, from: Place, to: Place, style: Style) {

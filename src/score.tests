@@ -40,7 +40,7 @@ test "parallels color the two voices' lines, in that move only" {
 
 test "crossed voices are joined by a line in their chord" {
   frame = drawn("c4a4f4 c4g4g4")
-  expect lines_at(frame, 0, :yellow) > 0 and lines_at(frame, 10, :yellow) == 0
+  expect lines_at(frame, -1, :yellow) == 1 and not has_line(frame, :yellow, 0, 10)
 }
 
 // The picture and the table get this much of a terminal that's 80 by 24.
