@@ -2,6 +2,7 @@
 import sockets { FakeSignals }
 import system { FakeDisk, FakeEnv, FakeLog, FakeStdin, FakeStdout }
 import unix { FakeTerminal }
+import ./samples
 
 with Env = FakeEnv.new(),
   Fs, Disk, FileInfo, FileControl = FakeDisk.new(),
@@ -36,6 +37,21 @@ test "the terminal is put back after SIGTERM" {
 test "it says so if there's no terminal" {
   Terminal.attached = false
   expect main() == 1 and Log.lines.any(line => line.contains("can't use the terminal"))
+}
+
+// Each of the bursts arrives at once, a second after the one before.
+fn after_bursts(bursts: [Text]) -> App {
+  for index, burst in bursts { Stdin.after(1s * (index + 1), burst) }
+  Stdin.after(1s * (bursts.size + 1), "\x03")
+  var state = App.new()
+  _ = run_on_screen(edit state)
+  state
+}
+
+test "Esc drops a half-typed note, even if the next key arrives with it" {
+  run_as_written()
+  state = after_bursts(["f#", "\x1bc", "4"])
+  expect state.sheet().columns[0].voicing.tenor == samples.note_of("C4")
 }
 
 test "an exercise is solved and saved as text" {
