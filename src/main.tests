@@ -54,6 +54,19 @@ test "Esc drops a half-typed note, even if the next key arrives with it" {
   expect state.sheet().columns[0].voicing.tenor == samples.note_of("C4")
 }
 
+// Parts of a note, a page turn, Enter, Backspace, Esc, Delete, Up and Right.
+const keys: List<Text> = [
+  "e", "B", "b", "#", "3", "n", "\r", "\x7f", "\x1b", "\x1b[3~", "\x1b[A", "\x1b[C",
+]
+
+test "two keys do the same whether they arrive together or apart" {
+  run_as_written()
+  (first, second) = (each(keys), each(keys))
+  together = after_bursts(["c4f#", first + second, "4"])
+  apart = after_bursts(["c4f#", first, second, "4"])
+  expect together == apart
+}
+
 test "an exercise is solved and saved as text" {
   run_as_written()
   Stdin.after(1s, "a3f4c5 g3g4c5 g3f4b4 g3e4c5 s")
