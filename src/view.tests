@@ -158,6 +158,8 @@ test "any keys leave every exercise with the notes that a plain model has" (step
   }
 }
 
+// main reads an Esc before a letter as two keys, so it only sees Alt if the terminal has a code for
+// it.
 test "a letter with Ctrl or Alt isn't a note or a command" {
   expect notes_after(each("\x01", "\x1ba", "\x1bn") + "4 c4") == "C4"
   expect screen_after("\x1bn").contains("Exercise 1 of 8")
