@@ -283,6 +283,12 @@ test "the latest complaints come first, and Page Down reaches the rest" {
   expect screen_after(wrong + page_down.repeat(3)).contains("chord 1: Soprano")
 }
 
+test "a complaint about the move from the cursor's chord comes before one that's elsewhere" {
+  screen = screen_after("c4f4a4 c4e4g4 b3f4g4 g4{left}")
+  headings = screen.lines().filter(line => line.starts_with("[")).map(line => line.cut(':').0)
+  expect headings == ["[6] Leap in chords 3–4", "[5] Parallel octaves in chords 1–2"]
+}
+
 test "any notes can be drawn in any exercise" (page: u8, notes: List<Note>) {
   var state = App.new(), session = ui.Session.new((80, 24))
   state.turn_page(page)
