@@ -62,6 +62,12 @@ pub fn opened(exercise: Exercise, columns: [Column]) -> App {
   state
 }
 
+// Reads "chord 2" or "chords 2–3" back as indexes.
+pub fn chords_in(words: Str) -> List<Int> {
+  numbers = words.trim_prefix("chords ").trim_prefix("chord ").split_text("–")
+  numbers.map(number => (number.to_int() else panic("{words} names no chord")) - 1)
+}
+
 pub table answer(exercise: Exercise) -> Str {
   :four_steps_home    => "F4 A4 C5 | G4 G4 C5 | F4 G4 B4 | E4 G4 C5"
   :down_to_a_cadence  => "C4 A4 C5 | C4 G4 C5 | D4 F4 A4 | E4 G4 C5 | F4 A4 C5"

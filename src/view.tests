@@ -5,7 +5,7 @@ import ./app { Cursor }
 import ./exercises { Exercise }
 import ./note { Accidental, Letter, Note, Octave, Spelling }
 import ./rules
-import ./samples
+import ./samples { Changes }
 import ./voice { Upper }
 
 with Fs, Disk, FileInfo, FileControl = FakeDisk.new()
@@ -287,6 +287,23 @@ test "a complaint about the move from the cursor's chord comes before one that's
   screen = screen_after("c4f4a4 c4e4g4 b3f4g4 g4{left}")
   headings = screen.lines().filter(line => line.starts_with("[")).map(line => line.cut(':').0)
   expect headings == ["[6] Leap in chords 3–4", "[5] Parallel octaves in chords 1–2"]
+}
+
+test "each complaint is listed once, by how near the chords that it names are to the cursor" (
+  exercise: Exercise,
+  changes: Changes,
+) {
+  var state = samples.opened(exercise, samples.changed(exercise, is_begun: true, changes))
+  for at in 0..state.sheet().columns.size {
+    state.cursor = Cursor { at }
+    listed = finding_lines(state).map(line => line.text).filter(text => text.starts_with("["))
+    distances = listed.map(text => {
+      chords = text.cut(':').0.cut_text(" in ").1 else panic("{text} names no chord")
+      samples.chords_in(chords).map(chord => (chord - at).abs()).sorted()[0]
+    })
+
+    expect distances.is_sorted() and Set.of(listed).size == listed.size
+  }
 }
 
 test "any notes can be drawn in any exercise" (page: u8, notes: List<Note>) {

@@ -1,5 +1,5 @@
 import ./exercises { Exercise }
-import ./samples { Changes, changed, music }
+import ./samples { Changes, changed, chords_in, music }
 import ./voice { Place }
 
 fn said(chords: Str, bass: Str, notes: Str) -> Text {
@@ -44,12 +44,6 @@ test "a warning names the notes to blame and the chords that they block" {
     == "Dead end: no legal way to finish chord 1 with Tenor F3, Alto F4 in chord 1."
   expect warning(:whole_scale, "- | - - D4 | - | - - F#5")
     == "Dead end: no legal way to finish chords 2–4 with Soprano D4 in chord 2 and Soprano F#5 in chord 4."
-}
-
-// Reads "chord 2" or "chords 2–3" back as indexes.
-fn chords_in(words: Str) -> List<Int> {
-  numbers = words.trim_prefix("chords ").trim_prefix("chord ").split_text("–")
-  numbers.map(number => (number.to_int() else panic("{words} names no chord")) - 1)
 }
 
 test "every complaint's words name just the places that it involves, and their notes" (
