@@ -34,6 +34,11 @@ pub fn Complaint.involves(self, place: Place) -> Bool {
     and (place.at == @at or (@fault.is_in_move() and place.at == @at - 1))
 }
 
+// How many chords it is from the one at `at` to the nearest that the complaint is about.
+pub fn Complaint.distance(self, at: Size) -> Int {
+  if @fault.is_in_move() and at < @at { @at - 1 - at } else { (@at - at).abs() }
+}
+
 // What each fault tells the student about one chord.
 spec fn is_true_of_chord(fault: Fault, chord: Chord, voicing: Voicing) -> Bool {
   match fault {

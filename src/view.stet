@@ -161,9 +161,7 @@ fn finding_lines(state: App) -> List<Line> {
   }
 
   // Those nearest the cursor come first, so that older ones don't push a new one out of sight.
-  for complaint in current.complaints.sorted_by(
-    complaint => (complaint.at - state.cursor.at).abs()
-  ) {
+  for complaint in current.complaints.sorted_by(complaint => complaint.distance(state.cursor.at)) {
     rule = wording.rule_of(complaint.fault)
     lines.push(Line {
       text: cited(complaint, current),
