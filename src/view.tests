@@ -283,6 +283,10 @@ test "the latest complaints come first, and Page Down reaches the rest" {
   expect screen_after(wrong + page_down.repeat(3)).contains("chord 1: Soprano")
 }
 
+test "a refused save says so again after the list has been scrolled" {
+  expect screen_after("c#4".repeat(12) + "s{page_down}s").contains("Not saved")
+}
+
 test "a complaint about the move from the cursor's chord comes before one that's elsewhere" {
   screen = screen_after("c4f4a4 c4e4g4 b3f4g4 g4{left}")
   headings = screen.lines().filter(line => line.starts_with("[")).map(line => line.cut(':').0)
