@@ -287,6 +287,13 @@ test "a refused save says so again after the list has been scrolled" {
   expect screen_after("c#4".repeat(12) + "s{page_down}s").contains("Not saved")
 }
 
+test "scrolling never hides the reply to a later key" {
+  before = "c#4".repeat(6) + each("", "s", "h", "c###", left)
+  key = each("s", "h", "#")
+  (state, frame) = after_typing(before + page_down + key)
+  expect not state.notice.is_empty() and frame.text().contains(state.notice)
+}
+
 test "a complaint about the move from the cursor's chord comes before one that's elsewhere" {
   screen = screen_after("c4f4a4 c4e4g4 b3f4g4 g4{left}")
   headings = screen.lines().filter(line => line.starts_with("[")).map(line => line.cut(':').0)
