@@ -23,7 +23,7 @@
 - Notes can be written in any order, and neither a complaint nor a warning stops the typing.
 - The look-ahead treats a note that has a complaint as unwritten, so a dead end that depends on it shows once the complaint is gone.
 - A warning names the earliest chords that are blocked, and only notes that are needed to block them. Changing one may uncover another dead end.
-- The warning is listed first, and then the complaints, from those nearest the cursor.
+- The warning is listed first, and then the complaints, from those nearest the cursor. A move is as near as the nearer of its chords. Typing, erasing or moving scrolls the list back to its top.
 - A line that breaks several rules has one color: that of parallels first, and then that of a leap.
 - A note that breaks rule 1, 2 or 3 also has a red dash on its left, and crossed voices have a yellow bracket there. Those go on top, so where three or four initials stand side by side in a long exercise, one rule's color may cover another's.
 - A note above G5 or below the bass's last note is drawn at the edge of the picture.

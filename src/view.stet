@@ -15,6 +15,7 @@ const min_columns = 80
 const min_rows = 24
 const rules_width = 28
 
+const findings_list = "findings"
 const key_help = "a–g # b 0–9 note  ←↑↓→ move  Bksp erase  PgDn more  n/p exercise  s save  q quit"
 
 // This runs again after every key, so the state only changes inside a handler.
@@ -58,6 +59,8 @@ fn handle_key(edit state: App, event: Event) -> Bool {
     else => return false
   }
 
+  // The reply to this key, the warning and the nearest complaints are all at the top.
+  ui.scroll_to(findings_list, 0)
   true
 }
 
@@ -128,11 +131,8 @@ data Line { text: Text, style: Style = Style {} }
 
 fn findings(state: App) {
   lines = finding_lines(state)
-
-  // The list is named by its contents, so that it scrolls back to the top when they change.
-  name = lines.map(line => line.text).join("\n")
   ui.scroll_list(
-    name,
+    findings_list,
     lines.size,
     takes_focus: false,
     i => ui.text(lines[i].text, style: lines[i].style),

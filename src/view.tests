@@ -294,6 +294,11 @@ test "scrolling never hides the reply to a later key" {
   expect not state.notice.is_empty() and frame.text().contains(state.notice)
 }
 
+test "writing, erasing and moving scroll the list back to its top" {
+  (wrong, keys) = ("c#4".repeat(9), each("c#4", backspace, left))
+  expect screen_after(wrong + page_down + keys) == screen_after(wrong + keys)
+}
+
 test "a complaint about the move from the cursor's chord comes before one that's elsewhere" {
   screen = screen_after("c4f4a4 c4e4g4 b3f4g4 g4{left}")
   headings = screen.lines().filter(line => line.starts_with("[")).map(line => line.cut(':').0)
