@@ -89,6 +89,8 @@ colors of each rule and of a dead end.
 **Writing**
 - Finishing a note puts it at the cursor, and erasing one empties a single place. Neither changes
   any other note, in that exercise or another. Moving the cursor and turning the page change none.
+- Erasing empties the place at the cursor. Backspace's way of erasing may step back one place first,
+  but only from an empty one.
 - An exercise always keeps its own chords and bass.
 
 Only tested, partly against a plain model: what each key does, how letters and signs make up a

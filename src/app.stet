@@ -36,7 +36,7 @@ pub fn App.has_unsaved_notes(self) -> Bool {
 
 // After a letter, a small b is a flat. Any other letter starts the note again.
 pub fn App.type_char(edit self, char: Char) {
-  // A digit writes the draft at the cursor, spelled as it was typed. Nothing else changes a note.
+  // A digit writes the draft at the cursor. Nothing else changes a note.
   claim if (old self).draft is some(spelling) and char.to_digit(10) is some(digit) {
     has_written(self, old self, (old self).cursor, Note { spelling, octave: Octave(digit) })
   } else {
@@ -87,6 +87,8 @@ pub fn App.erase(edit self) {
     @sheets == old @sheets
   }
 
+  claim @cursor == old @cursor
+
   if @draft.take() is none { @write(none) }
 }
 
@@ -98,7 +100,12 @@ pub fn App.erase_back(edit self) {
     @sheets == old @sheets
   }
 
-  if @draft is none and @sheet().columns[@cursor.at].voicing.note(@cursor.upper.voice) is none {
+  // It never passes over a written note, or reaches further than one place back.
+  claim @cursor == old @cursor
+    or ((old self).note_at_cursor() is none
+      and typing_order(@cursor) == typing_order(old @cursor) - 1)
+
+  if @draft is none and @note_at_cursor() is none {
     if @cursor.upper is not :tenor {
       @move_cursor(voices: -1)
     } else {
@@ -107,6 +114,10 @@ pub fn App.erase_back(edit self) {
   }
 
   @erase()
+}
+
+fn App.note_at_cursor(self) -> Note? {
+  @sheet().columns[@cursor.at].voicing.note(@cursor.upper.voice)
 }
 
 // Drops the draft. The cursor stays where it is if the move would take it off the sheet.
@@ -138,3 +149,5 @@ spec fn has_written(after: App, before: App, place: Cursor, sung: Note?) -> Bool
     }
   }
 }
+
+spec fn typing_order(cursor: Cursor) -> Int { 3 * cursor.at + Int(cursor.upper) }
