@@ -63,14 +63,16 @@ refused wrongly (all 140), and that each exercise has the chords and the falling
 src/exercises.stet.
 
 **Complaints**
-- Any solution passes, and nothing else does.
+- Any solution passes, and nothing else does. The line that says all is well begins "Solved!" exactly
+  when the notes are a solution.
 - Every complaint is true of the voices and chords that it records, and none is left out, except
   that a missing note is only reported once its chord is full and has no wrong note.
 - A complaint involves just the upper notes that cause it. Erasing any of them ends it, and
   changing the others doesn't.
 
-Only tested: that the rules' words on the screen say what the rulebook does, and that a complaint's
-sentence has the right rule's number, voices, chords and notes.
+Only tested: that the rules' words on the screen say what the rulebook does, that a complaint's
+sentence has the right rule's number, voices, chords and notes, that none is listed twice, showing
+the "Solved!" line, and the heading's own "solved".
 
 **Dead ends**
 - There's a complaint or a warning exactly when there's no way to finish.
@@ -83,8 +85,8 @@ sentence has the right rule's number, voices, chords and notes.
 - The stored complaints and warning are always those of the current notes, and each gets a line in
   the list under the picture. The list only says that all is well when there's a way to finish.
 
-Only tested: the warning's sentence, drawing and scrolling that list, and the lines, marks and
-colors of each rule and of a dead end.
+Only tested: the warning's sentence, ordering, drawing and scrolling that list, and the lines, marks
+and colors of each rule and of a dead end.
 
 **Writing**
 - Finishing a note puts it at the cursor, and erasing one empties a single place. Neither changes

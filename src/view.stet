@@ -185,6 +185,9 @@ fn all_clear(current: Sheet, is_saved: Bool) -> Line {
   // The student is only told that all is well while there's a way to finish.
   proved require rulebook.can_be_finished(current.columns)
 
+  // And only a solution is called solved.
+  claim result.text.starts_with("Solved!") == rulebook.is_solution(current.columns)
+
   if current.is_solved() {
     next = if is_saved { "n for the next exercise" } else { "s to save it" }
     Line { text: "Solved! Press {next}.", style: Style { color: :green, bold: true } }

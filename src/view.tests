@@ -359,6 +359,20 @@ test "a save holds the open exercise as it is then, and leaves the earlier saves
   expect Fs.files["andalusian-cadence.txt"].contains("Alto     C4  D4  F4  G#4\n")
 }
 
+test "every exercise is called solved at its last note, and q asks first after each" {
+  exercise = each(Exercise.all)
+  notes = samples.answer(exercise).words().filter(word => word != "|")
+  var state = samples.opened(exercise, []), session = ui.Session.new((80, 24))
+  for index, sung in notes {
+    session.send_keys("{sung}qn")
+    screen = render(edit session, edit state).text()
+    is_last = index == notes.size - 1
+    expect screen.contains("Solved!") == is_last and not session.has_quit()
+    expect screen.lines()[0]
+      .ends_with(if is_last { " solved" } else { " {index + 1}/{notes.size} notes" })
+  }
+}
+
 test "a solved exercise says what to do next" {
   expect screen_after(first_answer).contains("Press s to save it.")
   expect screen_after("{first_answer}s").contains("Press n for the next exercise.")
