@@ -100,11 +100,13 @@ note, where the cursor goes, and when `q` asks first.
 
 **Saving**
 - An exercise is only saved when it's solved, and a solved one is never refused as unsolved.
-  A save only succeeds once a file has been written.
+  A save only succeeds once a file has been written, and the name that it returns is that file's.
 - The file holds the title, and then a table whose cells are just that exercise's notes and chords,
   each in its own row and column and spelled as it was written.
 - The compiler checks that this is the program's only use of files, and that it only creates new
   ones.
 
 Only tested: laying the cells out as text, which a library does, that `s` saves the open exercise,
-the file's name, the notice on the screen, and saving on a failing disk or by two students at once.
+how the name is chosen, the notice on the screen, and saving on a failing disk or by two students at
+once. On a disk with neither hard links nor a rename that refuses to replace, such as some shared
+folders, a save could replace a file that another program creates at the same moment.

@@ -15,6 +15,11 @@ pub fn save(finished: Sheet) -> Text {
   claim before io.save_new(_, _, _) { rulebook.is_solution(finished.columns) }
   claim if succeeds { io.save_new returned _ }
 
+  // The name that's returned is that file's.
+  claim if succeeds {
+    any io.save_new(path, _, _) returned _ { path.bytes == in_working_folder(result).bytes }
+  }
+
   // What's written is the title, and then a table with just this sheet's notes and chords.
   claim before io.save_new(_, contents, _) {
     contents
@@ -36,6 +41,9 @@ pub fn save(finished: Sheet) -> Text {
     return name
   }
 }
+
+// Only the claim calls this, since a spec function can't write out a Path.
+fn in_working_folder(name: Str) -> Path { "./{name}" }
 
 fn as_text(finished: Sheet) -> Text {
   "{finished.exercise.title}\n\n{unicode.format_table(table_of(finished.columns), [])}"
