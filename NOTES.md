@@ -8,6 +8,15 @@
   would have little to say.
 - **Which are left out?** Spacing, doubling, overlaps, hidden fifths, fifths by contrary motion, and
   resolving leading notes and sevenths. A teacher may mark those, but here they pass.
+- **Should one mistake hold back another's report?** A missing note waits until its chord has no
+  wrong note, and a dead end waits while a note that causes it has a complaint. Both could be shown
+  at once, but one mistake would then often be reported twice.
+- **Should keys work in a window that's too small?** They do, so a note can be written or erased
+  unseen. The alternative is to take only `q` there.
+- **Should pasted notes be written?** A paste is ignored without a word, since SPEC.md asks for single
+  keys. It could be read as typing, or get a reply.
+- **Should Ctrl-C ask first?** It drops unsaved notes at once, and an unfinished exercise can't be
+  saved. It could ask as `q` does.
 
 ## What must always hold
 1. Every exercise that I'm given can be solved under the rules on the screen.
