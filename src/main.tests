@@ -67,6 +67,11 @@ test "two keys do the same whether they arrive together or apart" {
   expect together == apart
 }
 
+test "Backspace erases on a terminal that sends it as Ctrl-H" {
+  run_as_written()
+  expect after_bursts(["c4", "\x08"]).sheet().notes_written() == 0
+}
+
 test "an exercise is solved and saved as text" {
   run_as_written()
   Stdin.after(1s, "a3f4c5 g3g4c5 g3f4b4 g3e4c5 s")
