@@ -72,6 +72,24 @@ test "Backspace erases on a terminal that sends it as Ctrl-H" {
   expect after_bursts(["c4", "\x08"]).sheet().notes_written() == 0
 }
 
+// The README's keys that have two common codes: Backspace, Up, Down, Right and Left.
+const key_codes: List<(Text, Text)> = [
+  ("\x7f", "\x08"),
+  ("\x1b[A", "\x1bOA"),
+  ("\x1b[B", "\x1bOB"),
+  ("\x1b[C", "\x1bOC"),
+  ("\x1b[D", "\x1bOD"),
+]
+
+test "a key does the same whichever code the terminal sends for it" {
+  run_as_written()
+  (usual, other) = each(key_codes)
+  before = "c4f4a4 c4" + each("", "g#")
+  expected = after_bursts([before, usual])
+  expect after_bursts([before, other]) == expected
+  expect after_bursts([before]) != expected
+}
+
 test "an exercise is solved and saved as text" {
   run_as_written()
   Stdin.after(1s, "a3f4c5 g3g4c5 g3f4b4 g3e4c5 s")
