@@ -37,5 +37,6 @@
 - A note that breaks rule 1, 2 or 3 also has a red dash on its left, and crossed voices have a yellow bracket there. Those go on top, so where three or four initials stand side by side in a long exercise, one rule's color may cover another's.
 - A note above G5 or below the bass's last note is drawn at the edge of the picture.
 - Keys do the same however quickly they arrive. Most terminals send Alt and a key as Esc and that key, so that's what it does.
+- Ctrl-H is Backspace, since some terminals send that for it.
 - Each save makes a new file, and adds -2, -3 and so on if the name is taken. Files aren't read back.
 - Each exercise keeps its notes until the program ends. `q` asks first if any aren't saved, and Ctrl-C doesn't.

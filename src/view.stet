@@ -1,7 +1,7 @@
 // What the screen shows, and what each key does.
 import io
 import extra/term_ui as ui
-import extra/tui { Event, Style }
+import extra/tui { Event, Key, Style }
 import ./app { App, typing_help }
 import ./rulebook
 import ./rules { Complaint }
@@ -40,7 +40,12 @@ pub fn show(edit state: App) {
 }
 
 fn handle_key(edit state: App, event: Event) -> Bool {
-  :key(key, :plain) = event else return false
+  key: Key = match event {
+    :key(pressed, :plain) => pressed
+    :key(:char('h'), :ctrl) => :backspace  // Some terminals send it this way.
+    else => return false
+  }
+
   state.notice.clear()
   match key {
     :char('q') => quit_or_ask(edit state)
