@@ -17,6 +17,9 @@
   keys. It could be read as typing, or get a reply.
 - **Should Ctrl-C ask first?** It drops unsaved notes at once, and an unfinished exercise can't be
   saved. It could ask as `q` does.
+- **May one rule's color cover another's?** It can at 80 columns, where three or four voices are
+  close together in a long exercise. The list still has every complaint. The alternative is to need
+  a wider window.
 
 ## What must always hold
 1. Every exercise that I'm given can be solved under the rules on the screen.
@@ -36,7 +39,7 @@
 - A line that breaks several rules has one color: that of parallels first, and then that of a leap.
 - A note that breaks rule 1, 2 or 3 also has a red dash on its left, and crossed voices have a yellow bracket there. Those go on top, so where three or four initials stand side by side in a long exercise, one rule's color may cover another's.
 - A note above G5 or below the bass's last note is drawn at the edge of the picture.
-- Keys do the same however quickly they arrive. Most terminals send Alt and a key as Esc and that key, so that's what it does.
+- Keys do the same however quickly they arrive, except that Esc followed at once by `[` or `O` begins a key's code. Most terminals send Alt and a key as Esc and that key, so that's what it does.
 - Ctrl-H is Backspace, since some terminals send that for it.
 - Each save makes a new file, and adds -2, -3 and so on if the name is taken. Files aren't read back.
 - Each exercise keeps its notes until the program ends. `q` asks first if any aren't saved, and Ctrl-C doesn't.
