@@ -408,3 +408,46 @@ test "a save that fails says so, and the notes still count as unsaved" {
   expect screen_after("{first_answer}s").contains("Not saved")
   expect not quits_after("{first_answer}sq") and Fs.files.is_empty()
 }
+
+// The program from a fresh start, for tests that resize its window. What it's sent is handled at
+// once, as on a terminal.
+type Window { state: App = App.new(), session: ui.Session = ui.Session.new((80, 24)) }
+
+fn Window.screen(edit self) -> Text { render(edit @session, edit @state).text() }
+
+fn Window.send(edit self, input: Str) {
+  @session.send_keys(input)
+  _ = @screen()
+}
+
+// The screen isn't drawn again first, since a key may arrive before it is.
+fn Window.resize(edit self, columns: Int, rows: Int) { @session.resize((columns, rows)) }
+
+// Returns what a terminal that marks pastes sends for this text.
+fn pasted(text: Str) -> Text { "\x1b[200~{text}\x1b[201~" }
+
+// Whether these are the first exercise's notes, written as for `samples.written`.
+fn has_notes(state: App, notes: Str) -> Bool {
+  state.sheet().columns == samples.written(Exercise.four_steps_home.blank(), notes)
+}
+
+test "no note is erased or written in a window that's too small" {
+  var window = Window {}
+  window.send("a3f4c5")
+  window.resize(60, 20)
+  window.send("{backspace}{backspace}ng3" + pasted("c4"))
+  window.resize(80, 24)
+  expect window.screen().contains("Exercise 1 of 8") and window.screen().contains("3/12 notes")
+  expect has_notes(window.state, "A3 F4 C5") and window.state.cursor == Cursor { at: 1 }
+}
+
+test "a half-typed note waits while the window is too small" {
+  var window = Window {}
+  window.send("a3f#")
+  window.resize(80, 23)
+  window.send("5")
+  window.resize(80, 24)
+  window.send("4")
+  expect has_notes(window.state, "A3 F#4")
+  expect window.screen().contains("[1] Wrong note in chord 1: Alto F#4")
+}
