@@ -451,3 +451,61 @@ test "a half-typed note waits while the window is too small" {
   expect has_notes(window.state, "A3 F#4")
   expect window.screen().contains("[1] Wrong note in chord 1: Alto F#4")
 }
+
+// Random events rarely do anything, so `usual` picks from those that do in a larger window.
+type Input = usual(u8) | other(Event)
+type Inputs = List<Input> where it.size <= 20
+
+const usual_events: List<Event> = "abcG#345snpyq".char_list()
+    .map(char => Event.key(:char(char), :plain))
+  + [Key.enter, :backspace, :delete, :escape, :left, :right, :up, :down].map(
+    key => Event.key(key, :plain)
+  )
+  + [Event.key(:char('h'), :ctrl), :paste("c4"), :paste("y")]
+
+const small_sizes: List<(Int, Int)> = [(79, 24), (80, 23), (60, 20), (200, 5), (1, 60), (0, 0)]
+
+test "a window that's too small takes only q and its answers, and keeps nothing for later" (
+  is_solved: Bool,
+  steps: Steps,
+  draft: Spelling?,
+  inputs: Inputs,
+) {
+  var window = Window {}
+  if is_solved {
+    window.send(first_answer)
+  } else {
+    for step in steps { press(edit window.session, step) }
+  }
+
+  window.send(if draft is some(spelling) { "{spelling}" } else { "" })
+  var expected = copy window.state
+
+  (columns, rows) = each(small_sizes)
+  window.resize(columns, rows)
+  for input in inputs {
+    event = match input {
+      :usual(choice) => usual_events[choice % usual_events.size]
+      :other(any_event) => any_event
+    }
+
+    var should_quit = event is :key(:char('c'), :ctrl)
+    match (event, expected.is_confirming_quit) {
+      (:key(:char('q'), :plain), false) if expected.has_unsaved_notes() =>
+        expected.is_confirming_quit = true
+      (:key(:char('q'), :plain), false) | (:key(:char('y'), :plain), true) => should_quit = true
+      (:key(:char('n') | :escape, :plain), true) => expected.is_confirming_quit = false
+      else => {}
+    }
+
+    window.session.send_event(event)
+    _ = window.screen()
+    expect window.state == expected and Fs.files.is_empty()
+    expect window.session.has_quit() == should_quit
+    if should_quit { return }
+  }
+
+  window.resize(80, 24)
+  _ = window.screen()
+  expect window.state == expected and Fs.files.is_empty()
+}
