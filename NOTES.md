@@ -11,8 +11,6 @@
 - **Should one mistake hold back another's report?** A missing note waits until its chord has no
   wrong note, and a dead end waits while a note that causes it has a complaint. Both could be shown
   at once, but one mistake would then often be reported twice.
-- **Should keys work in a window that's too small?** They do, so a note can be written or erased
-  unseen. The alternative is to take only `q` there.
 - **Should pasted notes be written?** A paste is ignored without a word, since SPEC.md asks for single
   keys. It could be read as typing, or get a reply.
 - **Should Ctrl-C ask first?** It drops unsaved notes at once, and an unfinished exercise can't be
@@ -28,6 +26,7 @@
 4. Each complaint is true, and names the exact voices and chords involved.
 5. As soon as my notes leave no way to finish, a complaint or a warning says so, and never before.
 6. What's saved is the finished exercise as I wrote it, and saving never destroys another file.
+7. Nothing that I press or paste in a window that's too small changes a note or saves a file.
 
 ## Other rules
 - The octave's number goes with the letter, so B#3 sounds as C4. Parallels go by spelling and pitch, and ranges, crossings and leaps by pitch alone.
@@ -40,6 +39,7 @@
 - A note that breaks rule 1, 2 or 3 also has a red dash on its left, and crossed voices have a yellow bracket there. Those go on top, so where three or four initials stand side by side in a long exercise, one rule's color may cover another's.
 - A note above G5 or below the bass's last note is drawn at the edge of the picture.
 - Keys do the same however quickly they arrive, except that Esc followed at once by `[` or `O` begins a key's code. Most terminals send Alt and a key as Esc and that key, so that's what it does.
+- A window that's too small ignores Ctrl-Z, Ctrl-L and Page Down too, and Esc there only answers `q`'s question. A key goes by the size that the window has when the key is read.
 - Ctrl-H is Backspace, since some terminals send that for it.
 - Each save makes a new file, and adds -2, -3 and so on if the name is taken. Files aren't read back.
 - Each exercise keeps its notes until the program ends. `q` asks first if any aren't saved, and Ctrl-C doesn't.

@@ -9,8 +9,10 @@ break, and you're warned when your notes leave no legal way to finish. There are
     stet build
     tmp/main
 
-It needs a UTF-8 terminal of at least 80 by 24. Some things to type in the first exercise, each
-from a fresh start:
+It needs a UTF-8 terminal of at least 80 by 24. In a smaller window only `q`, the answers to its
+question and Ctrl-C work, and your work waits as you left it.
+
+Some things to type in the first exercise, each from a fresh start:
 
 - `c4 f4 a4 c4 e4 g4` makes parallel octaves between the bass and the alto.
 - `f3 f4` is a dead end, since the soprano can't sing both A and C.
@@ -97,6 +99,13 @@ and colors of each rule and of a dead end.
 
 Only tested, partly against a plain model: what each key does, how letters and signs make up a
 note, where the cursor goes, and when `q` asks first.
+
+**A window that's too small**
+- The code that takes keys and pastes there saves nothing, and changes nothing except whether `q` is
+  asking its question. It only passes on Ctrl-C, and keys while that question is open.
+
+Only tested: that it's the first to get each key and paste, at just those sizes, and that the keys
+that it passes on only quit or answer the question.
 
 **Saving**
 - An exercise is only saved when it's solved, and a solved one is never refused as unsolved.

@@ -2,6 +2,7 @@
 import sockets { FakeSignals }
 import system { FakeDisk, FakeEnv, FakeLog, FakeStdin, FakeStdout }
 import unix { FakeTerminal }
+import ./exercises { Exercise }
 import ./samples
 
 with Env = FakeEnv.new(),
@@ -88,6 +89,29 @@ test "a key does the same whichever code the terminal sends for it" {
   expected = after_bursts([before, usual])
   expect after_bursts([before, other]) == expected
   expect after_bursts([before]) != expected
+}
+
+fn resize_after(time: Duration, columns: Int, rows: Int) {
+  Terminal.after(time, columns, rows)
+  Signals.after(time, :winch)
+}
+
+test "keys are dropped from the moment that the window is too small, until it has room again" {
+  run_as_written()
+  lead = each(0ms, 1ms, 500ms)  // The first two have keys read before the resize's signal.
+  resize_after(2s - lead, 60, 20)
+  resize_after(3s - lead, 80, 24)
+  expect after_bursts(["a3f#", "\x7f\x7fn", "4"]).sheet().columns
+    == samples.written(Exercise.four_steps_home.blank(), "A3 F#4")
+}
+
+test "keys that are typed ahead do nothing if the window starts too small, but Ctrl-C quits" {
+  run_as_written()
+  Terminal.rows = 23
+  Stdin.after(0s, "c4n\x03")
+  var state = App.new()
+  expect run_on_screen(edit state) is :interrupted
+  expect state == App.new()
 }
 
 test "an exercise is solved and saved as text" {

@@ -19,9 +19,15 @@ const findings_list = "findings"
 const key_help = "a–g # b 0–9 note  ←↑↓→ move  Bksp erase  PgDn more  n/p exercise  s save  q quit"
 
 // This runs again after every key, so the state only changes inside a handler.
-pub fn show(edit state: App) {
+//
+// `window` is the terminal's size right now. Keys go by that, since one can arrive before the
+// layout has heard of a resize.
+pub fn show(edit state: App, window: (Int, Int)) {
+  // The size is tested inside the handler, which has to be there before the window shrinks.
+  ui.intercept_keys(event => is_too_small(window) and handle_without_room(edit state, event))
+
   ui.with_size((columns, rows) => {
-    if columns < min_columns or rows < min_rows {
+    if is_too_small((columns, rows)) {
       return ui.text("Make the window at least {min_columns} by {min_rows}, or press q to quit.")
     }
 
@@ -37,6 +43,32 @@ pub fn show(edit state: App) {
 
   ui.on_event(event => handle_key(edit state, event))
   if state.is_confirming_quit { quit_dialog(edit state) }
+}
+
+fn is_too_small(size: (Int, Int)) -> Bool {
+  (columns, rows) = size
+  columns < min_columns or rows < min_rows
+}
+
+// The student can't see the notes, so this takes every key and paste before the rest of the view
+// does, and only allows quitting.
+fn handle_without_room(edit state: App, event: Event) -> Bool {
+  claim identical(state, App { ..old state, is_confirming_quit: state.is_confirming_quit })
+  claim saving.save never called
+
+  // Nothing goes on to the rest of the view but Ctrl-C, and keys while q's question is open.
+  claim result
+    or event is :key(:char('c'), :ctrl)
+    or (state.is_confirming_quit and event is :key(..))
+
+  match event {
+    :key(:char('c'), :ctrl) => return false
+    :key(:char('y' | 'n') | :escape, :plain) if state.is_confirming_quit => return false
+    :key(:char('q'), :plain) if not state.is_confirming_quit => quit_or_ask(edit state)
+    else => {}
+  }
+
+  true
 }
 
 fn handle_key(edit state: App, event: Event) -> Bool {

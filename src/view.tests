@@ -19,14 +19,14 @@ const page_down = "\x1b[6~"
 const backspace = "\x7f"
 const first_answer = "f4a4c5 g4g4c5 f4g4b4 e4g4c5"
 
-fn render(edit session: ui.Session, edit state: App) -> Frame {
-  session.render((edit provider) => with ui.View = edit provider { show(edit state) })
+fn render(edit session: ui.Session, edit state: App, size: (Int, Int) = (80, 24)) -> Frame {
+  session.render((edit provider) => with ui.View = edit provider { show(edit state, size) })
 }
 
 fn after_typing(keys: Str, size: (Int, Int) = (80, 24)) -> (App, Frame) {
   var state = App.new(), session = ui.Session.new(size)
   session.send_keys(keys)
-  frame = render(edit session, edit state)
+  frame = render(edit session, edit state, size)
   (state, frame)
 }
 
@@ -179,7 +179,7 @@ test "every rule is shown in full on the smallest screen" {
 fn screen_with(notes: Str) -> Frame {
   columns = samples.written(Exercise.four_steps_home.blank(), notes)
   var state = samples.opened(:four_steps_home, columns), session = ui.Session.new((80, 40))
-  render(edit session, edit state)
+  render(edit session, edit state, (80, 40))
 }
 
 // Returns the numbers that the screen has beside its complaints.
@@ -411,9 +411,13 @@ test "a save that fails says so, and the notes still count as unsaved" {
 
 // The program from a fresh start, for tests that resize its window. What it's sent is handled at
 // once, as on a terminal.
-type Window { state: App = App.new(), session: ui.Session = ui.Session.new((80, 24)) }
+type Window {
+  state: App = App.new(),
+  size: (Int, Int) = (80, 24),
+  session: ui.Session = ui.Session.new((80, 24)),
+}
 
-fn Window.screen(edit self) -> Text { render(edit @session, edit @state).text() }
+fn Window.screen(edit self) -> Text { render(edit @session, edit @state, @size).text() }
 
 fn Window.send(edit self, input: Str) {
   @session.send_keys(input)
@@ -421,7 +425,10 @@ fn Window.send(edit self, input: Str) {
 }
 
 // The screen isn't drawn again first, since a key may arrive before it is.
-fn Window.resize(edit self, columns: Int, rows: Int) { @session.resize((columns, rows)) }
+fn Window.resize(edit self, columns: Int, rows: Int) {
+  @size = (columns, rows)
+  @session.resize(@size)
+}
 
 // Returns what a terminal that marks pastes sends for this text.
 fn pasted(text: Str) -> Text { "\x1b[200~{text}\x1b[201~" }
