@@ -516,3 +516,9 @@ test "a window that's too small takes only q and its answers, and keeps nothing 
   _ = window.screen()
   expect window.state == expected and Fs.files.is_empty()
 }
+
+const readme_answer = "a3 f4 c5 g3 g4 c5 g3 f4 b4 g3 e4 c5"
+
+test "a pasted solution solves the exercise" {
+  expect screen_after(pasted(readme_answer)).contains("Solved!")
+}
