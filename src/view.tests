@@ -522,3 +522,86 @@ const readme_answer = "a3 f4 c5 g3 g4 c5 g3 f4 b4 g3 e4 c5"
 test "a pasted solution solves the exercise" {
   expect screen_after(pasted(readme_answer)).contains("Solved!")
 }
+
+const not_notes = "Not pasted: paste only notes, such as c4 f#4 bb3."
+
+// Returns the first line of the list under the picture.
+fn Window.reply(edit self) -> Text { @screen().lines()[19] }
+
+// The program after any work, with the list scrolled down from a reply, and perhaps a draft.
+fn window_after(steps: Steps, draft: Spelling?) -> Window {
+  var window = Window {}
+  for step in steps { press(edit window.session, step) }
+  window.send((if draft is some(spelling) { "{spelling}" } else { "" }) + "h{page_down}")
+  window
+}
+
+type Written { sung: Note, is_capital: Bool, gap: u8 }
+type Run = List<Written> where 1 <= it.size <= 26  // The longest exercise has 24 places.
+
+const gaps: List<Text> = ["", " ", "\t", "\n", "\r", "\r\n", "  \n\t"]
+
+fn text_of(run: [Written]) -> Text {
+  run
+    .map(written => {
+      name = if written.is_capital { "{written.sung}" } else { "{written.sung}".lower_ascii() }
+      gaps[written.gap % gaps.size] + name + gaps[written.gap / gaps.size % gaps.size]
+    })
+    .join("")
+}
+
+test "pasted notes do what typing them does if there's room for all, and else are refused" (
+  steps: Steps,
+  draft: Spelling?,
+  run: Run,
+) {
+  var window = window_after(steps, draft), typist = window_after(steps, draft)
+  cursor = window.state.cursor
+  room = 3 * (window.state.sheet().columns.size - cursor.at) - Int(cursor.upper)
+  window.send(pasted(text_of(run)))
+
+  if run.size <= room {
+    typist.session.send_event(:key(:escape, :plain))
+    for written in run { typist.send("{written.sung}") }
+    expect window.state == typist.state and window.screen() == typist.screen()
+  } else {
+    notice = "Not pasted: {run.size} notes, but room for {room}."
+    expect window.state == App { ..typist.state, notice } and window.reply() == notice
+  }
+}
+
+// None of these becomes a note by what stands before or after it.
+const strays: List<Text> = [
+  "s", "q", "qy", "n", "p", "4", "#4", "c ", "f# 4", "h5", "fb#4", "fB4", "f###4", "bbbb3", ",",
+  "é", "\x03", "\x7f", "\x1b[C",
+]
+
+test "a paste with anything else in it is refused whole, and is never a command" (
+  steps: Steps,
+  draft: Spelling?,
+  run: Run,
+  at: u8,
+  stray: u8,
+) {
+  var window = window_after(steps, draft)
+  expected = App { ..window.state, notice: not_notes }
+  split = at % (run.size + 1)
+  window.send(pasted(text_of(run[..split]) + strays[stray % strays.size] + text_of(run[split..])))
+  expect window.state == expected and window.reply() == not_notes
+  expect not window.session.has_quit() and Fs.files.is_empty()
+}
+
+test "a blank paste does nothing, and nor does any while q is asking" {
+  var window = Window {}
+  window.send("c#4".repeat(9) + "f#h{page_down}")
+  text = if each(false, true) {
+    each(gaps)
+  } else {
+    window.send("q")
+    each("y", "n", "\x1b", "f4", "x")
+  }
+
+  (state, screen) = (copy window.state, window.screen())
+  window.send(pasted(text))
+  expect window.state == state and window.screen() == screen and not window.session.has_quit()
+}
