@@ -11,8 +11,6 @@
 - **Should one mistake hold back another's report?** A missing note waits until its chord has no
   wrong note, and a dead end waits while a note that causes it has a complaint. Both could be shown
   at once, but one mistake would then often be reported twice.
-- **Should pasted notes be written?** A paste is ignored without a word, since SPEC.md asks for single
-  keys. It could be read as typing, or get a reply.
 - **Should Ctrl-C ask first?** It drops unsaved notes at once, and an unfinished exercise can't be
   saved. It could ask as `q` does.
 - **May one rule's color cover another's?** It can at 80 columns, where three or four voices are
@@ -27,6 +25,8 @@
 5. As soon as my notes leave no way to finish, a complaint or a warning says so, and never before.
 6. What's saved is the finished exercise as I wrote it, and saving never destroys another file.
 7. Nothing that I press or paste in a window that's too small changes a note or saves a file.
+8. A paste writes all of its notes, spelled as I pasted them, or none.
+9. Pasted text is never taken for a command: it can't save, quit or turn to another exercise.
 
 ## Other rules
 - The octave's number goes with the letter, so B#3 sounds as C4. Parallels go by spelling and pitch, and ranges, crossings and leaps by pitch alone.
@@ -34,12 +34,14 @@
 - Notes can be written in any order, and neither a complaint nor a warning stops the typing.
 - The look-ahead treats a note that has a complaint as unwritten, so a dead end that depends on it shows once the complaint is gone.
 - A warning names the earliest chords that are blocked, and only notes that are needed to block them. Changing one may uncover another dead end.
-- The warning is listed first, and then the complaints, from those nearest the cursor. A move is as near as the nearer of its chords. Typing, erasing or moving scrolls the list back to its top.
+- The warning is listed first, and then the complaints, from those nearest the cursor. A move is as near as the nearer of its chords. Typing, pasting, erasing or moving scrolls the list back to its top.
 - A line that breaks several rules has one color: that of parallels first, and then that of a leap.
 - A note that breaks rule 1, 2 or 3 also has a red dash on its left, and crossed voices have a yellow bracket there. Those go on top, so where three or four initials stand side by side in a long exercise, one rule's color may cover another's.
 - A note above G5 or below the bass's last note is drawn at the edge of the picture.
 - Keys do the same however quickly they arrive, except that Esc followed at once by `[` or `O` begins a key's code. Most terminals send Alt and a key as Esc and that key, so that's what it does.
 - A window that's too small ignores Ctrl-Z, Ctrl-L and Page Down too, and Esc there only answers `q`'s question. A key goes by the size that the window has when the key is read.
+- A paste's white space is spaces, tabs and line ends (LF or CR). Any other kind, such as a no-break space, has it refused, and so does a capital B as a flat.
+- A paste that holds anything but notes is refused for that, even if it's too long as well. One that's blank, or made while `q` is asking, does nothing at all.
 - Ctrl-H is Backspace, since some terminals send that for it.
 - Each save makes a new file, and adds -2, -3 and so on if the name is taken. Files aren't read back.
 - Each exercise keeps its notes until the program ends. `q` asks first if any aren't saved, and Ctrl-C doesn't.

@@ -39,6 +39,12 @@ Some things to type in the first exercise, each from a fresh start:
 
 In the table, `!` marks a note that a complaint names, and `?` one that causes a dead end.
 
+You can also paste whole notes, with or without spaces, tabs or line ends around them. A paste drops
+any half-typed note, and writes from the cursor as typing would. If it holds anything else, or has
+more notes than there are places left in the exercise, it's refused with a reply and changes
+nothing. This needs a terminal that marks pastes, as most do. On any other, a paste can't be told
+from typing, so its letters act as keys.
+
 ## The rules
 They're always on the screen.
 
@@ -99,6 +105,17 @@ and colors of each rule and of a dead end.
 
 Only tested, partly against a plain model: what each key does, how letters and signs make up a
 note, where the cursor goes, and when `q` asks first.
+
+**Pasting**
+- If the notes that were read from a paste fit between the cursor and the end of the exercise,
+  they're all written there, in order, and no other note changes. Otherwise only the reply does.
+- The code that takes a paste writes all of the notes that it read, or none. If it can't read the
+  text as notes, only the reply changes. It never saves, quits, asks to quit or turns the page.
+
+Only tested: reading the text as notes (all 350 in either case, and short texts against a plain
+grammar), that a paste which fits is passed on to be written, that no paste is handled as keys,
+where the cursor ends up, dropping the half-typed note, the replies, and ignoring a paste that's
+blank or made while `q` is asking.
 
 **A window that's too small**
 - The code that takes keys and pastes there saves nothing, and changes nothing except whether `q` is

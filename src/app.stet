@@ -67,8 +67,40 @@ fn App.alter_draft(edit self, spelling: Spelling, semitones: Int) {
   }
 }
 
+// Writes the notes from the cursor as typing them would, but only if there's room for them all.
+pub fn App.paste(edit self, notes: [Note]) {
+  claim @page == old @page
+
+  claim if typing_order(old @cursor) + notes.size <= 3 * (old self).sheet().columns.size {
+    has_written_run(self, old self, notes)
+  } else {
+    identical(self, App { ..old self, notice: @notice })
+  }
+
+  room = @room()
+  if notes.size > room {
+    @notice = "Not pasted: {notes.size} notes, but room for {room}."
+    return
+  }
+
+  for index, sung in notes {
+    invariant @page == old @page and has_written_run(self, old self, notes[..index])
+    invariant if index < notes.size { typing_order(@cursor) == typing_order(old @cursor) + index }
+
+    @enter(sung)
+  }
+}
+
+// The number of places from the cursor to the end of the exercise, counting the cursor's own.
+fn App.room(self) -> Int {
+  3 * (@sheet().columns.size - @cursor.at) - Int(@cursor.upper)
+}
+
 // The cursor goes up through a chord, and then on to the next.
 fn App.enter(edit self, sung: Note) {
+  claim @page == old @page and has_written(self, old self, old @cursor, sung)
+  claim if (old self).room() > 1 { typing_order(@cursor) == typing_order(old @cursor) + 1 }
+
   @write(sung)
   if @cursor.upper is not :soprano {
     @move_cursor(voices: 1)
@@ -148,6 +180,34 @@ spec fn has_written(after: App, before: App, place: Cursor, sung: Note?) -> Bool
       after.sheets[page] == before.sheets[page]
     }
   }
+}
+
+// Whether the only change to any exercise is that the open one has `notes` in the order of typing,
+// from where the cursor was.
+pub spec fn has_written_run(after: App, before: App, notes: [Note]) -> Bool {
+  after.sheets.size == before.sheets.size and every page in 0..before.sheets.size {
+    if page == before.page {
+      has_run(after.sheets[page], before.sheets[page], before.cursor, notes)
+    } else {
+      after.sheets[page] == before.sheets[page]
+    }
+  }
+}
+
+spec fn has_run(after: Sheet, before: Sheet, start: Cursor, notes: [Note]) -> Bool {
+  after.exercise == before.exercise
+    and after.columns.size == before.columns.size
+    and every at in 0..before.columns.size {
+      every upper: Upper {
+        index = typing_order(Cursor { at, upper }) - typing_order(start)
+        after.columns[at].voicing.note(upper.voice)
+          == if 0 <= index < notes.size {
+            some(notes[index])
+          } else {
+            before.columns[at].voicing.note(upper.voice)
+          }
+      }
+    }
 }
 
 spec fn typing_order(cursor: Cursor) -> Int { 3 * cursor.at + Int(cursor.upper) }

@@ -51,6 +51,22 @@ pub fn Note.parse(text: Str) -> Note? {
   Note { spelling: try Spelling.parse(text.trim_suffix(digit)), octave }
 }
 
+// Reads a run of whole notes such as "c4 F#4bb3", whose letters may be in either case. Returns none
+// if there's anything else but spaces, tabs and line ends around them.
+pub fn parse_run(text: Str) -> List<Note>? {
+  var notes = List<Note>(), name = ""
+  for char in text.chars {
+    if name.is_empty() and char is ' ' | '\t' | '\r' | '\n' { continue }
+    name.push_char(if name.is_empty() { char.upper_ascii() } else { char })
+    if char.is_digit() {
+      notes.push(try Note.parse(name))
+      name.clear()
+    }
+  }
+
+  if name.is_empty() { notes } else { none }
+}
+
 pub fn Spelling.semitones(self) -> Int { @letter.semitones + @accidental.semitones }
 
 pub fn Spelling.sounds_like(self, other: Spelling) -> Bool {

@@ -8,6 +8,42 @@ test "other text isn't a note" {
   expect Note.parse(each("", "4", "C", "H4", "C#b4", "C###4", "C44", "C-1", "Cé")) is none
 }
 
+test "every note is read from a run, with its letter in either case" {
+  spelling = Spelling { letter: each(Letter.all), accidental: each(Accidental.all) }
+  notes = List.filled_by(10, octave => Note { spelling, octave: Octave(octave) })
+  text = notes.map(sung => "{sung}").join(each("", " ", "\t", "\r\n"))
+  expect parse_run(text) == notes and parse_run(text.lower_ascii()) == notes
+}
+
+// A run as it's defined: it's empty, or it begins with white space or a note, and the rest is a
+// run.
+fn is_run(text: Str) -> Bool {
+  if text.is_empty() { return true }
+  if " \t\r\n".has(text[0]) { return is_run(text[1..]) }
+  "abcdefgABCDEFG".has(text[0]) and ["", "#", "##", "b", "bb"].any(signs => {
+    text[1..].strip_prefix(signs) is some(rest)
+      and rest.get(0) is some('0'..='9')
+      and is_run(rest[1..])
+  })
+}
+
+test "a short text is read just when it's a run, and as the notes that it spells" {
+  var texts: List<Text> = [""]
+  for _ in 0..6 {
+    texts = texts.flat_map(text => "bBc#4 h".char_list().map(char => "{text}{char}"))
+    for text in texts {
+      expect (parse_run(text) is not none) == is_run(text)
+      notes = parse_run(text) else continue
+      expect notes.map(sung => "{sung}").join("").lower_ascii()
+        == text.replace(" ", "").lower_ascii()
+    }
+  }
+}
+
+test "signs, digits and spaces from outside ASCII aren't part of a run" {
+  expect parse_run(each("f♯4", "b♭3", "c４", "c4\u{a0}e4", "é4", "c4é")) is none
+}
+
 // The keys from the second below a C to the second above the next B, with every name for each.
 const keyboard: List<Text> = [
   "Cbb",

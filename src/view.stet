@@ -3,6 +3,7 @@ import io
 import extra/term_ui as ui
 import extra/tui { Event, Key, Style }
 import ./app { App, typing_help }
+import ./note
 import ./rulebook
 import ./rules { Complaint }
 import ./saving
@@ -41,7 +42,11 @@ pub fn show(edit state: App, window: (Int, Int)) {
     ui.label(key_help, style: Style { dim: true })
   })
 
-  ui.on_event(event => handle_key(edit state, event))
+  ui.on_event(event => match event {
+    :paste(text) => handle_paste(edit state, text)
+    else => handle_key(edit state, event)
+  })
+
   if state.is_confirming_quit { quit_dialog(edit state) }
 }
 
@@ -97,6 +102,33 @@ fn handle_key(edit state: App, event: Event) -> Bool {
   }
 
   // The reply to this key, the warning and the nearest complaints are all at the top.
+  ui.scroll_to(findings_list, 0)
+  true
+}
+
+fn handle_paste(edit state: App, text: Str) -> Bool {
+  // Pasted text is never a command.
+  claim saving.save never called
+  claim ui.quit never called
+  claim state.page == old state.page and state.is_confirming_quit == old state.is_confirming_quit
+
+  // If it isn't a run of notes, only the reply changes.
+  claim if note.parse_run(text) is none {
+    identical(state, App { ..old state, notice: state.notice })
+  }
+
+  // It writes all of its notes, or none.
+  claim state.sheets == old state.sheets
+    or (note.parse_run(text) is some(notes) and app.has_written_run(state, old state, notes))
+
+  if note.parse_run(text) is some(notes) {
+    if notes.is_empty() { return false }
+    state.notice.clear()
+    state.paste(notes)
+  } else {
+    state.notice = "Not pasted: paste only notes, such as c4 f#4 bb3."
+  }
+
   ui.scroll_to(findings_list, 0)
   true
 }
