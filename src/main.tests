@@ -114,6 +114,14 @@ test "keys that are typed ahead do nothing if the window starts too small, but C
   expect state == App.new()
 }
 
+test "a paste is one paste, and never keys, however slowly it arrives" {
+  run_as_written()
+  expect after_bursts(["\x1b[200~a3 f", "#4", "\x1b[201~"]) == after_bursts(["a3f#4"])
+  refused = after_bursts(["f#\x1b[200~a3 ", "n\x03", "\x1b[201~"])
+  expect refused == App { ..after_bursts(["f#"]), notice: refused.notice }
+  expect refused.notice.starts_with("Not pasted")
+}
+
 test "an exercise is solved and saved as text" {
   run_as_written()
   Stdin.after(1s, "a3f4c5 g3g4c5 g3f4b4 g3e4c5 s")

@@ -528,6 +528,70 @@ const not_notes = "Not pasted: paste only notes, such as c4 f#4 bb3."
 // Returns the first line of the list under the picture.
 fn Window.reply(edit self) -> Text { @screen().lines()[19] }
 
+test "a pasted solution is only saved once the window has room" {
+  var window = Window {}
+  window.send(pasted(readme_answer))
+  window.resize(79, 24)
+  window.send("sq")
+  expect Fs.files.is_empty() and window.screen().contains("Quit?")
+  window.send("n")
+  expect not window.screen().contains("Quit?") and not window.session.has_quit()
+  window.resize(80, 24)
+  window.send("s")
+  expect Fs.files["four-steps-home.txt"] == """
+    Four steps home, in C major
+
+    Soprano  C5  C5  B4  C5
+    Alto     F4  G4  F4  E4
+    Tenor    A3  G3  G3  G3
+    Bass     F3  E3  D3  C3
+    Chord    F   C   G7  C
+
+    """
+}
+
+test "a paste goes to the open exercise, and keeps its spelling" {
+  (state, frame) = after_typing("nnnn" + pasted("G4c5\nD#5\n"))
+  expect state.sheet().columns == samples.written(Exercise.lament.blank(), "G4 C5 D#5")
+  expect state.sheet().complaints.size == 1 and state.cursor == Cursor { at: 1 }
+  expect frame.text().contains("[1] Misspelled note in chord 1: Soprano D#5")
+}
+
+test "a paste that isn't whole notes is refused" {
+  var window = Window {}
+  window.send("a3" + pasted(each("f4 h5", "f4 c", "fb#4", "f###4", "f44", "n", "qy")))
+  expect window.reply() == not_notes and not window.session.has_quit()
+  expect has_notes(window.state, "A3") and window.state.cursor == Cursor { upper: :alto }
+}
+
+test "a paste may fill the exercise's last place, but not go past it" {
+  var window = Window {}
+  window.send(right.repeat(3) + pasted("g3 e4 c5 c5"))
+  expect window.reply() == "Not pasted: 4 notes, but room for 3." and has_notes(window.state, "")
+  window.send(pasted("g3 e4 c5 c5 x"))
+  expect window.reply() == not_notes
+  window.send(pasted("g3 e4 c5"))
+  expect has_notes(window.state, "- | - | - | G3 E4 C5")
+  expect window.state.cursor == Cursor { at: 3, upper: :soprano }
+}
+
+test "a half-typed note outlasts a refused paste, but not one that's written" {
+  var window = Window {}
+  window.send("f#" + pasted("x") + "3")
+  expect has_notes(window.state, "F#3")
+  window.send("{down}g#" + pasted("a3"))
+  expect has_notes(window.state, "A3") and window.state.draft is none
+  expect window.state.cursor == Cursor { upper: :alto }
+}
+
+test "a paste doesn't answer q's question, or wait for the answer" {
+  var window = Window {}
+  window.send("a3q" + pasted("y") + pasted("f4"))
+  expect window.screen().contains("Quit?") and not window.session.has_quit()
+  window.send("n")
+  expect has_notes(window.state, "A3")
+}
+
 // The program after any work, with the list scrolled down from a reply, and perhaps a draft.
 fn window_after(steps: Steps, draft: Spelling?) -> Window {
   var window = Window {}
