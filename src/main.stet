@@ -24,8 +24,9 @@ const time_to_stop = 5s
 
 // Takes over the terminal, runs the view until it ends, and then puts the terminal back.
 fn run_on_screen(edit app: App) -> ui.Ending {
-  // No key here uses Alt, so an Esc that arrives with the next key is still two keys.
-  options = ui.Options { uses_alt: false }
+  // No key here uses Alt, so an Esc that arrives with the next key is still two keys. A paste is
+  // written or refused as a whole, so it must never arrive in parts.
+  options = ui.Options { uses_alt: false, max_paste_bytes: Size.largest() }
   (ending, received) = terminal.full_screen(time_to_stop, screen => with ScreenIo = screen.io() {
     ui.run(edit app, options, (edit draft, edit provider) => with ui.View = edit provider {
       view.show(edit draft, screen.size())

@@ -1,6 +1,7 @@
 // Types into the built program, PROGRAM, on a terminal of its own, and checks what it draws.
 //
-// Keep this to starting, a key or two and quitting. Test whole screens with a ui.Session.
+// Keep this to starting, a key or two, the longest input and quitting. Test whole screens with a
+// ui.Session.
 import exec
 import io
 import net
@@ -31,6 +32,12 @@ fn main() {
   terminal = Exec.stream(child, :input) else panic("it has no terminal")
   var screen = tui.Pane.new(80, 24, 0)
   wait_for(terminal, edit screen, "Four steps home")
+
+  // This paste is longer than the 16 MB that the library would hand over at once, and has to be
+  // judged as a whole: its first part would fit.
+  terminal.add("\x1b[200~c4{" ".repeat(17 << 20)}{"c4".repeat(12)}\x1b[201~".bytes)
+  wait_for(terminal, edit screen, "Not pasted: 13 notes, but room for 12.")
+  wait_for(terminal, edit screen, "0/12 notes")
 
   // The last exercise is the longest. This walks into a dead end there, backs out and solves it.
   terminal.add("p gb4bb4eb5".bytes)
