@@ -35,7 +35,8 @@ Some things to type in the first exercise, each from a fresh start:
 | Page Down, Page Up | Scroll the complaints |
 | `n`, `p` | Turn to the next or the previous exercise |
 | `s` | Saves a solved exercise in the working folder |
-| `q` | Quits |
+| `q` | Quits, and asks first if any notes aren't saved |
+| Ctrl-C | Quits at once. It doesn't ask, and unsaved notes are lost |
 
 In the table, `!` marks a note that a complaint names, and `?` one that causes a dead end.
 
