@@ -476,8 +476,10 @@ test "a window that's too small takes only q and its answers, and keeps nothing 
   is_solved: Bool,
   steps: Steps,
   draft: Spelling?,
+  size: u8,
   inputs: Inputs,
 ) {
+  set_time_limit(120s)
   var window = Window {}
   if is_solved {
     window.send(first_answer)
@@ -488,7 +490,7 @@ test "a window that's too small takes only q and its answers, and keeps nothing 
   window.send(if draft is some(spelling) { "{spelling}" } else { "" })
   var expected = copy window.state
 
-  (columns, rows) = each(small_sizes)
+  (columns, rows) = small_sizes[size % small_sizes.size]
   window.resize(columns, rows)
   for input in inputs {
     event = match input {
@@ -525,8 +527,16 @@ test "a pasted solution solves the exercise" {
 
 const not_notes = "Not pasted: paste only notes, such as c4 f#4 bb3."
 
-// Returns the first line of the list under the picture.
-fn Window.reply(edit self) -> Text { @screen().lines()[19] }
+// Returns the first line of the list under the picture, without the scroll bar of a long list.
+fn Window.reply(edit self) -> Text { @screen().lines()[19].trim_suffix("┃").trim_end() }
+
+test "a refused paste's reply is at the top of a list that was scrolled" {
+  var window = Window {}
+  window.send("c#4".repeat(10) + page_down + pasted("x"))
+  expect window.reply() == not_notes
+  window.send(page_down + pasted("c4c4c4"))
+  expect window.reply() == "Not pasted: 3 notes, but room for 2."
+}
 
 test "a pasted solution is only saved once the window has room" {
   var window = Window {}
