@@ -1,26 +1,32 @@
 # Notes
 
 ## What must always hold
-1. Every exercise that I'm given can be solved under the rules on the screen.
+1. At either level, every exercise that I can work on can be solved under that level's rules, which are the ones in the panel.
 2. Any answer that follows those rules passes, and no other does.
 3. My notes are judged by spelling as well as pitch: Ab is never taken for G#.
 4. Each complaint is true, and names the exact voices and chords involved.
 5. As soon as my notes leave no way to finish, a complaint or a warning says so, and never before.
 6. What's saved is the finished exercise as I wrote it, and saving never destroys another file.
-7. Nothing that I press or paste in a window that's too small changes a note or saves a file.
+7. Nothing that I press or paste in a window that's too small changes a note or a level, or saves a file.
 8. A paste writes all of its notes, spelled as I pasted them, or none.
-9. Pasted text is never taken for a command: it can't save, quit or turn to another exercise.
+9. Pasted text is never taken for a command: it can't save, quit, change the level or turn to another exercise.
+10. Changing the level never changes a note, and no complaint, warning or "Solved!" is left over from the other level.
+11. Saved text that says "(strict)" keeps all twelve rules.
 
 ## Other rules
-- The six displayed rules are all that's checked. What they don't forbid passes, such as wide spacing, doubling, overlaps, hidden fifths, fifths by contrary motion, or an unresolved leading note or seventh.
+- A level's rules, six at basic and twelve at strict, are all that's checked. What they don't forbid passes, even at strict, such as hidden fifths, fifths by contrary motion, or an unresolved leading note in the alto or tenor.
+- A step's letter and pitch go the same way. So B4 to Cbb5 doesn't resolve a seventh, and E##4 to Fbb4 isn't an augmented second. Nor is an augmented ninth.
+- Rule 9 goes by the next chord's root alone, so in C minor it holds before C7 as well as Cm, whatever is in the bass.
 - The octave's number goes with the letter, so B#3 sounds as C4. Parallels go by spelling and pitch, and ranges, crossings and leaps by pitch alone.
 - A chord's name doesn't give its inversion. The bass shows that.
 - Notes can be written in any order, and neither a complaint nor a warning stops the typing.
 - A missing note is only reported once its chord is full and has no wrong note.
 - The look-ahead treats a note that has a complaint as unwritten, so a dead end that depends on it shows once the complaint is gone.
 - A warning names the earliest chords that are blocked, and only notes that are needed to block them. Changing one may uncover another dead end.
-- The warning is listed first, and then the complaints, from those nearest the cursor. A move is as near as the nearer of its chords. Typing, pasting, erasing or moving scrolls the list back to its top.
-- A line that breaks several rules has one color: that of parallels first, and then that of a leap.
+- The warning is listed first, and then the complaints, from those nearest the cursor. A move or an overlap is as near as the nearer of its chords. Ties go by the last chord named, and then by the rule's number. Typing, pasting, erasing, moving or `r` scrolls the list back to its top.
+- A line that breaks several rules has one color: that of parallels first, then that of a leap, and that of rules 7 to 12 last.
+- Two notes of one chord that break rule 7 or 8 are joined by a bracket on their left. Rules 8 and 12 name the bass and draw a line to it, but don't mark it as rules 4 and 5 do.
+- The panel keeps its width, so the window's height decides whether all twelve rules fit. If they don't, it goes back to 7 to 12 after `r`, `n` or `p`. Tab swaps nothing while every rule of the level is showing.
 - A note that breaks rule 1, 2 or 3 also has a red dash on its left, and crossed voices have a yellow bracket there. Those go on top, so where three or four initials stand side by side in a long exercise, one rule's color may cover another's. The list has every complaint, so 80 by 24 is still enough.
 - A note above G5 or below the bass's last note is drawn at the edge of the picture.
 - Keys do the same however quickly they arrive, except that Esc followed at once by `[` or `O` begins a key's code. Most terminals send Alt and a key as Esc and that key, so that's what it does.
