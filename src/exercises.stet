@@ -21,20 +21,21 @@ pub table Exercise   | title: Str                       | chords: Str           
 // Returns the chords and the bass, with no upper notes.
 pub fn Exercise.blank(self) -> List<Column> {
   // Every exercise has a solution.
-  claim rulebook.can_be_finished(result)
+  claim rulebook.can_be_finished(result, :basic)
 
   blanks[Int(self)].columns
 }
 
 type Solvable { columns: List<Column> }
-  claim rulebook.can_be_finished(@columns)
+  claim rulebook.can_be_finished(@columns, :basic)
 
 // The build works these out, so it stops at an exercise that has no solution.
 const blanks: List<Solvable> = Exercise.all.map(exercise => exercise.solvable())
 
 fn Exercise.solvable(self) -> Solvable {
   columns = @parsed()
-  if not rules.complaints(columns).is_empty() or lookahead.dead_end(columns) is not none {
+  if not rules.complaints(columns, :basic).is_empty()
+      or lookahead.dead_end(columns, :basic) is not none {
     panic("{@name} has no solution")
   }
 

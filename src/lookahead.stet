@@ -1,6 +1,7 @@
 // Works out whether the notes written so far can still become a solution.
 part proofs/lookahead
 
+import ./level { Level }
 import ./note { Note, Octave }
 import ./rulebook { can_be_finished, finishes, has_notes_of, is_good_chord, is_good_move }
 import ./rules { Complaint }
@@ -13,50 +14,52 @@ pub data DeadEnd { first: Size, last: Size, causes: List<Place> }
 
 // Notes that have drawn a complaint are going to change, so they count as unwritten. That way a
 // mistake isn't reported twice, and doesn't hide a dead end elsewhere.
-pub fn dead_end(columns: [Column]) -> DeadEnd? {
+pub fn dead_end(columns: [Column], level: Level) -> DeadEnd? {
   // There's never a warning while there's a way to finish.
   claim every answer: List<Column> {
-    if finishes(answer, columns) { result is none }
+    if finishes(answer, columns, level) { result is none }
   }
 
   // If there's no complaint and no warning, there's a way to finish.
-  claim if rules.complaints(columns).is_empty() and result is none { can_be_finished(columns) }
+  claim if rules.complaints(columns, level).is_empty() and result is none {
+    can_be_finished(columns, level)
+  }
 
   // Complaints or not, there's a warning just when the notes that have none can't be finished.
-  claim (result is none) == can_be_finished(unblamed(columns))
+  claim (result is none) == can_be_finished(unblamed(columns, level), level)
 
   // Its chords are blocked. No passage that ends earlier is, nor a shorter one that ends here.
   claim if result is some(DeadEnd { first, last, .. }) {
     first <= last < columns.size
-      and not can_be_finished(unblamed(columns)[first..=last])
-      and can_be_finished(unblamed(columns)[..last])
-      and can_be_finished(unblamed(columns)[first + 1..last + 1])
+      and not can_be_finished(unblamed(columns, level)[first..=last], level)
+      and can_be_finished(unblamed(columns, level)[..last], level)
+      and can_be_finished(unblamed(columns, level)[first + 1..last + 1], level)
   }
 
   // The notes that it names are written in those chords, have no complaint, and are enough to block
   // them. If any one of them were erased, the others wouldn't be.
   claim if result is some(DeadEnd { first, last, causes }) {
-    not can_be_finished(keeping(columns, causes)[first..=last]) and every cause in causes {
+    not can_be_finished(keeping(columns, causes)[first..=last], level) and every cause in causes {
       first <= cause.at <= last
-        and is_written(unblamed(columns), cause)
-        and can_be_finished(erasing(keeping(columns, causes), cause)[first..=last])
+        and is_written(unblamed(columns, level), cause)
+        and can_be_finished(erasing(keeping(columns, causes), cause)[first..=last], level)
     }
   }
 
-  trusted = without_faulty_notes(columns, rules.complaints(columns))
-  prove trusted == unblamed(columns)
-  last = try blocked_at(trusted)
+  trusted = without_faulty_notes(columns, rules.complaints(columns, level))
+  prove trusted == unblamed(columns, level)
+  last = try blocked_at(trusted, level)
   var first = last
-  prove finishes([], trusted[last + 1..last + 1])
-  while blocked_at(trusted[first..=last]) is none {
-    invariant first <= last and can_be_finished(trusted[first + 1..last + 1])
+  prove finishes([], trusted[last + 1..last + 1], level)
+  while blocked_at(trusted[first..=last], level) is none {
+    invariant first <= last and can_be_finished(trusted[first + 1..last + 1], level)
 
     first -= 1
   }
 
-  needed = needed_to_block(trusted[first..=last])
+  needed = needed_to_block(trusted[first..=last], level)
   causes = needed.map(place => Place { ..place, at: first + place.at })
-  proof same_passage(columns, first, last, needed, causes)
+  proof same_passage(columns, first, last, needed, causes, level)
   DeadEnd { first, last, causes }
 }
 
@@ -112,22 +115,23 @@ fn faultless_part(voicing: Voicing, at: Size, complaints: [Complaint]) -> Voicin
 
 // Erases each note of a blocked passage in turn, and returns those that had to be put back to keep
 // it blocked.
-fn needed_to_block(take columns: List<Column>) -> List<Place> {
-  proved require not can_be_finished(columns)
+fn needed_to_block(take columns: List<Column>, level: Level) -> List<Place> {
+  proved require not can_be_finished(columns, level)
 
-  claim not can_be_finished(keeping(old columns, result))
+  claim not can_be_finished(keeping(old columns, result), level)
   claim every place in result {
-    is_written(old columns, place) and can_be_finished(erasing(keeping(old columns, result), place))
+    is_written(old columns, place)
+      and can_be_finished(erasing(keeping(old columns, result), place), level)
   }
 
   var needed = List<Place>()
   for at in 0..columns.size {
     invariant is_sifted(columns, old columns, needed, 3 * at)
-    invariant is_blocked_by(columns, needed)
+    invariant is_blocked_by(columns, needed, level)
 
     for position, upper in Upper.all {
       invariant is_sifted(columns, old columns, needed, 3 * at + position)
-      invariant is_blocked_by(columns, needed)
+      invariant is_blocked_by(columns, needed, level)
 
       prove Int(upper) == position
       spec before = columns
@@ -135,13 +139,13 @@ fn needed_to_block(take columns: List<Column>) -> List<Place> {
       sung = columns[at].voicing.note(upper.voice) else continue
       columns[at].voicing.set(upper, none)
       prove columns == erasing(before, place)
-      if blocked_at(columns) is none {
+      if blocked_at(columns, level) is none {
         columns[at].voicing.set(upper, sung)
         prove columns == before
         needed.push(Place { at, voice: upper.voice })
       } else {
-        prove every other in needed { can_be_finished(erasing(columns, other)) } by {
-          erasing_keeps_a_way(erasing(before, other), erasing(columns, other))
+        prove every other in needed { can_be_finished(erasing(columns, other), level) } by {
+          erasing_keeps_a_way(erasing(before, other), erasing(columns, other), level)
         }
       }
     }
@@ -153,41 +157,41 @@ fn needed_to_block(take columns: List<Column>) -> List<Place> {
 
 // Returns the first chord that no legal way of filling the gaps can reach. The rules only link
 // neighboring chords, so it's enough to carry forward the voicings that can be reached.
-fn blocked_at(columns: [Column]) -> Size? {
+fn blocked_at(columns: [Column], level: Level) -> Size? {
   claim every answer: List<Column> {
-    if finishes(answer, columns) { result is none }
+    if finishes(answer, columns, level) { result is none }
   }
 
-  claim if result is none { can_be_finished(columns) }
+  claim if result is none { can_be_finished(columns, level) }
   claim if result is some(last) {
     last < columns.size
-      and can_be_finished(columns[..last])
-      and not can_be_finished(columns[..=last])
+      and can_be_finished(columns[..last], level)
+      and not can_be_finished(columns[..=last], level)
   }
 
   var reached = List<Voicing>()
   for at, column in columns {
     invariant at == 0 or not reached.is_empty()
     invariant every answer: List<Column> {
-      if at > 0 and finishes(answer, columns[..at]) { reached.has(answer[at - 1].voicing) }
+      if at > 0 and finishes(answer, columns[..at], level) { reached.has(answer[at - 1].voicing) }
     }
 
     // Above, no solution's voicing is missed. Here, each one that's reached has a legal way to it.
-    invariant every voicing in reached { can_end_with(columns[..at], voicing) }
+    invariant every voicing in reached { can_end_with(columns[..at], voicing, level) }
 
-    next = if at == 0 { fillings(column) } else { next_voicings(reached, column) }
-    prove every to in next { can_end_with(columns[..at + 1], to) } by {
-      reach(columns, at, reached, to)
+    next = if at == 0 { fillings(column, level) } else { next_voicings(reached, column, level) }
+    prove every to in next { can_end_with(columns[..at + 1], to, level) } by {
+      reach(columns, at, reached, to, level)
     }
 
     prove every answer: List<Column> {
-      if finishes(answer, columns[..at + 1]) { next.has(answer[at].voicing) }
+      if finishes(answer, columns[..at + 1], level) { next.has(answer[at].voicing) }
     } by {
-      prove finishes(answer[..at], columns[..at])
+      prove finishes(answer[..at], columns[..at], level)
     }
 
     prove every answer: List<Column> {
-      if finishes(answer, columns) { finishes(answer[..at + 1], columns[..at + 1]) }
+      if finishes(answer, columns, level) { finishes(answer[..at + 1], columns[..at + 1], level) }
     }
 
     if next.is_empty() { return at }
@@ -197,17 +201,17 @@ fn blocked_at(columns: [Column]) -> Size? {
   none
 }
 
-fn next_voicings(reached: [Voicing], column: Column) -> List<Voicing> {
+fn next_voicings(reached: [Voicing], column: Column, level: Level) -> List<Voicing> {
   claim every to: Voicing {
-    result.has(to) == (fills(to, column) and any from in reached { is_good_move(from, to) })
+    result.has(to) == (fills(to, column, level) and any from in reached { is_good_move(from, to) })
   }
 
-  fillings(column).filter(to => reached.any(from => rules.move_faults(from, to).is_empty()))
+  fillings(column, level).filter(to => reached.any(from => rules.move_faults(from, to).is_empty()))
 }
 
 // Returns every legal way to complete one chord, taken by itself.
-fn fillings(column: Column) -> List<Voicing> {
-  claim every voicing: Voicing { result.has(voicing) == fills(voicing, column) }
+fn fillings(column: Column, level: Level) -> List<Voicing> {
+  claim every voicing: Voicing { result.has(voicing) == fills(voicing, column, level) }
 
   voicings = combinations(
     column.voicing.bass,
@@ -216,7 +220,7 @@ fn fillings(column: Column) -> List<Voicing> {
     choices(column, :soprano),
   )
 
-  voicings.filter(voicing => rules.chord_faults(column.chord, voicing).is_empty())
+  voicings.filter(voicing => rules.allows_chord(column.chord, voicing, level))
 }
 
 fn combinations(bass: Note, tenors: [Note], altos: [Note], sopranos: [Note]) -> List<Voicing> {
@@ -252,13 +256,13 @@ fn choices(column: Column, upper: Upper) -> List<Note> {
 }
 
 // The exercise as it would be if every upper note that has a complaint were erased.
-spec fn unblamed(columns: [Column]) -> [Column] {
-  only_where(columns, place => not is_blamed(columns, place))
+spec fn unblamed(columns: [Column], level: Level) -> [Column] {
+  only_where(columns, place => not is_blamed(columns, place, level))
 }
 
-spec fn is_blamed(columns: [Column], place: Place) -> Bool {
+spec fn is_blamed(columns: [Column], place: Place, level: Level) -> Bool {
   any complaint: Complaint {
-    rules.is_true(complaint, columns) and complaint.involves(place)
+    rules.is_true(complaint, columns, level) and complaint.involves(place)
   }
 }
 
@@ -298,6 +302,6 @@ spec fn is_named(complaints: [Complaint], place: Place) -> Bool {
   any complaint in complaints { complaint.involves(place) }
 }
 
-spec fn fills(voicing: Voicing, column: Column) -> Bool {
-  has_notes_of(voicing, column.voicing) and is_good_chord(column.chord, voicing)
+spec fn fills(voicing: Voicing, column: Column, level: Level) -> Bool {
+  has_notes_of(voicing, column.voicing) and is_good_chord(column.chord, voicing, level)
 }

@@ -3,7 +3,7 @@ import ./exercises { Exercise }
 import ./samples { answer, written }
 
 fn after_writing(exercise: Exercise, notes: Str) -> DeadEnd? {
-  dead_end(written(exercise.blank(), notes))
+  dead_end(written(exercise.blank(), notes), :basic)
 }
 
 test "no exercise starts at a dead end, or is at one when it's solved" {
@@ -42,7 +42,7 @@ test "a mistake isn't a dead end, and doesn't hide one" {
 test "no kind of complaint is a dead end, or hides one in another chord" {
   // These are out of range, crossed, a leap, a missing note and parallel octaves.
   mistake = each("A4 | -", "- A4 F4 | -", "C4 | G4", "F3 F4 F5 | -", "- F4 | - E4")
-  expect not rules.complaints(written(Exercise.four_steps_home.blank(), mistake)).is_empty()
+  expect not rules.complaints(written(Exercise.four_steps_home.blank(), mistake), :basic).is_empty()
   expect after_writing(:four_steps_home, mistake) is none
   expect after_writing(:four_steps_home, "{mistake} | D4")
     == DeadEnd { first: 2, last: 2, causes: [Place { at: 2, voice: :tenor }] }
@@ -80,12 +80,12 @@ test "the notes that are blamed block their chords, and each is needed" (
   picks: List<(u8, Upper, u8)>,
 ) {
   columns = scattered(exercise, picks)
-  DeadEnd { first, last, causes } = dead_end(columns) else return
+  DeadEnd { first, last, causes } = dead_end(columns, :basic) else return
   expect not causes.is_empty()
-  expect blocked_at(keeping_only(columns, causes)[first..=last]) is not none
+  expect blocked_at(keeping_only(columns, causes)[first..=last], :basic) is not none
   for cause in causes {
     others = causes.filter(other => other != cause)
-    expect blocked_at(keeping_only(columns, others)[first..=last]) is none
+    expect blocked_at(keeping_only(columns, others)[first..=last], :basic) is none
   }
 }
 
@@ -97,10 +97,20 @@ test "a student who heeds every warning always finishes" (exercise: Exercise, se
       rng.shuffle(edit notes)
       for sung in notes {
         columns[at].voicing.set(upper, sung)
-        if rules.complaints(columns).is_empty() and dead_end(columns) is none { break }
+        if rules.complaints(columns, :basic).is_empty() and dead_end(columns, :basic) is none {
+          break
+        }
       }
     }
   }
 
-  expect rules.passes(columns)
+  expect rules.passes(columns, :basic)
+}
+
+test "a note can be a dead end at the strict level alone" {
+  // The alto has to sing C, and no C is within an octave of both.
+  columns = samples.music("F", "A2", "F3 - F5")
+  expect dead_end(columns, :basic) is none
+  expect dead_end(columns, samples.strict_in("C"))?.causes
+    == [Place { at: 0, voice: :tenor }, Place { at: 0, voice: :soprano }]
 }

@@ -73,6 +73,12 @@ pub fn Spelling.sounds_like(self, other: Spelling) -> Bool {
   (@semitones() - other.semitones()) % 12 == 0
 }
 
+// Whether this is one letter and one semitone below the keynote.
+pub fn Spelling.leads_to(self, keynote: Spelling) -> Bool {
+  (Int(@letter) + 1) % 7 == Int(keynote.letter)
+    and (keynote.semitones() - @semitones()).floor_mod(12) == 1
+}
+
 // How high the note sounds, in semitones above C0.
 pub fn Note.pitch(self) -> Int { 12 * @octave + @spelling.semitones() }
 

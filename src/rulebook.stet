@@ -1,21 +1,22 @@
 // The rules on the screen, stated for the prover. The checker and the look-ahead are proved against
 // these, so they must not call either one.
 import ./chord { Chord }
+import ./level { Level }
 import ./note { Note, Perfect, Spelling }
 import ./voice { Column, Upper, Voice, Voicing }
 
-pub spec fn is_solution(columns: [Column]) -> Bool {
-  (every at in 0..columns.size { is_good_chord(columns[at].chord, columns[at].voicing) })
+pub spec fn is_solution(columns: [Column], level: Level) -> Bool {
+  (every at in 0..columns.size { is_good_chord(columns[at].chord, columns[at].voicing, level) })
     and every at in 1..columns.size { is_good_move(columns[at - 1].voicing, columns[at].voicing) }
 }
 
-pub spec fn can_be_finished(columns: [Column]) -> Bool {
-  any answer: List<Column> { finishes(answer, columns) }
+pub spec fn can_be_finished(columns: [Column], level: Level) -> Bool {
+  any answer: List<Column> { finishes(answer, columns, level) }
 }
 
 // Whether `answer` is a solution that has the same chords, and every note that's written so far.
-pub spec fn finishes(answer: [Column], columns: [Column]) -> Bool {
-  answer.size == columns.size and is_solution(answer) and every at in 0..columns.size {
+pub spec fn finishes(answer: [Column], columns: [Column], level: Level) -> Bool {
+  answer.size == columns.size and is_solution(answer, level) and every at in 0..columns.size {
     answer[at].chord == columns[at].chord and has_notes_of(answer[at].voicing, columns[at].voicing)
   }
 }
@@ -34,7 +35,13 @@ pub spec fn has_notes_of(voicing: Voicing, begun: Voicing) -> Bool {
     and (begun.soprano is none or voicing.soprano == begun.soprano)
 }
 
-pub spec fn is_good_chord(chord: Chord, voicing: Voicing) -> Bool {
+pub spec fn is_good_chord(chord: Chord, voicing: Voicing, level: Level) -> Bool {
+  is_basic_chord(chord, voicing)
+    and if level is :strict(keynote) { is_strict_chord(voicing, keynote) }
+}
+
+// Rules 1 to 4.
+pub spec fn is_basic_chord(chord: Chord, voicing: Voicing) -> Bool {
   (some(tenor), some(alto), some(soprano)) =
     (voicing.tenor, voicing.alto, voicing.soprano) else return false
   (every upper: Upper {
@@ -51,6 +58,16 @@ pub spec fn is_good_move(from: Voicing, to: Voicing) -> Bool {
       one == other
         or not (are_parallel(from, to, one, other, :fifth)
           or are_parallel(from, to, one, other, :octave))
+    }
+  }
+}
+
+// Rules 7 and 8.
+pub spec fn is_strict_chord(voicing: Voicing, keynote: Spelling) -> Bool {
+  opaque
+  every one: Voice {
+    every other: Voice {
+      not is_too_wide(voicing, one, other) and not double_leading_note(voicing, one, other, keynote)
     }
   }
 }
@@ -154,4 +171,30 @@ pub spec fn is_spelled_as_named(chord: Chord) -> Bool {
 pub spec fn moves_smoothly(from: Voicing, to: Voicing, upper: Upper) -> Bool {
   (some(first), some(second)) = (from.note(upper.voice), to.note(upper.voice)) else return true
   -5 <= second.pitch() - first.pitch() <= 5
+}
+
+pub spec fn is_too_wide(voicing: Voicing, low: Voice, high: Voice) -> Bool {
+  (some(under), some(over)) = (voicing.note(low), voicing.note(high)) else return false
+  (low, high) is (:tenor, :alto) | (:alto, :soprano) and over.pitch() > under.pitch() + 12
+}
+
+pub spec fn double_leading_note(
+  voicing: Voicing,
+  one: Voice,
+  other: Voice,
+  keynote: Spelling,
+) -> Bool {
+  one != other
+    and has_leading_note(voicing, one, keynote)
+    and has_leading_note(voicing, other, keynote)
+}
+
+// B is five fifths above C.
+pub spec fn has_leading_note(voicing: Voicing, voice: Voice, keynote: Spelling) -> Bool {
+  voicing.note(voice) is some(sung) and fifths_between(keynote, sung.spelling) == 5
+}
+
+spec fn fifths_between(from: Spelling, to: Spelling) -> Int {
+  opaque
+  fifths_above_f(to) - fifths_above_f(from)
 }

@@ -1,11 +1,15 @@
 // Finds the rules that an answer breaks. A note that isn't written yet breaks none.
 import ./chord { Chord }
+import ./level { Level }
 import ./note { Perfect, Spelling, perfect_interval }
 import ./rulebook
 import ./voice { Column, Pair, Place, Upper, Voice, Voicing }
 
 // In semitones. This is a perfect fourth.
 pub const max_leap = 5
+
+// In semitones. This is an octave.
+const max_gap = 12
 
 pub type Fault =
   | wrong_note(Upper)
@@ -14,6 +18,8 @@ pub type Fault =
   | crossed(Pair)
   | parallel(Pair, Perfect)
   | leap(Upper)
+  | wide(Pair)
+  | doubled_leading_note(Pair)
 
 // `at` is the chord's index. A parallel or a leap is in the move from the chord before to that one.
 pub data Complaint { at: Size, fault: Fault }
@@ -23,7 +29,10 @@ pub fn Fault.voices(self) -> List<Voice> {
   match self {
     :wrong_note(upper) | :out_of_range(upper) | :leap(upper) => [upper.voice]
     :missing(_) => [:tenor, :alto, :soprano]
-    :crossed(pair) | :parallel(pair, _) => [pair.low, pair.high]
+    :crossed(pair) | :parallel(pair, _) | :wide(pair) | :doubled_leading_note(pair) => [
+      pair.low,
+      pair.high,
+    ]
   }
 }
 
@@ -39,7 +48,7 @@ pub fn Complaint.distance(self, at: Size) -> Int {
   if @fault.is_in_move() and at < @at { @at - 1 - at } else { (@at - at).abs() }
 }
 
-// What each fault tells the student about one chord.
+// What each basic fault tells the student about one chord.
 spec fn is_true_of_chord(fault: Fault, chord: Chord, voicing: Voicing) -> Bool {
   match fault {
     :wrong_note(upper) => not rulebook.sings_chord_tone(chord, voicing, upper)
@@ -49,24 +58,35 @@ spec fn is_true_of_chord(fault: Fault, chord: Chord, voicing: Voicing) -> Bool {
       and every upper: Upper { rulebook.sings_chord_tone(chord, voicing, upper) }
     :out_of_range(upper) => not rulebook.is_in_range(voicing, upper)
     :crossed(pair) => rulebook.is_below(voicing, pair.high, pair.low)
-    :parallel(_, _) | :leap(_) => false
+    else => false
   }
 }
 
-// What each fault tells the student about the move between two chords.
+// What each basic fault tells the student about the move between two chords.
 spec fn is_true_of_move(fault: Fault, from: Voicing, to: Voicing) -> Bool {
   match fault {
     :parallel(pair, interval) => rulebook.are_parallel(from, to, pair.low, pair.high, interval)
     :leap(upper) => not rulebook.moves_smoothly(from, to, upper)
-    :wrong_note(_) | :missing(_) | :out_of_range(_) | :crossed(_) => false
+    else => false
   }
 }
 
-pub spec fn is_true(complaint: Complaint, columns: [Column]) -> Bool {
+// What each strict fault tells the student about one chord.
+spec fn is_true_of_strict_chord(fault: Fault, voicing: Voicing, keynote: Spelling) -> Bool {
+  match fault {
+    :wide(pair) => rulebook.is_too_wide(voicing, pair.low, pair.high)
+    :doubled_leading_note(pair) =>
+      rulebook.double_leading_note(voicing, pair.low, pair.high, keynote)
+    else => false
+  }
+}
+
+pub spec fn is_true(complaint: Complaint, columns: [Column], level: Level) -> Bool {
   Complaint { at, fault } = complaint
   column = columns.get(at) else return false
   is_true_of_chord(fault, column.chord, column.voicing)
     or (at > 0 and is_true_of_move(fault, columns[at - 1].voicing, column.voicing))
+    or (level is :strict(keynote) and is_true_of_strict_chord(fault, column.voicing, keynote))
 }
 
 // A complaint names every upper note that it's about: it stays, whatever happens to the others.
@@ -74,8 +94,9 @@ pub proof fn unnamed_notes_are_blameless(
   complaint: Complaint,
   columns: [Column],
   edited: [Column],
+  level: Level,
 ) {
-  require is_true(complaint, columns), rulebook.is_same_exercise(edited, columns)
+  require is_true(complaint, columns, level), rulebook.is_same_exercise(edited, columns)
   require every at in 0..columns.size {
     every upper: Upper {
       if complaint.involves(Place { at, voice: upper.voice }) {
@@ -84,40 +105,50 @@ pub proof fn unnamed_notes_are_blameless(
     }
   }
 
-  claim is_true(complaint, edited)
+  claim is_true(complaint, edited, level)
 }
 
 // And it names no others: it can't be true while any note that it names is erased.
-pub proof fn named_notes_are_needed(complaint: Complaint, columns: [Column], place: Place) {
-  require is_true(complaint, columns), complaint.involves(place)
+pub proof fn named_notes_are_needed(
+  complaint: Complaint,
+  columns: [Column],
+  place: Place,
+  level: Level,
+) {
+  require is_true(complaint, columns, level), complaint.involves(place)
 
   claim place.at < columns.size and columns[place.at].voicing.note(place.voice) is not none
 }
 
 // No complaint is made of notes that could still become a solution.
-pub proof fn no_complaint_is_early(complaint: Complaint, columns: [Column], answer: [Column]) {
-  require rulebook.finishes(answer, columns)
+pub proof fn no_complaint_is_early(
+  complaint: Complaint,
+  columns: [Column],
+  answer: [Column],
+  level: Level,
+) {
+  require rulebook.finishes(answer, columns, level)
 
-  claim not is_true(complaint, columns)
+  claim not is_true(complaint, columns, level)
 }
 
-pub fn passes(columns: [Column]) -> Bool {
+pub fn passes(columns: [Column], level: Level) -> Bool {
   // Any solution passes, and nothing else does.
-  claim result == rulebook.is_solution(columns)
+  claim result == rulebook.is_solution(columns, level)
 
-  columns.all(column => column.voicing.is_full()) and complaints(columns).is_empty()
+  columns.all(column => column.voicing.is_full()) and complaints(columns, level).is_empty()
 }
 
-// Returns them in the order of their chords.
-pub fn complaints(columns: [Column]) -> List<Complaint> {
+// Returns them in the order of their chords, and then of their rules.
+pub fn complaints(columns: [Column], level: Level) -> List<Complaint> {
   // Every complaint is true of the voices and chords that it names, and none is left out.
-  claim every complaint: Complaint { result.has(complaint) == is_true(complaint, columns) }
+  claim every complaint: Complaint { result.has(complaint) == is_true(complaint, columns, level) }
 
   var found = List<Complaint>()
   for at, column in columns {
     // The proof is much quicker with this.
     invariant every complaint: Complaint {
-      found.has(complaint) == (complaint.at < at and is_true(complaint, columns))
+      found.has(complaint) == (complaint.at < at and is_true(complaint, columns, level))
     }
 
     var faults = chord_faults(column.chord, column.voicing)
@@ -125,15 +156,25 @@ pub fn complaints(columns: [Column]) -> List<Complaint> {
       faults += move_faults(columns[at - 1].voicing, column.voicing)
     }
 
+    if level is :strict(keynote) { faults += strict_chord_faults(column.voicing, keynote) }
+
     found += faults.map(fault => Complaint { at, fault })
   }
 
   found
 }
 
-pub fn chord_faults(chord: Chord, voicing: Voicing) -> List<Fault> {
+pub fn allows_chord(chord: Chord, voicing: Voicing, level: Level) -> Bool {
+  claim (voicing.is_full() and result) == rulebook.is_good_chord(chord, voicing, level)
+
+  if not chord_faults(chord, voicing).is_empty() { return false }
+  :strict(keynote) = level else return true
+  strict_chord_faults(voicing, keynote).is_empty()
+}
+
+fn chord_faults(chord: Chord, voicing: Voicing) -> List<Fault> {
   claim every fault: Fault { result.has(fault) == is_true_of_chord(fault, chord, voicing) }
-  claim (voicing.is_full() and result.is_empty()) == rulebook.is_good_chord(chord, voicing)
+  claim (voicing.is_full() and result.is_empty()) == rulebook.is_basic_chord(chord, voicing)
 
   wrong = Upper.all.filter(upper => is_wrong_note(chord, voicing, upper))
   missing = chord.tones.filter(tone => is_missing(chord, voicing, tone))
@@ -190,6 +231,22 @@ pub fn move_faults(from: Voicing, to: Voicing) -> List<Fault> {
   faults
 }
 
+fn strict_chord_faults(voicing: Voicing, keynote: Spelling) -> List<Fault> {
+  claim every fault: Fault {
+    result.has(fault) == is_true_of_strict_chord(fault, voicing, keynote)
+  }
+
+  claim result.is_empty() == rulebook.is_strict_chord(voicing, keynote)
+
+  wide = Pair.all.filter(pair => is_wide(voicing, pair))
+  doubled = Pair.all.filter(pair => {
+    sings_leading_note(voicing, pair.low, keynote)
+      and sings_leading_note(voicing, pair.high, keynote)
+  })
+
+  wide.map(pair => Fault.wide(pair)) + doubled.map(pair => Fault.doubled_leading_note(pair))
+}
+
 fn is_wrong_note(chord: Chord, voicing: Voicing, upper: Upper) -> Bool {
   voicing.note(upper.voice) is some(sung) and not chord.tones.has(sung.spelling)
 }
@@ -228,6 +285,18 @@ fn parallel(from: Voicing, to: Voicing, pair: Pair) -> Perfect? {
 
 fn leaps_too_far(from: Voicing, to: Voicing, upper: Upper) -> Bool {
   motion(from, to, upper.voice) is some(semitones) and semitones.abs() > max_leap
+}
+
+// The tenor may be any distance above the bass.
+fn is_wide(voicing: Voicing, pair: Pair) -> Bool {
+  (some(low), some(high)) = (voicing.note(pair.low), voicing.note(pair.high)) else return false
+  pair is :tenor_alto | :alto_soprano and high.pitch() - low.pitch() > max_gap
+}
+
+fn sings_leading_note(voicing: Voicing, voice: Voice, keynote: Spelling) -> Bool {
+  claim result == rulebook.has_leading_note(voicing, voice, keynote)
+
+  voicing.note(voice) is some(sung) and sung.spelling.leads_to(keynote)
 }
 
 // Returns how many semitones a voice rises, which is negative if it falls.

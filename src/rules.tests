@@ -1,18 +1,18 @@
 import ./exercises { Exercise }
-import ./samples { answer, music, written }
+import ./samples { answer, music, strict_in, written }
 
 fn faults(chords: Str, bass: Str, notes: Str) -> List<Fault> {
-  complaints(music(chords, bass, notes)).map(complaint => complaint.fault)
+  complaints(music(chords, bass, notes), :basic).map(complaint => complaint.fault)
 }
 
 test "every exercise has an answer that passes" {
   exercise = each(Exercise.all)
-  expect passes(written(exercise.blank(), answer(exercise)))
+  expect passes(written(exercise.blank(), answer(exercise)), :basic)
 }
 
 test "an unfinished answer draws no complaint, and doesn't pass" {
   columns = music("C G", "C3 B2", each("", "G3", "G3 C4 E4 | G3 - D4"))
-  expect complaints(columns).is_empty() and not passes(columns)
+  expect complaints(columns, :basic).is_empty() and not passes(columns, :basic)
 }
 
 test "a note has to be in the chord, and spelled as it is there" {
@@ -44,7 +44,7 @@ test "voices may meet, but not cross" {
 }
 
 test "parallels are found in each pair, at the chord where they arrive" {
-  expect complaints(music("G G F", "G3 G3 F3", "- - - | D4 G4 B4 | C4 F4 A4")) == [
+  expect complaints(music("G G F", "G3 G3 F3", "- - - | D4 G4 B4 | C4 F4 A4"), :basic) == [
     Complaint { at: 2, fault: :parallel(:bass_tenor, :fifth) },
     Complaint { at: 2, fault: :parallel(:bass_alto, :octave) },
   ]
@@ -66,4 +66,28 @@ test "fifths that only sound parallel are a matter of spelling" {
 test "an upper voice may leap a fourth, and the bass any distance" {
   expect faults("C C", "C3 C2", each("G3 | C4", "C4 | G3")).is_empty()
   expect faults("G7 G7", "G2 G2", each("F3 | B3", "B3 | F3")) == [:leap(:tenor)]
+}
+
+// Returns the faults that the strict level adds in this key.
+fn added(keynote: Str, chords: Str, bass: Str, notes: Str) -> List<Fault> {
+  columns = music(chords, bass, notes)
+  basic = complaints(columns, :basic)
+  strict = complaints(columns, strict_in(keynote))
+  strict.filter(complaint => not basic.has(complaint)).map(complaint => complaint.fault)
+}
+
+test "neighboring upper voices may be an octave apart, by pitch, and no more" {
+  expect added("C", "C", "C2", each("E3 E4 E5", "E3 - G5", "- C4 B#4", "- C5 G3")).is_empty()
+  expect added("C", "C", "C2", "C3 C#4 D5") == [:wide(:tenor_alto), :wide(:alto_soprano)]
+}
+
+test "each pair that has the leading note doubles it, but only as the key spells it" {
+  expect added("C#", "G#", "B#2", "B#3 G#4 B#4") == [
+    :doubled_leading_note(:bass_tenor),
+    :doubled_leading_note(:bass_soprano),
+    :doubled_leading_note(:tenor_soprano),
+  ]
+  expect added("C#", "G#", "B#2", each("C4 - C5", "B3 - B4")).is_empty()
+  expect added("A", "G", "G3", "G#4 G#4") == [:doubled_leading_note(:tenor_alto)]
+  expect added("A", "G", "G3", "G4 G4").is_empty()
 }

@@ -2,10 +2,15 @@
 import ./app { App }
 import ./chord { Chord }
 import ./exercises { Exercise }
+import ./level { Level }
 import ./note { Note, Spelling }
 import ./voice { Column, Upper, Voicing }
 
 pub fn note_of(text: Str) -> Note { Note.parse(text) else panic("{text} isn't a note") }
+
+pub fn strict_in(keynote: Str) -> Level {
+  :strict(Spelling.parse(keynote) else panic("{keynote} isn't a keynote"))
+}
 
 // Adds upper notes such as "C4 E4 A4 | B3 - G4" to the first chords. Each group has the tenor, the
 // alto and the soprano, and a dash is a note that isn't written.

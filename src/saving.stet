@@ -12,7 +12,7 @@ pub data NotSolved {}
 // number added if it's taken.
 pub fn save(finished: Sheet) -> Text {
   // Only a solution is saved, and success is only reported after a file has been written.
-  claim before io.save_new(_, _, _) { rulebook.is_solution(finished.columns) }
+  claim before io.save_new(_, _, _) { rulebook.is_solution(finished.columns, :basic) }
   claim if succeeds { io.save_new returned _ }
 
   // The name that's returned is that file's.
@@ -27,7 +27,7 @@ pub fn save(finished: Sheet) -> Text {
   }
 
   // A solution is never refused.
-  claim (fails NotSolved) == not rulebook.is_solution(finished.columns)
+  claim (fails NotSolved) == not rulebook.is_solution(finished.columns, :basic)
 
   if not finished.is_solved() { fail NotSolved {} }
 

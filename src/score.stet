@@ -13,12 +13,14 @@ const label_width = 8
 const table_rows = 6
 
 pub const dead_end_color = Color.cyan
+const strict_color = Color.numbered(208)  // orange
 
 pub table rule_color(rule: Rule) -> Color {
   :chord_tones or :complete or :range => :red
   :crossing                           => :yellow
   :parallels                          => :magenta
   :leaps                              => :numbered(12)  // bright blue
+  :spacing or :doubling               => strict_color
 }
 
 pub fn draw(edit frame: Frame, state: App) {
@@ -61,9 +63,10 @@ fn line_style(fault: Fault) -> Style {
 // A higher layer is drawn over a lower one. A fault in a move has only its lines to show it, and a
 // leap still shows by its slope when it's part of a parallel.
 table layer(fault: Fault) -> Int {
-  :parallel(_, _) => 2
-  :leap(_)        => 1
+  :parallel(_, _)                      => 2
+  :leap(_)                             => 1
   :wrong_note(_) or :missing(_) or :out_of_range(_) or :crossed(_) => 0
+  :wide(_) or :doubled_leading_note(_) => -1
 }
 
 fn Graph.draw_axis(self, edit frame: Frame) {

@@ -14,11 +14,11 @@ pub type Sheet {
   pub readonly dead_end: DeadEnd?,
 }
   // The findings are always about the notes as they are now.
-  claim @complaints == rules.complaints(@columns)
-  claim @dead_end == lookahead.dead_end(@columns)
+  claim @complaints == rules.complaints(@columns, :basic)
+  claim @dead_end == lookahead.dead_end(@columns, :basic)
 
   // There's a complaint or a warning just when there's no way to finish.
-  claim (@complaints.is_empty() and @dead_end is none) == rulebook.can_be_finished(@columns)
+  claim (@complaints.is_empty() and @dead_end is none) == rulebook.can_be_finished(@columns, :basic)
 
   // The chords and the bass are always the exercise's own.
   claim rulebook.is_same_exercise(@columns, @exercise.blank())
@@ -34,14 +34,16 @@ fn checked(exercise: Exercise, columns: [Column]) -> Sheet {
 
   claim result.exercise == exercise and result.columns == columns
 
-  complaints = rules.complaints(columns)
+  complaints = rules.complaints(columns, :basic)
   prove every answer: List<Column> {
-    if rulebook.finishes(answer, columns) { complaints.is_empty() }
+    if rulebook.finishes(answer, columns, :basic) { complaints.is_empty() }
   } by {
-    if complaints.first() is some(first) { rules.no_complaint_is_early(first, columns, answer) }
+    if complaints.first() is some(first) {
+      rules.no_complaint_is_early(first, columns, answer, :basic)
+    }
   }
 
-  Sheet { exercise, columns, complaints, dead_end: lookahead.dead_end(columns) }
+  Sheet { exercise, columns, complaints, dead_end: lookahead.dead_end(columns, :basic) }
 }
 
 // Writes a note, or erases it if it's none.
@@ -72,9 +74,9 @@ pub spec fn is_rewritten(after: Sheet, before: Sheet, at: Size, upper: Upper, su
 }
 
 pub fn Sheet.is_solved(self) -> Bool {
-  claim result == rulebook.is_solution(@columns)
+  claim result == rulebook.is_solution(@columns, :basic)
 
-  rules.passes(@columns)
+  rules.passes(@columns, :basic)
 }
 
 pub fn Sheet.notes_written(self) -> Int {

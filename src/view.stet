@@ -187,7 +187,7 @@ fn rules_panel() {
   ui.panel(
     "Rules",
     width: :fixed(rules_width),
-    () => for rule in Rule.all {
+    () => for rule in wording.basic_rules {
       ui.row(gap: 1, () => {
         ui.label("{rule.number()}", style: Style { color: score.rule_color(rule), reverse: true })
         ui.text(rule.statement(), width: :fill)
@@ -252,10 +252,10 @@ fn cited(complaint: Complaint, current: Sheet) -> Text {
 
 fn all_clear(current: Sheet, is_saved: Bool) -> Line {
   // The student is only told that all is well while there's a way to finish.
-  proved require rulebook.can_be_finished(current.columns)
+  proved require rulebook.can_be_finished(current.columns, :basic)
 
   // And only a solution is called solved.
-  claim result.text.starts_with("Solved!") == rulebook.is_solution(current.columns)
+  claim result.text.starts_with("Solved!") == rulebook.is_solution(current.columns, :basic)
 
   if current.is_solved() {
     next = if is_saved { "n for the next exercise" } else { "s to save it" }

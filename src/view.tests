@@ -172,7 +172,7 @@ fn shown_rules() -> Text {
 
 test "every rule is shown in full on the smallest screen" {
   shown = shown_rules()
-  for rule in Rule.all { expect shown.contains("{rule.number()} {rule.statement()}") }
+  for rule in wording.basic_rules { expect shown.contains("{rule.number()} {rule.statement()}") }
 }
 
 // Returns the screen with these notes in the first exercise.
@@ -259,7 +259,7 @@ test "the ranges and the leap on the screen are those that are enforced, for eve
   var columns = samples.music("C C", "C3 C3", "E4 E4 E4")
   for sung in every_note {
     columns[1].voicing.set(upper, sung)
-    faults = rules.complaints(columns).map(complaint => complaint.fault)
+    faults = rules.complaints(columns, :basic).map(complaint => complaint.fault)
     expect faults.has(:out_of_range(upper)) == not ends[0] <= sung.pitch() <= ends[1]
     expect faults.has(:leap(upper))
       == ((sung.pitch() - samples.note_of("E4").pitch()).abs() > widest)

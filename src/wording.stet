@@ -6,18 +6,24 @@ import ./note { Note, Octave }
 import ./rules { Complaint, Fault, max_leap }
 import ./voice { Column, Upper, Voice, Voicing }
 
-pub type Rule = chord_tones | complete | range | crossing | parallels | leaps
+pub type Rule = chord_tones | complete | range | crossing | parallels | leaps | spacing | doubling
+
+pub const basic_rules: List<Rule> = Rule.all.filter(rule => not rule.is_strict())
 
 pub table rule_of(fault: Fault) -> Rule {
-  :wrong_note(_)   => :chord_tones
-  :missing(_)      => :complete
-  :out_of_range(_) => :range
-  :crossed(_)      => :crossing
-  :parallel(_, _)  => :parallels
-  :leap(_)         => :leaps
+  :wrong_note(_)           => :chord_tones
+  :missing(_)              => :complete
+  :out_of_range(_)         => :range
+  :crossed(_)              => :crossing
+  :parallel(_, _)          => :parallels
+  :leap(_)                 => :leaps
+  :wide(_)                 => :spacing
+  :doubled_leading_note(_) => :doubling
 }
 
 pub fn Rule.number(self) -> Int { Int(self) + 1 }
+
+pub fn Rule.is_strict(self) -> Bool { @number() > 6 }
 
 pub fn Rule.statement(self) -> Text {
   match self {
@@ -27,6 +33,8 @@ pub fn Rule.statement(self) -> Text {
     :crossing => "Voices may meet, but may not cross."
     :parallels => "No two voices move the same way in perfect fifths or octaves. Unisons and compound intervals count too."
     :leaps => "S, A and T move at most {max_leap} semitones (a fourth)."
+    :spacing => "S is at most an octave above A, and A above T."
+    :doubling => "Don't double the leading note. The bass counts."
   }
 }
 
@@ -60,6 +68,14 @@ pub fn complaint_text(complaint: Complaint, columns: [Column]) -> Text {
     :leap(upper) => {
       move = moving(columns[at - 1].voicing, voicing, upper.voice)
       "Leap in {chords}: {move} is more than {max_leap} semitones."
+    }
+    :wide(pair) => {
+      (low, high) = (singing(voicing, pair.low), singing(voicing, pair.high))
+      "Wide spacing in {chords}: {high} is over an octave above {low}."
+    }
+    :doubled_leading_note(pair) => {
+      (low, high) = (singing(voicing, pair.low), singing(voicing, pair.high))
+      "Doubled leading note in {chords}: {low} and {high}."
     }
   }
 }

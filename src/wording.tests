@@ -4,12 +4,12 @@ import ./voice { Place }
 
 fn said(chords: Str, bass: Str, notes: Str) -> Text {
   columns = music(chords, bass, notes)
-  rules.complaints(columns).map(complaint => complaint_text(complaint, columns)).join("\n")
+  rules.complaints(columns, :basic).map(complaint => complaint_text(complaint, columns)).join("\n")
 }
 
 fn warning(exercise: Exercise, notes: Str) -> Text {
   columns = samples.written(exercise.blank(), notes)
-  dead_end_text(lookahead.dead_end(columns) else panic("no dead end"), columns)
+  dead_end_text(lookahead.dead_end(columns, :basic) else panic("no dead end"), columns)
 }
 
 test "a wrong note is told apart from a misspelled one" {
@@ -52,7 +52,7 @@ test "every complaint's words name just the places that it involves, and their n
   changes: Changes,
 ) {
   columns = changed(exercise, is_begun, changes)
-  for complaint in rules.complaints(columns) {
+  for complaint in rules.complaints(columns, :basic) {
     text = complaint_text(complaint, columns)
     (heading, some(detail)) = text.cut(':') else panic("{text} has no colon")
     chords = chords_in(heading.cut_text(" in ").1 else "")
@@ -74,7 +74,7 @@ test "every warning's words name just its chords and its causes" (
   changes: Changes,
 ) {
   columns = changed(exercise, is_begun: false, changes)
-  found = lookahead.dead_end(columns) else return
+  found = lookahead.dead_end(columns, :basic) else return
   text = dead_end_text(found, columns).trim_prefix("Dead end: no legal way to finish ")
   (passage, some(blamed)) =
     text.trim_suffix(".").cut_text(" with ") else panic("{text} blames nothing")
