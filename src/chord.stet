@@ -5,6 +5,9 @@ import ./rulebook
 // `tones` starts at the root and goes up in thirds.
 pub data Chord { name: Text, tones: List<Spelling> }
 
+// The two chords that a move joins.
+pub data Progression { from: read Chord, to: read Chord }
+
 // How many semitones above the root each tone is.
 table Quality      | suffix: Str | semitones: [Int] {
   major            | ""          | [0, 4, 7]
@@ -34,6 +37,9 @@ fn above(root: Spelling, steps: Int, semitones: Int) -> Spelling? {
   accidental = try Accidental.all.first_where(accidental => accidental.semitones == needed)
   Spelling { letter, accidental }
 }
+
+// Only a 7 chord has one.
+pub fn Chord.seventh(self) -> Spelling? { @tones.get(3) }
 
 // Returns the tones as in "E G# B".
 pub fn Chord.spelled_out(self) -> Text { @tones.map(tone => "{tone}").join(" ") }

@@ -1,6 +1,7 @@
 // Works out whether the notes written so far can still become a solution.
 part proofs/lookahead
 
+import ./chord { Progression }
 import ./level { Level }
 import ./note { Note, Octave }
 import ./rulebook { can_be_finished, finishes, has_notes_of, is_good_chord, is_good_move }
@@ -179,7 +180,12 @@ fn blocked_at(columns: [Column], level: Level) -> Size? {
     // Above, no solution's voicing is missed. Here, each one that's reached has a legal way to it.
     invariant every voicing in reached { can_end_with(columns[..at], voicing, level) }
 
-    next = if at == 0 { fillings(column, level) } else { next_voicings(reached, column, level) }
+    next = if at == 0 {
+      fillings(column, level)
+    } else {
+      next_voicings(reached, columns[at - 1].progression_to(column), column, level)
+    }
+
     prove every to in next { can_end_with(columns[..at + 1], to, level) } by {
       reach(columns, at, reached, to, level)
     }
@@ -201,12 +207,20 @@ fn blocked_at(columns: [Column], level: Level) -> Size? {
   none
 }
 
-fn next_voicings(reached: [Voicing], column: Column, level: Level) -> List<Voicing> {
+fn next_voicings(
+  reached: [Voicing],
+  chords: Progression,
+  column: Column,
+  level: Level,
+) -> List<Voicing> {
   claim every to: Voicing {
-    result.has(to) == (fills(to, column, level) and any from in reached { is_good_move(from, to) })
+    result.has(to)
+      == (fills(to, column, level)
+        and any from in reached { is_good_move(chords, from, to, level) })
   }
 
-  fillings(column, level).filter(to => reached.any(from => rules.move_faults(from, to).is_empty()))
+  fillings(column, level)
+    .filter(to => reached.any(from => rules.allows_move(chords, from, to, level)))
 }
 
 // Returns every legal way to complete one chord, taken by itself.

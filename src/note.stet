@@ -90,6 +90,11 @@ pub proof fn pitch_follows_the_circle_of_fifths(sung: Note) {
 // How high the note is written, in lines and spaces above C0.
 pub fn Note.step(self) -> Int { 7 * @octave + Int(@spelling.letter) }
 
+// Whether this is one letter and `semitones` above the other.
+pub fn Note.is_step_above(self, other: Note, semitones: Int) -> Bool {
+  @step() == other.step() + 1 and @pitch() == other.pitch() + semitones
+}
+
 pub type Perfect = fifth | octave
 
 // Returns the perfect fifth or octave that two notes make, in either order and with any octaves

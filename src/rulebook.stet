@@ -1,13 +1,16 @@
 // The rules on the screen, stated for the prover. The checker and the look-ahead are proved against
 // these, so they must not call either one.
-import ./chord { Chord }
+import ./chord { Chord, Progression }
 import ./level { Level }
 import ./note { Note, Perfect, Spelling }
 import ./voice { Column, Upper, Voice, Voicing }
 
 pub spec fn is_solution(columns: [Column], level: Level) -> Bool {
   (every at in 0..columns.size { is_good_chord(columns[at].chord, columns[at].voicing, level) })
-    and every at in 1..columns.size { is_good_move(columns[at - 1].voicing, columns[at].voicing) }
+    and every at in 1..columns.size {
+      chords = Progression { from: columns[at - 1].chord, to: columns[at].chord }
+      is_good_move(chords, columns[at - 1].voicing, columns[at].voicing, level)
+    }
 }
 
 pub spec fn can_be_finished(columns: [Column], level: Level) -> Bool {
@@ -40,6 +43,12 @@ pub spec fn is_good_chord(chord: Chord, voicing: Voicing, level: Level) -> Bool 
     and if level is :strict(keynote) { is_strict_chord(voicing, keynote) }
 }
 
+pub spec fn is_good_move(chords: Progression, from: Voicing, to: Voicing, level: Level) -> Bool {
+  opaque
+  is_basic_move(from, to)
+    and if level is :strict(keynote) { is_strict_move(chords, from, to, keynote) }
+}
+
 // Rules 1 to 4.
 pub spec fn is_basic_chord(chord: Chord, voicing: Voicing) -> Bool {
   (some(tenor), some(alto), some(soprano)) =
@@ -51,7 +60,8 @@ pub spec fn is_basic_chord(chord: Chord, voicing: Voicing) -> Bool {
     and voicing.bass.pitch() <= tenor.pitch() <= alto.pitch() <= soprano.pitch()
 }
 
-pub spec fn is_good_move(from: Voicing, to: Voicing) -> Bool {
+// Rules 5 and 6.
+pub spec fn is_basic_move(from: Voicing, to: Voicing) -> Bool {
   opaque
   (every upper: Upper { moves_smoothly(from, to, upper) }) and every one: Voice {
     every other: Voice {
@@ -70,6 +80,21 @@ pub spec fn is_strict_chord(voicing: Voicing, keynote: Spelling) -> Bool {
       not is_too_wide(voicing, one, other) and not double_leading_note(voicing, one, other, keynote)
     }
   }
+}
+
+// Rules 9 to 11.
+pub spec fn is_strict_move(
+  chords: Progression,
+  from: Voicing,
+  to: Voicing,
+  keynote: Spelling,
+) -> Bool {
+  opaque
+  resolves_leading_note(chords.to, from, to, keynote)
+    and (every upper: Upper {
+      resolves_seventh(chords.from, from, to, upper)
+        and not moves_by_augmented_second(from, to, upper)
+    })
 }
 
 pub spec fn sings_chord_tone(chord: Chord, voicing: Voicing, upper: Upper) -> Bool {
@@ -192,6 +217,44 @@ pub spec fn double_leading_note(
 // B is five fifths above C.
 pub spec fn has_leading_note(voicing: Voicing, voice: Voice, keynote: Spelling) -> Bool {
   voicing.note(voice) is some(sung) and fifths_between(keynote, sung.spelling) == 5
+}
+
+pub spec fn resolves_leading_note(
+  next: Chord,
+  from: Voicing,
+  to: Voicing,
+  keynote: Spelling,
+) -> Bool {
+  (some(first), some(second)) = (from.soprano, to.soprano) else return true
+  if has_leading_note(from, :soprano, keynote) and next.tones.first() == keynote {
+    is_minor_second(first, second)
+  }
+}
+
+// By `is_spelled_as_named`, the chords with four tones are the 7 chords, and the seventh is last.
+pub spec fn resolves_seventh(chord: Chord, from: Voicing, to: Voicing, upper: Upper) -> Bool {
+  (some(first), some(second)) = (from.note(upper.voice), to.note(upper.voice)) else return true
+  if chord.tones.size > 3 and first.spelling == chord.tones[3] {
+    is_minor_second(second, first) or is_major_second(second, first)
+  }
+}
+
+pub spec fn moves_by_augmented_second(from: Voicing, to: Voicing, upper: Upper) -> Bool {
+  (some(first), some(second)) = (from.note(upper.voice), to.note(upper.voice)) else return false
+  is_augmented_second(first, second) or is_augmented_second(second, first)
+}
+
+// From C, Db is five fifths down, D is two up, and D# is nine up.
+spec fn is_minor_second(low: Note, high: Note) -> Bool {
+  high.pitch() == low.pitch() + 1 and fifths_between(low.spelling, high.spelling) == -5
+}
+
+spec fn is_major_second(low: Note, high: Note) -> Bool {
+  high.pitch() == low.pitch() + 2 and fifths_between(low.spelling, high.spelling) == 2
+}
+
+spec fn is_augmented_second(low: Note, high: Note) -> Bool {
+  high.pitch() == low.pitch() + 3 and fifths_between(low.spelling, high.spelling) == 9
 }
 
 spec fn fifths_between(from: Spelling, to: Spelling) -> Int {

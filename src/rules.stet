@@ -1,5 +1,5 @@
 // Finds the rules that an answer breaks. A note that isn't written yet breaks none.
-import ./chord { Chord }
+import ./chord { Chord, Progression }
 import ./level { Level }
 import ./note { Perfect, Spelling, perfect_interval }
 import ./rulebook
@@ -20,8 +20,11 @@ pub type Fault =
   | leap(Upper)
   | wide(Pair)
   | doubled_leading_note(Pair)
+  | unresolved_leading_note
+  | unresolved_seventh(Upper)
+  | augmented_second(Upper)
 
-// `at` is the chord's index. A parallel or a leap is in the move from the chord before to that one.
+// `at` is the chord's index. A fault in a move is in the one from the chord before to that chord.
 pub data Complaint { at: Size, fault: Fault }
 
 // Returns the voices that are involved, from the bottom up.
@@ -29,14 +32,17 @@ pub fn Fault.voices(self) -> List<Voice> {
   match self {
     :wrong_note(upper) | :out_of_range(upper) | :leap(upper) => [upper.voice]
     :missing(_) => [:tenor, :alto, :soprano]
-    :crossed(pair) | :parallel(pair, _) | :wide(pair) | :doubled_leading_note(pair) => [
-      pair.low,
-      pair.high,
-    ]
+    :crossed(pair) | :parallel(pair, _) => [pair.low, pair.high]
+    :wide(pair) | :doubled_leading_note(pair) => [pair.low, pair.high]
+    :unresolved_leading_note => [:soprano]
+    :unresolved_seventh(upper) | :augmented_second(upper) => [upper.voice]
   }
 }
 
-pub fn Fault.is_in_move(self) -> Bool { self is :parallel(_, _) | :leap(_) }
+pub fn Fault.is_in_move(self) -> Bool {
+  self is :parallel(_, _) | :leap(_)
+    or self is :unresolved_leading_note | :unresolved_seventh(_) | :augmented_second(_)
+}
 
 pub fn Complaint.involves(self, place: Place) -> Bool {
   @fault.voices().has(place.voice)
@@ -81,12 +87,37 @@ spec fn is_true_of_strict_chord(fault: Fault, voicing: Voicing, keynote: Spellin
   }
 }
 
+// What each strict fault tells the student about the move between two chords.
+spec fn is_true_of_strict_move(
+  fault: Fault,
+  chords: Progression,
+  from: Voicing,
+  to: Voicing,
+  keynote: Spelling,
+) -> Bool {
+  match fault {
+    :unresolved_leading_note => not rulebook.resolves_leading_note(chords.to, from, to, keynote)
+    :unresolved_seventh(upper) => not rulebook.resolves_seventh(chords.from, from, to, upper)
+    :augmented_second(upper) => rulebook.moves_by_augmented_second(from, to, upper)
+    else => false
+  }
+}
+
 pub spec fn is_true(complaint: Complaint, columns: [Column], level: Level) -> Bool {
   Complaint { at, fault } = complaint
   column = columns.get(at) else return false
   is_true_of_chord(fault, column.chord, column.voicing)
     or (at > 0 and is_true_of_move(fault, columns[at - 1].voicing, column.voicing))
     or (level is :strict(keynote) and is_true_of_strict_chord(fault, column.voicing, keynote))
+    or (level is :strict(keynote)
+      and columns.get(at - 1) is some(before)
+      and is_true_of_strict_move(
+        fault,
+        Progression { from: before.chord, to: column.chord },
+        before.voicing,
+        column.voicing,
+        keynote,
+      ))
 }
 
 // A complaint names every upper note that it's about: it stays, whatever happens to the others.
@@ -156,7 +187,13 @@ pub fn complaints(columns: [Column], level: Level) -> List<Complaint> {
       faults += move_faults(columns[at - 1].voicing, column.voicing)
     }
 
-    if level is :strict(keynote) { faults += strict_chord_faults(column.voicing, keynote) }
+    if level is :strict(keynote) {
+      faults += strict_chord_faults(column.voicing, keynote)
+      if at > 0 {
+        chords = columns[at - 1].progression_to(column)
+        faults += strict_move_faults(chords, columns[at - 1].voicing, column.voicing, keynote)
+      }
+    }
 
     found += faults.map(fault => Complaint { at, fault })
   }
@@ -170,6 +207,14 @@ pub fn allows_chord(chord: Chord, voicing: Voicing, level: Level) -> Bool {
   if not chord_faults(chord, voicing).is_empty() { return false }
   :strict(keynote) = level else return true
   strict_chord_faults(voicing, keynote).is_empty()
+}
+
+pub fn allows_move(chords: Progression, from: Voicing, to: Voicing, level: Level) -> Bool {
+  claim result == rulebook.is_good_move(chords, from, to, level)
+
+  if not move_faults(from, to).is_empty() { return false }
+  :strict(keynote) = level else return true
+  strict_move_faults(chords, from, to, keynote).is_empty()
 }
 
 fn chord_faults(chord: Chord, voicing: Voicing) -> List<Fault> {
@@ -202,9 +247,9 @@ fn chord_faults(chord: Chord, voicing: Voicing) -> List<Fault> {
     + crossed.map(pair => Fault.crossed(pair))
 }
 
-pub fn move_faults(from: Voicing, to: Voicing) -> List<Fault> {
+fn move_faults(from: Voicing, to: Voicing) -> List<Fault> {
   claim every fault: Fault { result.has(fault) == is_true_of_move(fault, from, to) }
-  claim result.is_empty() == rulebook.is_good_move(from, to)
+  claim result.is_empty() == rulebook.is_basic_move(from, to)
 
   fifths = Pair.all.filter(pair => parallel(from, to, pair) == :fifth)
   octaves = Pair.all.filter(pair => parallel(from, to, pair) == :octave)
@@ -245,6 +290,31 @@ fn strict_chord_faults(voicing: Voicing, keynote: Spelling) -> List<Fault> {
   })
 
   wide.map(pair => Fault.wide(pair)) + doubled.map(pair => Fault.doubled_leading_note(pair))
+}
+
+fn strict_move_faults(
+  chords: Progression,
+  from: Voicing,
+  to: Voicing,
+  keynote: Spelling,
+) -> List<Fault> {
+  claim every fault: Fault {
+    result.has(fault) == is_true_of_strict_move(fault, chords, from, to, keynote)
+  }
+
+  claim result.is_empty() == rulebook.is_strict_move(chords, from, to, keynote)
+
+  leading: List<Fault> = if strands_leading_note(chords.to, from, to, keynote) {
+    [:unresolved_leading_note]
+  } else {
+    []
+  }
+
+  sevenths = Upper.all.filter(upper => strands_seventh(chords.from, from, to, upper))
+  augmented = Upper.all.filter(upper => steps_too_far(from, to, upper))
+  leading
+    + sevenths.map(upper => Fault.unresolved_seventh(upper))
+    + augmented.map(upper => Fault.augmented_second(upper))
 }
 
 fn is_wrong_note(chord: Chord, voicing: Voicing, upper: Upper) -> Bool {
@@ -299,13 +369,37 @@ fn sings_leading_note(voicing: Voicing, voice: Voice, keynote: Spelling) -> Bool
   voicing.note(voice) is some(sung) and sung.spelling.leads_to(keynote)
 }
 
+fn strands_leading_note(next: Chord, from: Voicing, to: Voicing, keynote: Spelling) -> Bool {
+  claim result == not rulebook.resolves_leading_note(next, from, to, keynote)
+
+  (some(first), some(second)) = (from.soprano, to.soprano) else return false
+  first.spelling.leads_to(keynote)
+    and next.tones.first() == keynote
+    and not second.is_step_above(first, 1)
+}
+
+fn strands_seventh(chord: Chord, from: Voicing, to: Voicing, upper: Upper) -> Bool {
+  claim result == not rulebook.resolves_seventh(chord, from, to, upper)
+
+  (some(first), some(second)) = (from.note(upper.voice), to.note(upper.voice)) else return false
+  chord.seventh() == first.spelling
+    and not (first.is_step_above(second, 1) or first.is_step_above(second, 2))
+}
+
+fn steps_too_far(from: Voicing, to: Voicing, upper: Upper) -> Bool {
+  claim result == rulebook.moves_by_augmented_second(from, to, upper)
+
+  (some(first), some(second)) = (from.note(upper.voice), to.note(upper.voice)) else return false
+  second.is_step_above(first, 3) or first.is_step_above(second, 3)
+}
+
 // Returns how many semitones a voice rises, which is negative if it falls.
 pub fn motion(from: Voicing, to: Voicing, voice: Voice) -> Int? {
   (try to.note(voice)).pitch() - (try from.note(voice)).pitch()
 }
 
 proof fn pairs_cover_the_voices(from: Voicing, to: Voicing) {
-  claim rulebook.is_good_move(from, to)
+  claim rulebook.is_basic_move(from, to)
     == ((every upper: Upper { rulebook.moves_smoothly(from, to, upper) }) and every pair: Pair {
       not rulebook.are_parallel(from, to, pair.low, pair.high, :fifth)
         and not rulebook.are_parallel(from, to, pair.low, pair.high, :octave)

@@ -91,3 +91,45 @@ test "each pair that has the leading note doubles it, but only as the key spells
   expect added("A", "G", "G3", "G#4 G#4") == [:doubled_leading_note(:tenor_alto)]
   expect added("A", "G", "G3", "G4 G4").is_empty()
 }
+
+test "the soprano's leading note steps up a semitone, if the next root is the keynote" {
+  next = each("C", "Cm", "C7")
+  expect added("C", "G {next}", "G2 G2", "- - B4 | - - C5").is_empty()
+  for sung in ["B4", "B#4", "C#5", "C4", "C6", "G4"] {
+    expect added("C", "G {next}", "G2 G2", "- - B4 | - - {sung}") == [:unresolved_leading_note]
+  }
+}
+
+test "a leading note is free in an inner voice, or before another root" {
+  expect added("C", "G C", "G2 C2", each("B3 | G3", "- B4 | - G4", "- - Cb5 | - - G4")).is_empty()
+  expect added("C", each("G Am", "G B#m"), "G2 C2", "- - B4 | - - A4").is_empty()
+}
+
+test "an upper voice's seventh steps down one or two semitones" {
+  upper = each(Upper.all)
+  rests = "- ".repeat(Int(upper))
+  for sung in ["E4", "Eb4"] {
+    expect added("C", "G7 C", "G2 C2", "{rests}F4 | {rests}{sung}").is_empty()
+  }
+
+  for sung in ["F4", "Fb4", "E#4", "D#4", "E3", "G4"] {
+    expect added("C", "G7 C", "G2 C2", "{rests}F4 | {rests}{sung}") == [:unresolved_seventh(upper)]
+  }
+}
+
+test "a seventh is free in the bass or the last chord, and only a 7 chord has one" {
+  expect added("C", "G7 G7", "F2 D2", "G3 | F3").is_empty()
+  expect added("C", "G7 C", "G2 C2", "E#4 | G4").is_empty()
+  expect added("C", each("G C", "Bdim C"), "D2 C2", "F4 | G4").is_empty()
+}
+
+test "an upper voice may move a minor third, but not an augmented second" {
+  expect added("A", "F E", "F2 E2", each("F3 | G#3", "G#3 | F3", "Bb3 | C#4"))
+    == [:augmented_second(:tenor)]
+  expect added("C", "F E", "F2 G#2", each("F3 | Ab3", "G#3 | E#3", "F3 | G#4")).is_empty()
+}
+
+test "a step's letter and pitch go the same way" {
+  expect added("C", "C#7 F#", "C#2 C#2", "B4 | Cbb5") == [:unresolved_seventh(:tenor)]
+  expect added("C", "C C", "C2 C2", "E##4 | Fbb4").is_empty()
+}

@@ -21,6 +21,8 @@ pub table rule_color(rule: Rule) -> Color {
   :parallels                          => :magenta
   :leaps                              => :numbered(12)  // bright blue
   :spacing or :doubling               => strict_color
+  :leading_note or :seventh           => strict_color
+  :augmented_second                   => strict_color
 }
 
 pub fn draw(edit frame: Frame, state: App) {
@@ -67,6 +69,8 @@ table layer(fault: Fault) -> Int {
   :leap(_)                             => 1
   :wrong_note(_) or :missing(_) or :out_of_range(_) or :crossed(_) => 0
   :wide(_) or :doubled_leading_note(_) => -1
+  :unresolved_leading_note or :unresolved_seventh(_) => -1
+  :augmented_second(_)                 => -1
 }
 
 fn Graph.draw_axis(self, edit frame: Frame) {

@@ -1,5 +1,5 @@
 // The four voices, and what they sing in one chord.
-import ./chord { Chord }
+import ./chord { Chord, Progression }
 import ./note { Letter, Note, Octave, Spelling }
 
 // These go from the bottom up.
@@ -40,6 +40,11 @@ pub data Voicing { bass: Note, tenor: Note? = none, alto: Note? = none, soprano:
 
 // One chord of an exercise, with the notes that it has so far.
 pub data Column { chord: Chord, voicing: Voicing }
+
+// Returns the chords of the move from this column to the next.
+pub fn Column.progression_to(self, next: Column) -> Progression {
+  Progression { from: @chord, to: next.chord }
+}
 
 // One voice in the chord whose index is `at`.
 pub data Place { at: Size, voice: Voice }

@@ -6,7 +6,18 @@ import ./note { Note, Octave }
 import ./rules { Complaint, Fault, max_leap }
 import ./voice { Column, Upper, Voice, Voicing }
 
-pub type Rule = chord_tones | complete | range | crossing | parallels | leaps | spacing | doubling
+pub type Rule =
+  | chord_tones
+  | complete
+  | range
+  | crossing
+  | parallels
+  | leaps
+  | spacing
+  | doubling
+  | leading_note
+  | seventh
+  | augmented_second
 
 pub const basic_rules: List<Rule> = Rule.all.filter(rule => not rule.is_strict())
 
@@ -19,6 +30,9 @@ pub table rule_of(fault: Fault) -> Rule {
   :leap(_)                 => :leaps
   :wide(_)                 => :spacing
   :doubled_leading_note(_) => :doubling
+  :unresolved_leading_note => :leading_note
+  :unresolved_seventh(_)   => :seventh
+  :augmented_second(_)     => :augmented_second
 }
 
 pub fn Rule.number(self) -> Int { Int(self) + 1 }
@@ -35,6 +49,9 @@ pub fn Rule.statement(self) -> Text {
     :leaps => "S, A and T move at most {max_leap} semitones (a fourth)."
     :spacing => "S is at most an octave above A, and A above T."
     :doubling => "Don't double the leading note. The bass counts."
+    :leading_note => "A leading note in S steps up a semitone if the next root is tonic."
+    :seventh => "A chord's 7th in S, A or T steps down 1 or 2 semitones."
+    :augmented_second => "S, A and T never move by an augmented second."
   }
 }
 
@@ -77,6 +94,16 @@ pub fn complaint_text(complaint: Complaint, columns: [Column]) -> Text {
       (low, high) = (singing(voicing, pair.low), singing(voicing, pair.high))
       "Doubled leading note in {chords}: {low} and {high}."
     }
+    :unresolved_leading_note => {
+      move = moving(columns[at - 1].voicing, voicing, :soprano)
+      "Leading note in {chords}: {move} should rise a semitone."
+    }
+    :unresolved_seventh(upper) => {
+      move = moving(columns[at - 1].voicing, voicing, upper.voice)
+      "Unresolved seventh in {chords}: {move} should fall a step."
+    }
+    :augmented_second(upper) =>
+      "Augmented second in {chords}: {moving(columns[at - 1].voicing, voicing, upper.voice)}."
   }
 }
 

@@ -9,17 +9,23 @@ spec fn ends_with(answer: [Column], columns: [Column], last: Voicing, level: Lev
   finishes(answer, columns, level) and answer.size > 0 and answer[answer.size - 1].voicing == last
 }
 
+// Whether this is a legal move into the chord at `at`.
+spec fn can_move(columns: [Column], at: Size, from: Voicing, to: Voicing, level: Level) -> Bool {
+  0 < at < columns.size
+    and is_good_move(columns[at - 1].progression_to(columns[at]), from, to, level)
+}
+
 // A legal move from a voicing that was reached makes a solution one chord longer.
 proof fn reach(columns: [Column], at: Size, reached: [Voicing], to: Voicing, level: Level) {
   require at < columns.size <= 1 << 48, fills(to, columns[at], level)
   require every from in reached { can_end_with(columns[..at], from, level) }
-  require at == 0 or any from in reached { is_good_move(from, to) }
+  require at == 0 or any from in reached { can_move(columns, at, from, to, level) }
 
   claim can_end_with(columns[..at + 1], to, level)
 
   if at == 0 {
     extend(columns, at, [], to, level)
-  } else if reached.first_where(from => is_good_move(from, to)) is some(from) {
+  } else if reached.first_where(from => can_move(columns, at, from, to, level)) is some(from) {
     // Whichever answer ends with `from`, adding `to` to it gives the longer one.
     prove every answer: List<Column> {
       if ends_with(answer, columns[..at], from, level) {
@@ -36,7 +42,7 @@ proof fn extend(columns: [Column], at: Size, answer: [Column], to: Voicing, leve
   require at < columns.size <= 1 << 48,
     fills(to, columns[at], level),
     finishes(answer, columns[..at], level)
-  require at == 0 or is_good_move(answer[at - 1].voicing, to)
+  require at == 0 or can_move(columns, at, answer[at - 1].voicing, to, level)
 
   claim can_end_with(columns[..at + 1], to, level)
 
