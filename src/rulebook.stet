@@ -82,7 +82,7 @@ pub spec fn is_strict_chord(voicing: Voicing, keynote: Spelling) -> Bool {
   }
 }
 
-// Rules 9 to 11.
+// Rules 9 to 12.
 pub spec fn is_strict_move(
   chords: Progression,
   from: Voicing,
@@ -95,6 +95,9 @@ pub spec fn is_strict_move(
       resolves_seventh(chords.from, from, to, upper)
         and not moves_by_augmented_second(from, to, upper)
     })
+    and every mover: Voice {
+      every other: Voice { not overlaps(from, to, mover, other) }
+    }
 }
 
 pub spec fn sings_chord_tone(chord: Chord, voicing: Voicing, upper: Upper) -> Bool {
@@ -242,6 +245,17 @@ pub spec fn resolves_seventh(chord: Chord, from: Voicing, to: Voicing, upper: Up
 pub spec fn moves_by_augmented_second(from: Voicing, to: Voicing, upper: Upper) -> Bool {
   (some(first), some(second)) = (from.note(upper.voice), to.note(upper.voice)) else return false
   is_augmented_second(first, second) or is_augmented_second(second, first)
+}
+
+// Whether `mover` goes past where `other` was, and that's the voice just above or below it.
+pub spec fn overlaps(from: Voicing, to: Voicing, mover: Voice, other: Voice) -> Bool {
+  (some(left), some(reached)) = (from.note(other), to.note(mover)) else return false
+  (is_just_below(mover, other) and reached.pitch() > left.pitch())
+    or (is_just_below(other, mover) and reached.pitch() < left.pitch())
+}
+
+spec fn is_just_below(low: Voice, high: Voice) -> Bool {
+  (low, high) is (:bass, :tenor) | (:tenor, :alto) | (:alto, :soprano)
 }
 
 // From C, Db is five fifths down, D is two up, and D# is nine up.

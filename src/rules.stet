@@ -3,7 +3,7 @@ import ./chord { Chord, Progression }
 import ./level { Level }
 import ./note { Perfect, Spelling, perfect_interval }
 import ./rulebook
-import ./voice { Column, Pair, Place, Upper, Voice, Voicing }
+import ./voice { Column, Overlap, Pair, Place, Upper, Voice, Voicing }
 
 // In semitones. This is a perfect fourth.
 pub const max_leap = 5
@@ -23,11 +23,12 @@ pub type Fault =
   | unresolved_leading_note
   | unresolved_seventh(Upper)
   | augmented_second(Upper)
+  | overlap(Overlap)
 
 // `at` is the chord's index. A fault in a move is in the one from the chord before to that chord.
 pub data Complaint { at: Size, fault: Fault }
 
-// Returns the voices that are involved, from the bottom up.
+// Returns the voices that are involved.
 pub fn Fault.voices(self) -> List<Voice> {
   match self {
     :wrong_note(upper) | :out_of_range(upper) | :leap(upper) => [upper.voice]
@@ -36,15 +37,22 @@ pub fn Fault.voices(self) -> List<Voice> {
     :wide(pair) | :doubled_leading_note(pair) => [pair.low, pair.high]
     :unresolved_leading_note => [:soprano]
     :unresolved_seventh(upper) | :augmented_second(upper) => [upper.voice]
+    :overlap(overlap) => [overlap.neighbor, overlap.mover]
   }
 }
 
 pub fn Fault.is_in_move(self) -> Bool {
-  self is :parallel(_, _) | :leap(_)
+  self is :parallel(_, _) | :leap(_) | :overlap(_)
     or self is :unresolved_leading_note | :unresolved_seventh(_) | :augmented_second(_)
 }
 
 pub fn Complaint.involves(self, place: Place) -> Bool {
+  // An overlap is about one note of each voice, where other moves are about both.
+  if @fault is :overlap(overlap) {
+    return (place.at == @at and place.voice == overlap.mover)
+      or (place.at == @at - 1 and place.voice == overlap.neighbor)
+  }
+
   @fault.voices().has(place.voice)
     and (place.at == @at or (@fault.is_in_move() and place.at == @at - 1))
 }
@@ -99,6 +107,7 @@ spec fn is_true_of_strict_move(
     :unresolved_leading_note => not rulebook.resolves_leading_note(chords.to, from, to, keynote)
     :unresolved_seventh(upper) => not rulebook.resolves_seventh(chords.from, from, to, upper)
     :augmented_second(upper) => rulebook.moves_by_augmented_second(from, to, upper)
+    :overlap(overlap) => rulebook.overlaps(from, to, overlap.mover, overlap.neighbor)
     else => false
   }
 }
@@ -312,9 +321,11 @@ fn strict_move_faults(
 
   sevenths = Upper.all.filter(upper => strands_seventh(chords.from, from, to, upper))
   augmented = Upper.all.filter(upper => steps_too_far(from, to, upper))
+  overlapping = Overlap.all.filter(overlap => overlaps(from, to, overlap))
   leading
     + sevenths.map(upper => Fault.unresolved_seventh(upper))
     + augmented.map(upper => Fault.augmented_second(upper))
+    + overlapping.map(overlap => Fault.overlap(overlap))
 }
 
 fn is_wrong_note(chord: Chord, voicing: Voicing, upper: Upper) -> Bool {
@@ -391,6 +402,12 @@ fn steps_too_far(from: Voicing, to: Voicing, upper: Upper) -> Bool {
 
   (some(first), some(second)) = (from.note(upper.voice), to.note(upper.voice)) else return false
   second.is_step_above(first, 3) or first.is_step_above(second, 3)
+}
+
+fn overlaps(from: Voicing, to: Voicing, overlap: Overlap) -> Bool {
+  (some(left), some(reached)) =
+    (from.note(overlap.neighbor), to.note(overlap.mover)) else return false
+  if overlap.is_upward() { reached.pitch() > left.pitch() } else { reached.pitch() < left.pitch() }
 }
 
 // Returns how many semitones a voice rises, which is negative if it falls.

@@ -133,3 +133,15 @@ test "a step's letter and pitch go the same way" {
   expect added("C", "C#7 F#", "C#2 C#2", "B4 | Cbb5") == [:unresolved_seventh(:tenor)]
   expect added("C", "C C", "C2 C2", "E##4 | Fbb4").is_empty()
 }
+
+test "a voice may reach its neighbor's last note, by pitch, but not go past it" {
+  expect added("F", "C C", "C3 G3", each("G3 C4 E4 | C4 E4 B#3", "G3 C4 E4 | B#2 G3")).is_empty()
+  expect added("C", "C C", "C3 G#3", "G3 C4 E4 | C#4 F4")
+    == [:overlap(:bass_above_tenor), :overlap(:tenor_above_alto), :overlap(:alto_above_soprano)]
+  expect added("C", "C C", "C3 C2", "G3 C4 E4 | Cb3 F#3 B3")
+    == [:overlap(:tenor_below_bass), :overlap(:alto_below_tenor), :overlap(:soprano_below_alto)]
+}
+
+test "only neighbors overlap, even while the voice between two isn't written" {
+  expect added("C", "C C", "C3 C3", "G3 - E4 | G4 - E3").is_empty()
+}

@@ -22,7 +22,7 @@ pub table rule_color(rule: Rule) -> Color {
   :leaps                              => :numbered(12)  // bright blue
   :spacing or :doubling               => strict_color
   :leading_note or :seventh           => strict_color
-  :augmented_second                   => strict_color
+  :augmented_second or :overlaps      => strict_color
 }
 
 pub fn draw(edit frame: Frame, state: App) {
@@ -70,7 +70,7 @@ table layer(fault: Fault) -> Int {
   :wrong_note(_) or :missing(_) or :out_of_range(_) or :crossed(_) => 0
   :wide(_) or :doubled_leading_note(_) => -1
   :unresolved_leading_note or :unresolved_seventh(_) => -1
-  :augmented_second(_)                 => -1
+  :augmented_second(_) or :overlap(_)  => -1
 }
 
 fn Graph.draw_axis(self, edit frame: Frame) {

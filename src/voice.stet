@@ -35,6 +35,18 @@ pub table Pair  | low: Voice | high: Voice {
   alto_soprano  | :alto      | :soprano
 }
 
+// Each way for a voice to go past the note that its neighbor has just left.
+pub table Overlap    | mover: Voice | neighbor: Voice {
+  bass_above_tenor   | :bass        | :tenor
+  tenor_below_bass   | :tenor       | :bass
+  tenor_above_alto   | :tenor       | :alto
+  alto_below_tenor   | :alto        | :tenor
+  alto_above_soprano | :alto        | :soprano
+  soprano_below_alto | :soprano     | :alto
+}
+
+pub fn Overlap.is_upward(self) -> Bool { Int(@mover) < Int(@neighbor) }
+
 // An upper note is none until it's written.
 pub data Voicing { bass: Note, tenor: Note? = none, alto: Note? = none, soprano: Note? = none }
 

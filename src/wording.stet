@@ -18,6 +18,7 @@ pub type Rule =
   | leading_note
   | seventh
   | augmented_second
+  | overlaps
 
 pub const basic_rules: List<Rule> = Rule.all.filter(rule => not rule.is_strict())
 
@@ -33,6 +34,7 @@ pub table rule_of(fault: Fault) -> Rule {
   :unresolved_leading_note => :leading_note
   :unresolved_seventh(_)   => :seventh
   :augmented_second(_)     => :augmented_second
+  :overlap(_)              => :overlaps
 }
 
 pub fn Rule.number(self) -> Int { Int(self) + 1 }
@@ -52,6 +54,7 @@ pub fn Rule.statement(self) -> Text {
     :leading_note => "A leading note in S steps up a semitone if the next root is tonic."
     :seventh => "A chord's 7th in S, A or T steps down 1 or 2 semitones."
     :augmented_second => "S, A and T never move by an augmented second."
+    :overlaps => "No voice goes past its neighbor's last note. The bass counts."
   }
 }
 
@@ -104,6 +107,12 @@ pub fn complaint_text(complaint: Complaint, columns: [Column]) -> Text {
     }
     :augmented_second(upper) =>
       "Augmented second in {chords}: {moving(columns[at - 1].voicing, voicing, upper.voice)}."
+    :overlap(overlap) => {
+      reached = "{singing(voicing, overlap.mover)} in {span(at, at)}"
+      left = "{singing(columns[at - 1].voicing, overlap.neighbor)} in {span(at - 1, at - 1)}"
+      side = if overlap.is_upward() { "above" } else { "below" }
+      "Overlap: {reached} is {side} {left}."
+    }
   }
 }
 

@@ -91,3 +91,17 @@ test "every warning's words name just its chords and its causes" (
     (Int(cause.at), "{cause.voice.title} {written(columns[cause.at].voicing, cause.voice)}")
   })
 }
+
+test "each overlap names its two notes, and which is above" {
+  columns = music("C C C", "C3 A3 C2", "G3 C4 E4 | D4 F4 G4 | G3 C4 E4")
+  overlaps = rules.complaints(columns, samples.strict_in("C"))
+    .filter(complaint => complaint.fault is :overlap(_))
+  expect overlaps.map(complaint => complaint_text(complaint, columns)).join("\n") == """
+    Overlap: Bass A3 in chord 2 is above Tenor G3 in chord 1.
+    Overlap: Tenor D4 in chord 2 is above Alto C4 in chord 1.
+    Overlap: Alto F4 in chord 2 is above Soprano E4 in chord 1.
+    Overlap: Tenor G3 in chord 3 is below Bass A3 in chord 2.
+    Overlap: Alto C4 in chord 3 is below Tenor D4 in chord 2.
+    Overlap: Soprano E4 in chord 3 is below Alto F4 in chord 2.
+    """
+}
