@@ -1,9 +1,9 @@
 // The exercises that the program supplies, from easy to hard.
 import ./chord { Chord }
+import ./level { Level }
 import ./lookahead
-import ./note { Note }
+import ./note { Note, Spelling }
 import ./rulebook
-import ./rules
 import ./voice { Column, Voicing }
 
 // `chords` and `bass` have a word for each chord.
@@ -26,20 +26,39 @@ pub fn Exercise.blank(self) -> List<Column> {
   blanks[Int(self)].columns
 }
 
-type Solvable { columns: List<Column> }
-  claim rulebook.can_be_finished(@columns, :basic)
+// The strict level, in the key that the title gives.
+pub fn Exercise.strict_level(self) -> Level { :strict(blanks[Int(self)].keynote) }
 
-// The build works these out, so it stops at an exercise that has no solution.
+pub fn Exercise.has_strict_solution(self) -> Bool {
+  claim result == rulebook.can_be_finished(@blank(), @strict_level())
+
+  blanks[Int(self)].has_strict_solution
+}
+
+type Solvable { columns: List<Column>, keynote: Spelling, has_strict_solution: Bool }
+  claim rulebook.can_be_finished(@columns, :basic)
+  claim @has_strict_solution == rulebook.can_be_finished(@columns, :strict(@keynote))
+
+// The build works these out, so it stops at an exercise that has no basic solution.
 const blanks: List<Solvable> = Exercise.all.map(exercise => exercise.solvable())
 
 fn Exercise.solvable(self) -> Solvable {
-  columns = @parsed()
-  if not rules.complaints(columns, :basic).is_empty()
-      or lookahead.dead_end(columns, :basic) is not none {
-    panic("{@name} has no solution")
-  }
+  (columns, keynote) = (@parsed(), @keynote())
+  if not has_solution(columns, :basic) { panic("{@name} has no solution") }
 
-  Solvable { columns }
+  Solvable { columns, keynote, has_strict_solution: has_solution(columns, :strict(keynote)) }
+}
+
+fn has_solution(columns: [Column], level: Level) -> Bool {
+  claim result == rulebook.can_be_finished(columns, level)
+
+  lookahead.blocked_at(columns, level) is none
+}
+
+// Every title ends with its key, as in "C# minor".
+fn Exercise.keynote(self) -> Spelling {
+  words = @title.words().list()
+  Spelling.parse(words[words.size - 2]) else panic("{@title} names no key")
 }
 
 fn Exercise.parsed(self) -> List<Column> {

@@ -158,7 +158,7 @@ fn needed_to_block(take columns: List<Column>, level: Level) -> List<Place> {
 
 // Returns the first chord that no legal way of filling the gaps can reach. The rules only link
 // neighboring chords, so it's enough to carry forward the voicings that can be reached.
-fn blocked_at(columns: [Column], level: Level) -> Size? {
+pub fn blocked_at(columns: [Column], level: Level) -> Size? {
   claim every answer: List<Column> {
     if finishes(answer, columns, level) { result is none }
   }

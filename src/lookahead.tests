@@ -77,19 +77,26 @@ fn keeping_only(take columns: List<Column>, places: [Place]) -> List<Column> {
 
 test "the notes that are blamed block their chords, and each is needed" (
   exercise: Exercise,
+  is_strict: Bool,
   picks: List<(u8, Upper, u8)>,
 ) {
+  level = samples.level_of(exercise, is_strict)
   columns = scattered(exercise, picks)
-  DeadEnd { first, last, causes } = dead_end(columns, :basic) else return
+  DeadEnd { first, last, causes } = dead_end(columns, level) else return
   expect not causes.is_empty()
-  expect blocked_at(keeping_only(columns, causes)[first..=last], :basic) is not none
+  expect blocked_at(keeping_only(columns, causes)[first..=last], level) is not none
   for cause in causes {
     others = causes.filter(other => other != cause)
-    expect blocked_at(keeping_only(columns, others)[first..=last], :basic) is none
+    expect blocked_at(keeping_only(columns, others)[first..=last], level) is none
   }
 }
 
-test "a student who heeds every warning always finishes" (exercise: Exercise, seed: u64) {
+test "a student who heeds every warning always finishes" (
+  exercise: Exercise,
+  is_strict: Bool,
+  seed: u64,
+) {
+  level = samples.level_of(exercise, is_strict)
   var columns = exercise.blank(), rng = random.new(seed)
   for at in 0..columns.size {
     for upper in Upper.all {
@@ -97,14 +104,14 @@ test "a student who heeds every warning always finishes" (exercise: Exercise, se
       rng.shuffle(edit notes)
       for sung in notes {
         columns[at].voicing.set(upper, sung)
-        if rules.complaints(columns, :basic).is_empty() and dead_end(columns, :basic) is none {
+        if rules.complaints(columns, level).is_empty() and dead_end(columns, level) is none {
           break
         }
       }
     }
   }
 
-  expect rules.passes(columns, :basic)
+  expect rules.passes(columns, level)
 }
 
 test "a note can be a dead end at the strict level alone" {

@@ -12,6 +12,11 @@ pub fn strict_in(keynote: Str) -> Level {
   :strict(Spelling.parse(keynote) else panic("{keynote} isn't a keynote"))
 }
 
+// An exercise with no strict solution is always at basic.
+pub fn level_of(exercise: Exercise, is_strict: Bool) -> Level {
+  if is_strict and exercise.has_strict_solution() { exercise.strict_level() } else { :basic }
+}
+
 // Adds upper notes such as "C4 E4 A4 | B3 - G4" to the first chords. Each group has the tenor, the
 // alto and the soprano, and a dash is a note that isn't written.
 pub fn written(take columns: List<Column>, notes: Str) -> List<Column> {
@@ -82,4 +87,16 @@ pub table answer(exercise: Exercise) -> Str {
   :little_room        => "F4 A4 F5 | G4 C5 E5 | D4 D5 F5 | E4 A4 C#5 | E4 A4 C#5 | F4 A4 D5"
   :sharp_descent      => "E4 G#4 C#5 | D#4 G#4 D#5 | E#4 G#4 C#5 | C#4 F#4 C#5 | C#4 E4 C#5 | D#4 F#4 B#4 | E4 G#4 C#5"
   :narrow_stair       => "Gb4 Gb4 Bb4 | F4 Ab4 Db5 | Gb4 Cb5 Eb5 | D4 D5 F5 | D4 Bb4 F5 | Eb4 Bb4 Eb5 | F4 Ab4 D5 | Gb4 Bb4 Eb5"
+}
+
+// A separate search, written from the rules' words, found these, and none for the last exercise.
+pub table strict_answer(exercise: Exercise) -> Str? {
+  :four_steps_home    => "A3 C4 C5 | G3 E4 C5 | B3 G4 F5 | G3 E4 E5"
+  :down_to_a_cadence  => "A3 C4 C5 | C4 C4 G4 | A3 D4 F4 | C4 E4 G4 | A3 C4 A4"
+  :whole_scale        => "B3 D4 D5 | A3 D4 D5 | B3 G4 B4 | B3 F#4 B4 | G3 E4 E5 | G3 G4 D5 | F#3 D4 C5 | D3 D4 B4"
+  :andalusian_cadence => "C4 E4 C5 | B3 G4 D5 | C4 A4 A4 | E4 G#4 B4"
+  :lament             => "Eb4 G4 G4 | D4 G4 G4 | E4 G4 C5 | F4 A4 C5 | Eb4 C5 C5 | G4 B4 D5 | G4 G4 Eb5"
+  :little_room        => "F4 A4 D5 | E4 C5 G5 | F4 D5 D5 | C#4 A4 E5 | C#4 A4 E5 | F4 A4 D5"
+  :sharp_descent      => "E4 E4 G#4 | D#4 G#4 G#4 | E#4 G#4 C#5 | C#4 A#4 F#5 | E4 C#5 C#5 | F#4 B#4 D#5 | E4 G#4 E5"
+  :narrow_stair       => none
 }

@@ -46,18 +46,27 @@ test "a warning names the notes to blame and the chords that they block" {
     == "Dead end: no legal way to finish chords 2–4 with Soprano D4 in chord 2 and Soprano F#5 in chord 4."
 }
 
+// The heading has the chords, except in an overlap, which has one after each voice's note.
+fn chords_named(heading: Str, detail: Str, singer: Voice) -> List<Int> {
+  if heading != "Overlap" { return chords_in(heading.cut_text(" in ").1 else "") }
+  rest = detail.cut_text(singer.title).1 else return []
+  chords_in(rest.trim_suffix(".").words().list()[2..4].join(" "))
+}
+
 test "every complaint's words name just the places that it involves, and their notes" (
   exercise: Exercise,
+  is_strict: Bool,
   is_begun: Bool,
   changes: Changes,
 ) {
+  level = samples.level_of(exercise, is_strict)
   columns = changed(exercise, is_begun, changes)
-  for complaint in rules.complaints(columns, :basic) {
+  for complaint in rules.complaints(columns, level) {
     text = complaint_text(complaint, columns)
     (heading, some(detail)) = text.cut(':') else panic("{text} has no colon")
-    chords = chords_in(heading.cut_text(" in ").1 else "")
     for at in 0..columns.size {
       for singer in Voice.all {
+        chords = chords_named(heading, detail, singer)
         is_named = chords.has(at) and detail.contains(singer.title)
         expect is_named == complaint.involves(Place { at, voice: singer })
         if is_named and complaint.fault is not :missing(_) {
@@ -71,10 +80,12 @@ test "every complaint's words name just the places that it involves, and their n
 
 test "every warning's words name just its chords and its causes" (
   exercise: Exercise,
+  is_strict: Bool,
   changes: Changes,
 ) {
+  level = samples.level_of(exercise, is_strict)
   columns = changed(exercise, is_begun: false, changes)
-  found = lookahead.dead_end(columns, :basic) else return
+  found = lookahead.dead_end(columns, level) else return
   text = dead_end_text(found, columns).trim_prefix("Dead end: no legal way to finish ")
   (passage, some(blamed)) =
     text.trim_suffix(".").cut_text(" with ") else panic("{text} blames nothing")
