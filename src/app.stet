@@ -171,6 +171,18 @@ pub fn App.turn_page(edit self, pages: Int) {
   @draft = none
 }
 
+pub fn App.switch_level(edit self) {
+  // No note changes, whether it's written or half typed, and no other exercise's level does.
+  claim @page == old @page and @cursor == old @cursor and @draft == old @draft
+  claim @sheets.size == (old self).sheets.size and every page, before in old @sheets {
+    if page == @page { @sheets[page].columns == before.columns } else { @sheets[page] == before }
+  }
+
+  if not @sheets[@page].switch_level() {
+    @notice = "Not changed: this exercise has no solution under the strict rules."
+  }
+}
+
 // Whether the only change to any exercise is that the open one has `sung` at this place.
 spec fn has_written(after: App, before: App, place: Cursor, sung: Note?) -> Bool {
   after.sheets.size == before.sheets.size and every page in 0..before.sheets.size {
@@ -196,6 +208,7 @@ pub spec fn has_written_run(after: App, before: App, notes: [Note]) -> Bool {
 
 spec fn has_run(after: Sheet, before: Sheet, start: Cursor, notes: [Note]) -> Bool {
   after.exercise == before.exercise
+    and after.level == before.level
     and after.columns.size == before.columns.size
     and every at in 0..before.columns.size {
       every upper: Upper {

@@ -11,8 +11,9 @@ pub data NotSolved {}
 // Saves a new file in the working folder, and returns its name. That's the exercise's name, with a
 // number added if it's taken.
 pub fn save(finished: Sheet) -> Text {
-  // Only a solution is saved, and success is only reported after a file has been written.
-  claim before io.save_new(_, _, _) { rulebook.is_solution(finished.columns, :basic) }
+  // Only a solution at its own level is saved, so text that says "(strict)" keeps all twelve
+  // rules. Success is only reported after a file has been written.
+  claim before io.save_new(_, _, _) { rulebook.is_solution(finished.columns, finished.level) }
   claim if succeeds { io.save_new returned _ }
 
   // The name that's returned is that file's.
@@ -23,11 +24,11 @@ pub fn save(finished: Sheet) -> Text {
   // What's written is the title, and then a table with just this sheet's notes and chords.
   claim before io.save_new(_, contents, _) {
     contents
-      == "{finished.exercise.title}\n\n{unicode.format_table(table_of(finished.columns), [])}".bytes
+      == "{title_of(finished)}\n\n{unicode.format_table(table_of(finished.columns), [])}".bytes
   }
 
   // A solution is never refused.
-  claim (fails NotSolved) == not rulebook.is_solution(finished.columns, :basic)
+  claim (fails NotSolved) == not rulebook.is_solution(finished.columns, finished.level)
 
   if not finished.is_solved() { fail NotSolved {} }
 
@@ -46,7 +47,17 @@ pub fn save(finished: Sheet) -> Text {
 fn in_working_folder(name: Str) -> Path { "./{name}" }
 
 fn as_text(finished: Sheet) -> Text {
-  "{finished.exercise.title}\n\n{unicode.format_table(table_of(finished.columns), [])}"
+  "{title_of(finished)}\n\n{unicode.format_table(table_of(finished.columns), [])}"
+}
+
+fn title_of(finished: Sheet) -> Text {
+  claim result
+    == finished.exercise.title + if finished.level is :strict(_) { " (strict)" } else { "" }
+
+  match finished.level {
+    :basic => finished.exercise.title
+    :strict(_) => "{finished.exercise.title} (strict)"
+  }
 }
 
 fn table_of(columns: [Column]) -> List<List<Text>> {

@@ -17,7 +17,7 @@ const min_rows = 24
 const rules_width = 28
 
 const findings_list = "findings"
-const key_help = "a–g # b 0–9 note  ←↑↓→ move  Bksp erase  PgDn more  n/p exercise  s save  q quit"
+const key_help = "c4 note  ←↑↓→ move  Bksp erase  PgDn more  n/p exercise  r rules  s save  q quit"
 
 // This runs again after every key, so the state only changes inside a handler.
 //
@@ -87,6 +87,7 @@ fn handle_key(edit state: App, event: Event) -> Bool {
   match key {
     :char('q') => quit_or_ask(edit state)
     :char('s') => save(edit state)
+    :char('r') => state.switch_level()
     :char('n') => state.turn_page(1)
     :char('p') => state.turn_page(-1)
     :char(char) => state.type_char(char)
@@ -252,10 +253,10 @@ fn cited(complaint: Complaint, current: Sheet) -> Text {
 
 fn all_clear(current: Sheet, is_saved: Bool) -> Line {
   // The student is only told that all is well while there's a way to finish.
-  proved require rulebook.can_be_finished(current.columns, :basic)
+  proved require rulebook.can_be_finished(current.columns, current.level)
 
   // And only a solution is called solved.
-  claim result.text.starts_with("Solved!") == rulebook.is_solution(current.columns, :basic)
+  claim result.text.starts_with("Solved!") == rulebook.is_solution(current.columns, current.level)
 
   if current.is_solved() {
     next = if is_saved { "n for the next exercise" } else { "s to save it" }

@@ -92,13 +92,19 @@ type Step =
   | across(Bool)
   | along(Bool)
   | turn(Bool)
+  | switch_level
   | erase
   | erase_back
 
 type Steps = List<Step> where it.size <= 30
 
 // The README's table of keys. `place` counts an exercise's upper notes in the order of typing.
-type Model { notes: Map<(Int, Int), Note> = Map(), page: Int = 0, place: Int = 0 }
+type Model {
+  notes: Map<(Int, Int), Note> = Map(),
+  strict: Set<Int> = Set(),
+  page: Int = 0,
+  place: Int = 0,
+}
 
 fn Model.apply(edit self, step: Step) {
   places = 3 * Exercise.all[@page].chords.words().count()
@@ -113,6 +119,11 @@ fn Model.apply(edit self, step: Step) {
     :along(true) => if @place % 3 != 2 { @place += 1 }
     :along(false) => if @place % 3 != 0 { @place -= 1 }
     :turn(is_next) => (@page, @place) = ((@page + if is_next { 1 } else { 7 }) % 8, 0)
+    :switch_level => if @strict.has(@page) {
+      _ = @strict.swap_remove(@page)
+    } else if @page != 7 {
+      @strict.add(@page)
+    }
     :erase => _ = @notes.swap_remove((@page, @place))
     :erase_back => {
       if @place > 0 and not @notes.has((@page, @place)) { @place -= 1 }
@@ -128,6 +139,7 @@ fn press(edit session: ui.Session, step: Step) {
     :across(is_right) => if is_right { right } else { left }
     :along(is_up) => if is_up { up } else { down }
     :turn(is_next) => if is_next { "n" } else { "p" }
+    :switch_level => "r"
     :erase => delete
     :erase_back => backspace
   })
@@ -139,7 +151,9 @@ fn press(edit session: ui.Session, step: Step) {
   }
 }
 
-test "any keys leave every exercise with the notes that a plain model has" (steps: Steps) {
+test "any keys leave every exercise with the notes and the level that a plain model has" (
+  steps: Steps,
+) {
   var state = App.new(), session = ui.Session.new((80, 24)), model = Model {}
   for step in steps {
     press(edit session, step)
@@ -150,6 +164,7 @@ test "any keys leave every exercise with the notes that a plain model has" (step
   expect (state.page, 3 * state.cursor.at + Int(state.cursor.upper)) == (model.page, model.place)
   for page, work in state.sheets {
     expect work.exercise == Exercise.all[page]
+    expect (work.level is :strict(_)) == model.strict.has(page)
     for at, column in work.columns {
       for position, sung in [column.voicing.tenor, column.voicing.alto, column.voicing.soprano] {
         expect sung == model.notes.get((page, 3 * at + position))
@@ -463,7 +478,7 @@ test "a half-typed note waits while the window is too small" {
 type Input = usual(u8) | other(Event)
 type Inputs = List<Input> where it.size <= 20
 
-const usual_events: List<Event> = "abcG#345snpyq".char_list()
+const usual_events: List<Event> = "abcG#345snpyqr".char_list()
     .map(char => Event.key(:char(char), :plain))
   + [Key.enter, :backspace, :delete, :escape, :left, :right, :up, :down].map(
     key => Event.key(key, :plain)
@@ -646,8 +661,8 @@ test "pasted notes do what typing them does if there's room for all, and else ar
 
 // None of these becomes a note by what stands before or after it.
 const strays: List<Text> = [
-  "s", "q", "qy", "n", "p", "4", "#4", "c ", "f# 4", "h5", "fb#4", "fB4", "f###4", "bbbb3", ",",
-  "é", "\x03", "\x7f", "\x1b[C",
+  "s", "q", "qy", "n", "p", "r", "4", "#4", "c ", "f# 4", "h5", "fb#4", "fB4", "f###4", "bbbb3",
+  ",", "é", "\x03", "\x7f", "\x1b[C",
 ]
 
 test "a paste with anything else in it is refused whole, and is never a command" (
@@ -678,4 +693,89 @@ test "a blank paste does nothing, and nor does any while q is asking" {
   (state, screen) = (copy window.state, window.screen())
   window.send(pasted(text))
   expect window.state == state and window.screen() == screen and not window.session.has_quit()
+}
+
+// Returns the warning and the complaints, which all have to be on the screen.
+fn findings_after(keys: Str) -> List<Text> {
+  (state, frame) = after_typing(keys)
+  texts = finding_lines(state).map(line => line.text)
+  expect texts.all(text => frame.text().contains(text))
+  texts.filter(text => text.starts_with("[") or text.starts_with("Dead end"))
+}
+
+test "a strict solution is saved as strict, and each exercise keeps its own level" {
+  expect screen_after("r{readme_answer}").contains("Solved!")
+  expect screen_after("r{readme_answer}s").contains("Saved as four-steps-home.txt.")
+  expect Fs.files["four-steps-home.txt"] == """
+    Four steps home, in C major (strict)
+
+    Soprano  C5  C5  B4  C5
+    Alto     F4  G4  F4  E4
+    Tenor    A3  G3  G3  G3
+    Bass     F3  E3  D3  C3
+    Chord    F   C   G7  C
+
+    """
+  expect after_typing("r{readme_answer}sn").0.sheet().level is :basic
+  expect after_typing("r{readme_answer}snp").0.sheet().level is :strict(_)
+}
+
+test "a basic solution is judged again at each switch, and isn't saved as strict" {
+  keys = "a3 f4 c5 g3 g4 c5 g3 f4 b4 g3 g4 e5"
+  expect screen_after(keys).contains("Solved!")
+  expect not screen_after("{keys}r").lower_ascii().words().any(word => word.starts_with("solved"))
+  expect screen_after("{keys}rs").contains("Not saved") and Fs.files.is_empty()
+  expect findings_after("{keys}r") == [
+    "[9] Leading note in chords 3–4: Soprano B4→E5 should rise a semitone.",
+    "[10] Unresolved seventh in chords 3–4: Alto F4→G4 should fall a step.",
+  ]
+  expect screen_after("{keys}rr") == screen_after(keys)
+}
+
+test "a half-typed note outlasts a switch, and may then be too far above the alto" {
+  expect findings_after("a3 c4 fr5")
+    == ["[7] Wide spacing in chord 1: Soprano F5 is over an octave above Alto C4."]
+  expect findings_after("a3 c4 cr5").is_empty()
+}
+
+test "the leading note of C# minor is B#, and never C" {
+  keys = "nnnnnnr{right}"
+  expect findings_after(keys + pasted("d#4 g#4 b#4"))
+    == ["[8] Doubled leading note in chord 2: Bass B#3 and Soprano B#4."]
+  expect findings_after(keys + pasted("d#4 g#4 c5"))
+    == ["[1] Misspelled note in chord 2: Soprano C5 is B#4 in G# (G# B# D#)."]
+}
+
+test "there's a warning once no strict ending is left, even if a basic one is" {
+  keys = "nnn{right}{right}{up}f4"
+  warning = "Dead end: no legal way to finish chords 3–4 with Alto F4 in chord 3."
+  expect screen_after(keys).contains("still a way to finish")
+  expect findings_after("{keys}r") == [warning]
+  expect findings_after("{keys}r{right}{down}g#4")
+    == ["[11] Augmented second in chords 3–4: Alto F4→G#4."]
+  expect findings_after("{keys}r{right}{down}ab4")
+    == [warning, "[1] Misspelled note in chord 4: Alto Ab4 is G#4 in E (E G# B)."]
+}
+
+test "going past a neighbor's last note is an overlap, and reaching it isn't" {
+  expect findings_after("rc4 f4 a4 g3 c4 e4")
+    == ["[12] Overlap: Soprano E4 in chord 2 is below Alto F4 in chord 1."]
+  expect findings_after("ra3 c4 f4 c4").is_empty()
+}
+
+test "only the last exercise is refused the strict level, whatever notes are written" {
+  page = each(0..8)
+  (state, frame) = after_typing("n".repeat(page) + each("", "c#4c#4", "f3f4") + "r")
+  expect (state.sheet().level is :basic) == (page == 7)
+  expect frame.text().contains("Not changed: this exercise has no solution under the strict rules.")
+    == (page == 7)
+}
+
+test "notes that were saved at either level count as saved" {
+  expect quits_after(each("rq", "{readme_answer}srq", "r{readme_answer}srq"))
+  expect screen_after("{readme_answer}sr").contains("Solved! Press n for the next exercise.")
+}
+
+test "the key help fits the smallest screen" {
+  expect screen_after("").lines()[23] == key_help and key_help.contains("r rules")
 }
