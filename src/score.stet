@@ -4,7 +4,7 @@ import ./app { App }
 import ./plot { Plot, Point, dots_across, dots_down }
 import ./rules { Complaint, Fault }
 import ./sheet { Sheet }
-import ./voice { Place, Upper, Voice }
+import ./voice { Pair, Place, Upper, Voice }
 import ./wording { Rule }
 
 const label_width = 8
@@ -13,16 +13,13 @@ const label_width = 8
 const table_rows = 6
 
 pub const dead_end_color = Color.cyan
-const strict_color = Color.numbered(208)  // orange
 
 pub table rule_color(rule: Rule) -> Color {
   :chord_tones or :complete or :range => :red
   :crossing                           => :yellow
   :parallels                          => :magenta
-  :leaps                              => :numbered(12)  // bright blue
-  :spacing or :doubling               => strict_color
-  :leading_note or :seventh           => strict_color
-  :augmented_second or :overlaps      => strict_color
+  :leaps                              => :numbered(12)   // bright blue
+  else                                => :numbered(208)  // orange, for rules 7 to 12
 }
 
 pub fn draw(edit frame: Frame, state: App) {
@@ -49,11 +46,14 @@ fn Graph.draw(self, edit frame: Frame) {
   for complaint in @sheet.complaints.sorted_by(complaint => layer(complaint.fault)) {
     style = line_style(complaint.fault)
     for (from, to) in @faulty_lines(complaint) { @join(edit lines, from, to, style) }
+    if complaint.fault is :wide(pair) | :doubled_leading_note(pair) {
+      @add_bracket(edit lines, complaint.at, pair, style)
+    }
   }
 
   // The shortest go on top, so that the longer ones still show beside them.
   @add_dashes(edit lines)
-  @add_brackets(edit lines)
+  @add_crossings(edit lines)
   lines.draw(edit frame)
   @draw_heads(edit frame)
 }
@@ -65,12 +65,10 @@ fn line_style(fault: Fault) -> Style {
 // A higher layer is drawn over a lower one. A fault in a move has only its lines to show it, and a
 // leap still shows by its slope when it's part of a parallel.
 table layer(fault: Fault) -> Int {
-  :parallel(_, _)                      => 2
-  :leap(_)                             => 1
+  :parallel(_, _) => 2
+  :leap(_)        => 1
   :wrong_note(_) or :missing(_) or :out_of_range(_) or :crossed(_) => 0
-  :wide(_) or :doubled_leading_note(_) => -1
-  :unresolved_leading_note or :unresolved_seventh(_) => -1
-  :augmented_second(_) or :overlap(_)  => -1
+  else            => -1  // Rules 7 to 12 never cover the others.
 }
 
 fn Graph.draw_axis(self, edit frame: Frame) {
@@ -98,10 +96,14 @@ fn Graph.draw_heads(self, edit frame: Frame) {
   }
 }
 
-// A wrong note colors the lines on both sides of it. A crossing has only its bracket.
+// A wrong note colors the lines on both sides of it. A pair in one chord has only its bracket.
 fn Graph.faulty_lines(self, complaint: Complaint) -> List<(Place, Place)> {
   Complaint { at, fault } = complaint
-  if fault is :crossed(_) { return [] }
+  if fault is :crossed(_) | :wide(_) | :doubled_leading_note(_) { return [] }
+  if fault is :overlap(overlap) {
+    return [(Place { at: at - 1, voice: overlap.neighbor }, Place { at, voice: overlap.mover })]
+  }
+
   if fault is :missing(_) {
     return [(Place { at, voice: :tenor }, Place { at, voice: :soprano })]
   }
@@ -122,7 +124,7 @@ fn Graph.faulty_lines(self, complaint: Complaint) -> List<(Place, Place)> {
 // neighbors to be joined to.
 fn Graph.add_dashes(self, edit lines: Plot) {
   for Complaint { at, fault } in @sheet.complaints {
-    if fault.is_in_move() or fault is :crossed(_) { continue }
+    if fault is not :wrong_note(_) | :missing(_) | :out_of_range(_) { continue }
     for singer in fault.voices() {
       head = @blamed_point(at, singer)
       lines.line(head.left_by(2), head, line_style(fault))
@@ -130,14 +132,17 @@ fn Graph.add_dashes(self, edit lines: Plot) {
   }
 }
 
-// Crossed voices are joined on their left, since their initials could cover a line between them.
-fn Graph.add_brackets(self, edit lines: Plot) {
+fn Graph.add_crossings(self, edit lines: Plot) {
   for Complaint { at, fault } in @sheet.complaints {
-    :crossed(pair) = fault else continue
-    (one, other) = (@blamed_point(at, pair.low), @blamed_point(at, pair.high))
-    lines.line(one.left_by(1), other.left_by(1), line_style(fault))
-    for head in [one, other] { lines.line(head.left_by(1), head, line_style(fault)) }
+    if fault is :crossed(pair) { @add_bracket(edit lines, at, pair, line_style(fault)) }
   }
+}
+
+// Two notes of a chord are joined on their left, since initials could cover a line between them.
+fn Graph.add_bracket(self, edit lines: Plot, at: Size, pair: Pair, style: Style) {
+  (one, other) = (@blamed_point(at, pair.low), @blamed_point(at, pair.high))
+  lines.line(one.left_by(1), other.left_by(1), style)
+  for head in [one, other] { lines.line(head.left_by(1), head, style) }
 }
 
 fn Graph.blamed_point(self, at: Size, singer: Voice) -> Point {
@@ -201,11 +206,17 @@ fn cell(state: App, place: Place) -> (Text, Style) {
 
 // Returns a sign and a color for a note. The sign still shows on a terminal without colors.
 fn marking(current: Sheet, place: Place) -> (Text, Color) {
-  if current.complaints.first_where(complaint => complaint.involves(place)) is some(complaint) {
+  if current.complaints.first_where(complaint => marks(complaint, place)) is some(complaint) {
     ("!", rule_color(wording.rule_of(complaint.fault)))
   } else if current.dead_end is some(dead_end) and dead_end.causes.has(place) {
     ("?", dead_end_color)
   } else {
     ("", if current.is_solved() { :green } else { :usual })
   }
+}
+
+// Rules 7 to 12 may name the bass, but only mark upper notes.
+fn marks(complaint: Complaint, place: Place) -> Bool {
+  complaint.involves(place)
+    and not (place.voice is :bass and wording.rule_of(complaint.fault).is_strict())
 }

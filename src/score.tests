@@ -4,7 +4,14 @@ import ./samples { Changes }
 // The first exercise is drawn with its chords ten columns apart.
 fn drawn(keys: Str, rows: Int = 40) -> Frame {
   var state = App.new(), frame = Frame.new((label_width + 40, rows))
-  for char in keys.chars { state.type_char(char) }
+  for char in keys.chars {
+    match char {
+      'r' => state.switch_level()
+      'n' => state.turn_page(1)
+      else => state.type_char(char)
+    }
+  }
+
   draw(edit frame, state)
   frame
 }
@@ -64,6 +71,7 @@ test "a wrong note has a line before its neighbors are written" {
 }
 
 const blue = Color.numbered(12)
+const orange = Color.numbered(208)
 
 test "a leap colors that voice's line, in that move only" {
   expect lines_leaving("a3f4c5 c4g4g5 b3f4g5", blue) == [1, 0, 0]
@@ -96,10 +104,12 @@ fn most_initials(frame: Frame, first: Int, last: Int) -> Int {
 
 test "every complaint has a line of its color beside its notes" (
   exercise: Exercise,
+  is_strict: Bool,
   is_begun: Bool,
   changes: Changes,
 ) {
-  state = samples.opened(exercise, samples.changed(exercise, is_begun, changes))
+  var state = samples.opened(exercise, samples.changed(exercise, is_begun, changes))
+  if is_strict { state.switch_level() }
   for size in [(least_columns, least_rows), (72, 23)] {
     var frame = Frame.new(size)
     draw(edit frame, state)
@@ -110,8 +120,13 @@ test "every complaint has a line of its color beside its notes" (
 
       // A character has one color, so a gap needs three of them to show red, yellow and magenta.
       is_crowded = at > 0 and spacing - most_initials(frame, before, here - 1) < 3
-      colors: List<Color> = if is_crowded {
-        Rule.all.map(rule_color)
+      colors: List<Color> = if wording.rule_of(fault).is_strict() {
+        // Another complaint's color may cover it, if that reaches these chords.
+        state.sheet().complaints
+          .filter(other => other.distance(at) <= 1)
+          .map(other => rule_color(wording.rule_of(other.fault)))
+      } else if is_crowded {
+        wording.basic_rules.map(rule_color)
       } else if fault is :leap(_) {
         [blue, :magenta]
       } else {
@@ -139,9 +154,14 @@ test "just the notes that are to blame are marked, in the color of their rule" {
     ("c4f4a4 c4e4", :magenta, "A A B B F4! E4! F3! E3!"),
     ("a3f4c5 c4g4g5", blue, "S S C5! G5!"),
     ("f3f4", :cyan, "A T F4? F3?"),
+    ("a3c4fr5", orange, "S A F5! C4!"),
+    ("rc4f4a4 g3c4e4", orange, "A S E4! F4!"),
+    // The bass has the leading note too, and then is overlapped.
+    ("nra3c4a4 c4e4", orange, "A E4!"),
+    ("ra3f4c5 e3", orange, "T E3!"),
   ]
   for (keys, color, notes) in cases {
-    for other in [:red, :yellow, :magenta, blue, :cyan, :green] {
+    for other in [:red, :yellow, :magenta, blue, orange, :cyan, :green] {
       expect marked(keys, other) == if other == color { notes } else { "" }
     }
   }
@@ -168,4 +188,36 @@ test "higher notes are drawn higher, unisons side by side, and far notes at the 
 
     expect rows.filter(row => not row.is_empty()).join(" ") == heads
   }
+}
+
+test "an unresolved leading note and seventh color their voices' lines, in that move only" {
+  expect lines_leaving("ra3f4c5 g3g4c5 g3f4b4 g3g4e5", orange) == [0, 0, 2]
+}
+
+// Returns the picture's rows that have an orange line or initial in this column.
+fn orange_rows(frame: Frame, column: Int) -> List<Int> {
+  var rows = List<Int>()
+  for index, row in frame.runs().first_items(frame.rows - table_rows) {
+    colors = row.flat_map(run => run.text.char_list().map(_ => run.style.color))
+    if colors.get(label_width + column) == orange { rows.push(index) }
+  }
+
+  rows
+}
+
+test "wide spacing has a bracket from one note to the other" {
+  frame = drawn("ra3c4f5", each(least_rows, 40))
+  [soprano, alto] = orange_rows(frame, 0) else panic("two notes should be marked")
+  expect orange_rows(frame, -1) == List.filled_by(alto - soprano + 1, row => soprano + row)
+}
+
+test "a leading note that's doubled in unison has a line on the smallest screen" {
+  expect lines_at(drawn("ra3c4c5 g3c4c5 b3b3", least_rows), 19, orange) == 1
+}
+
+test "an overlap's line goes from the note that was left to the one that went past it" {
+  frame = drawn("rc4f4a4 g3c4e4")
+  expect orange_rows(frame, 0).size == 1 and orange_rows(frame, 10).size == 1
+  expect orange_rows(frame, 1) == orange_rows(frame, 0)
+  expect orange_rows(frame, 9) == orange_rows(frame, 10)
 }
