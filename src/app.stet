@@ -19,6 +19,8 @@ pub data App {
   notice: Text = "",
   // The answers that have been written to a file during this run.
   saved: List<List<Column>> = [],
+  // Whether Tab has swapped the panel from rules 7 to 12 to the others.
+  is_panel_swapped: Bool = false,
   is_confirming_quit: Bool = false,
 }
 
@@ -169,6 +171,7 @@ pub fn App.turn_page(edit self, pages: Int) {
   @page = (@page + pages).floor_mod(@sheets.size)
   @cursor = Cursor {}
   @draft = none
+  @is_panel_swapped = false
 }
 
 pub fn App.switch_level(edit self) {
@@ -178,6 +181,7 @@ pub fn App.switch_level(edit self) {
     if page == @page { @sheets[page].columns == before.columns } else { @sheets[page] == before }
   }
 
+  @is_panel_swapped = false
   if not @sheets[@page].switch_level() {
     @notice = "Not changed: this exercise has no solution under the strict rules."
   }

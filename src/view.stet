@@ -9,7 +9,7 @@ import ./rules { Complaint }
 import ./saving
 import ./score
 import ./sheet { Sheet }
-import ./wording { Rule }
+import ./wording { Rule, basic_rules, strict_rules }
 
 // This much room shows the longest exercise beside all of the rules.
 const min_columns = 80
@@ -35,15 +35,16 @@ pub fn show(edit state: App, window: (Int, Int)) {
     heading(state)
     ui.row(height: :fill, () => {
       ui.canvas((edit frame) => score.draw(edit frame, state))
-      rules_panel()
+      rules_panel(state, rows)
     })
 
-    ui.column(height: :fixed(rows / 5), () => findings(state))
+    ui.column(height: :fixed(findings_height(rows)), () => findings(state))
     ui.label(key_help, style: Style { dim: true })
   })
 
   ui.on_event(event => match event {
     :paste(text) => handle_paste(edit state, text)
+    :key(:tab, :plain) if has_split_panel(state, window.1) => swap_panel(edit state)
     else => handle_key(edit state, event)
   })
 
@@ -104,6 +105,12 @@ fn handle_key(edit state: App, event: Event) -> Bool {
 
   // The reply to this key, the warning and the nearest complaints are all at the top.
   ui.scroll_to(findings_list, 0)
+  true
+}
+
+// Unlike the other keys, this leaves the reply and the list's scrolling alone.
+fn swap_panel(edit state: App) -> Bool {
+  state.is_panel_swapped = not state.is_panel_swapped
   true
 }
 
@@ -183,19 +190,42 @@ fn progress(current: Sheet) -> Text {
   if count == 0 { notes } else { "{count.with_noun("complaint", "complaints")}, {notes}" }
 }
 
-// Each rule's number has the color of the lines that break it, so this is also their legend.
-fn rules_panel() {
-  ui.panel(
-    "Rules",
-    width: :fixed(rules_width),
-    () => for rule in wording.basic_rules {
-      ui.row(gap: 1, () => {
-        ui.label("{rule.number()}", style: Style { color: score.rule_color(rule), reverse: true })
-        ui.text(rule.statement(), width: :fill)
-      })
-    },
-  )
+fn rules_panel(state: App, rows: Int) {
+  is_basic = state.sheet().level is :basic
+  ui.panel(if is_basic { "Rules" } else { "Strict rules" }, width: :fixed(rules_width), () => {
+    if not has_split_panel(state, rows) {
+      return list_rules(if is_basic { basic_rules } else { Rule.all })
+    }
+
+    list_rules(if state.is_panel_swapped { basic_rules } else { strict_rules })
+    ui.label("Tab shows the rest.", style: Style { dim: true })
+  })
 }
+
+// Each rule's number has the color of the lines that break it, so this is also their legend.
+fn list_rules(shown: [Rule]) {
+  for rule in shown {
+    ui.row(gap: 1, () => {
+      ui.label("{rule.number()}", style: Style { color: score.rule_color(rule), reverse: true })
+      ui.text(rule.statement(), width: :fill)
+    })
+  }
+}
+
+// Whether a window of this height only has room for half of the open exercise's rules.
+fn has_split_panel(state: App, rows: Int) -> Bool {
+  // The heading, the key help and the panel's two borders have a row each.
+  room = rows - findings_height(rows) - 4
+  state.sheet().level is :strict(_) and Rule.all.sum(rule_height) > room
+}
+
+// A rule wraps between the panel's two borders, after its number and a gap.
+fn rule_height(rule: Rule) -> Int {
+  width = rules_width - 2 - "{rule.number()} ".size
+  tui.wrap([tui.Run { text: rule.statement(), style: Style {} }], width).size
+}
+
+fn findings_height(rows: Int) -> Int { rows / 5 }
 
 data Line { text: Text, style: Style = Style {} }
 

@@ -180,8 +180,10 @@ test "a letter with Ctrl or Alt isn't a note or a command" {
   expect screen_after("\x1bn").contains("Exercise 1 of 8")
 }
 
-fn shown_rules() -> Text {
-  panel = screen_after("p").lines().filter_map(line => line.split_text("│").get(1)).join(" ")
+fn shown_rules() -> Text { panel_of(screen_after("p")) }
+
+fn panel_of(screen: Str) -> Text {
+  panel = screen.lines().filter_map(line => line.split_text("│").get(1)).join(" ")
   panel.words().list().join(" ")
 }
 
@@ -480,7 +482,7 @@ type Inputs = List<Input> where it.size <= 20
 
 const usual_events: List<Event> = "abcG#345snpyqr".char_list()
     .map(char => Event.key(:char(char), :plain))
-  + [Key.enter, :backspace, :delete, :escape, :left, :right, :up, :down].map(
+  + [Key.enter, :tab, :backspace, :delete, :escape, :left, :right, :up, :down].map(
     key => Event.key(key, :plain)
   )
   + [Event.key(:char('h'), :ctrl), :paste("c4"), :paste("y")]
@@ -778,4 +780,69 @@ test "notes that were saved at either level count as saved" {
 
 test "the key help fits the smallest screen" {
   expect screen_after("").lines()[23] == key_help and key_help.contains("r rules")
+}
+
+const strict_words = [
+  "7 S is at most an octave above A, and A above T.",
+  "8 Don't double the leading note. The bass counts.",
+  "9 A leading note in S steps up a semitone if the next root is tonic.",
+  "10 A chord's 7th in S, A or T steps down 1 or 2 semitones.",
+  "11 S, A and T never move by an augmented second.",
+  "12 No voice goes past its neighbor's last note. The bass counts.",
+].join(" ")
+
+const tab_help = "Tab shows the rest."
+
+test "Tab swaps the halves of the strict rules, except in a window that's too small" {
+  var window = Window {}
+  window.send("a3 fr")
+  expect window.screen().contains("Strict rules")
+  expect panel_of(window.screen()) == "{strict_words} {tab_help}"
+  window.send("\t")
+  swapped = window.screen()
+  expect swapped.contains("Strict rules") and panel_of(swapped) == "{shown_rules()} {tab_help}"
+  window.resize(60, 20)
+  window.send("r\t")
+  window.resize(80, 24)
+  expect window.screen() == swapped
+  window.send("4")
+  expect has_notes(window.state, "A3 F4")
+  window.resize(120, 50)
+  expect panel_of(window.screen()) == "{shown_rules()} {strict_words}"
+}
+
+test "all twelve rules show at just the heights where they fit, and Tab then swaps nothing" {
+  rows = each(24..=60)
+  (state, frame) = after_typing("r\t", (each(80, 200), rows))
+  rest = if rows < 42 { tab_help } else { strict_words }
+  expect panel_of(frame.text()) == "{shown_rules()} {rest}"
+    and state.is_panel_swapped == (rows < 42)
+
+  // There's no row to spare.
+  if rows == 42 {
+    expect not frame.text().contains("│{" ".repeat(rules_width - 2)}│")
+  }
+}
+
+test "Tab keeps the notes, the cursor, the draft, the reply and the list's scrolling" {
+  keys = "r" + "c#4".repeat(9) + each("f#", "s", page_down)
+  (before, frame) = after_typing(keys)
+  (after, swapped) = after_typing("{keys}\t")
+  expect after == App { ..before, is_panel_swapped: true }
+  expect swapped.text().lines()[19..] == frame.text().lines()[19..]
+  expect screen_after("{keys}\t\t") == frame.text()
+}
+
+test "the strict panel starts again at rule 7 after r or a turn of the page" {
+  expect screen_after(each("\tr", "r\trr", "r\tnp")) == screen_after("r")
+}
+
+test "a basic exercise has the six rules, even after a refused r or a Tab" {
+  screen = screen_after(each("pr", "pr\t", "\t", "rr", "r\tn"))
+  expect screen.contains("Rules") and not screen.contains("Strict")
+  expect panel_of(screen) == shown_rules()
+}
+
+test "r and Tab do nothing while q is asking" {
+  expect after_typing("ra3qr\tn").0 == after_typing("ra3").0
 }

@@ -21,6 +21,7 @@ pub type Rule =
   | overlaps
 
 pub const basic_rules: List<Rule> = Rule.all.filter(rule => not rule.is_strict())
+pub const strict_rules: List<Rule> = Rule.all.filter(rule => rule.is_strict())
 
 pub table rule_of(fault: Fault) -> Rule {
   :wrong_note(_)           => :chord_tones
