@@ -32,6 +32,10 @@ pub fn Exercise.strict_level(self) -> Level { :strict(blanks[Int(self)].keynote)
 pub fn Exercise.has_strict_solution(self) -> Bool {
   claim result == rulebook.can_be_finished(@blank(), @strict_level())
 
+  prove @blank() == blanks[Int(self)].columns
+  prove @strict_level() == :strict(blanks[Int(self)].keynote)
+  prove blanks[Int(self)].has_strict_solution
+    == rulebook.can_be_finished(blanks[Int(self)].columns, :strict(blanks[Int(self)].keynote))
   blanks[Int(self)].has_strict_solution
 }
 

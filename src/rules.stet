@@ -170,6 +170,40 @@ pub proof fn no_complaint_is_early(
   require rulebook.finishes(answer, columns, level)
 
   claim not is_true(complaint, columns, level)
+
+  // It would be true of the answer too, since that has all of the notes that it names.
+  solutions_are_blameless(complaint, answer, level)
+  if is_true(complaint, columns, level) {
+    prove every place: Place {
+      if complaint.involves(place) {
+        place.at < columns.size and columns[place.at].voicing.note(place.voice) is not none
+      }
+    } by {
+      named_notes_are_needed(complaint, columns, place, level)
+    }
+
+    unnamed_notes_are_blameless(complaint, columns, answer, level)
+  }
+}
+
+proof fn solutions_are_blameless(complaint: Complaint, answer: [Column], level: Level) {
+  require rulebook.is_solution(answer, level)
+
+  claim not is_true(complaint, answer, level)
+
+  Complaint { at, fault } = complaint
+  Column { chord, voicing } = answer.get(at) else return
+  prove rulebook.is_good_chord(chord, voicing, level)
+  prove not is_true_of_chord(fault, chord, voicing)
+  prove if level is :strict(keynote) { not is_true_of_strict_chord(fault, voicing, keynote) }
+  before = answer.get(at - 1) else return
+  chords = Progression { from: before.chord, to: chord }
+  prove rulebook.is_good_move(chords, before.voicing, voicing, level)
+  prove rulebook.is_basic_move(before.voicing, voicing)
+  prove not is_true_of_move(fault, before.voicing, voicing)
+  :strict(keynote) = level else return
+  prove rulebook.is_strict_move(chords, before.voicing, voicing, keynote)
+  prove not is_true_of_strict_move(fault, chords, before.voicing, voicing, keynote)
 }
 
 pub fn passes(columns: [Column], level: Level) -> Bool {
@@ -183,6 +217,7 @@ pub fn passes(columns: [Column], level: Level) -> Bool {
 pub fn complaints(columns: [Column], level: Level) -> List<Complaint> {
   // Every complaint is true of the voices and chords that it names, and none is left out.
   claim every complaint: Complaint { result.has(complaint) == is_true(complaint, columns, level) }
+  claim (is_full(columns) and result.is_empty()) == rulebook.is_solution(columns, level)
 
   var found = List<Complaint>()
   for at, column in columns {
@@ -190,6 +225,9 @@ pub fn complaints(columns: [Column], level: Level) -> List<Complaint> {
     invariant every complaint: Complaint {
       found.has(complaint) == (complaint.at < at and is_true(complaint, columns, level))
     }
+
+    invariant (is_full(columns[..at]) and found.is_empty())
+      == rulebook.is_solution(columns[..at], level)
 
     var faults = chord_faults(column.chord, column.voicing)
     if at > 0 {
@@ -204,6 +242,8 @@ pub fn complaints(columns: [Column], level: Level) -> List<Complaint> {
       }
     }
 
+    prove (column.voicing.is_full() and faults.is_empty()) == is_good_at(columns, at, level)
+    proof one_chord_more(columns, at, level)
     found += faults.map(fault => Complaint { at, fault })
   }
 
@@ -322,10 +362,32 @@ fn strict_move_faults(
   sevenths = Upper.all.filter(upper => strands_seventh(chords.from, from, to, upper))
   augmented = Upper.all.filter(upper => steps_too_far(from, to, upper))
   overlapping = Overlap.all.filter(overlap => overlaps(from, to, overlap))
-  leading
+  prove every upper: Upper {
+    sevenths.has(upper) == not rulebook.resolves_seventh(chords.from, from, to, upper)
+  }
+
+  prove every upper: Upper {
+    augmented.has(upper) == rulebook.moves_by_augmented_second(from, to, upper)
+  }
+
+  prove every overlap: Overlap {
+    overlapping.has(overlap) == rulebook.overlaps(from, to, overlap.mover, overlap.neighbor)
+  }
+
+  faults = leading
     + sevenths.map(upper => Fault.unresolved_seventh(upper))
     + augmented.map(upper => Fault.augmented_second(upper))
     + overlapping.map(overlap => Fault.overlap(overlap))
+  prove faults.has(:unresolved_leading_note)
+    == not rulebook.resolves_leading_note(chords.to, from, to, keynote)
+  prove every upper: Upper {
+    faults.has(:unresolved_seventh(upper)) == sevenths.has(upper)
+  }
+
+  prove every upper: Upper { faults.has(:augmented_second(upper)) == augmented.has(upper) }
+  prove every overlap: Overlap { faults.has(:overlap(overlap)) == overlapping.has(overlap) }
+  proof overlaps_cover_the_voices(from, to)
+  faults
 }
 
 fn is_wrong_note(chord: Chord, voicing: Voicing, upper: Upper) -> Bool {
@@ -405,6 +467,8 @@ fn steps_too_far(from: Voicing, to: Voicing, upper: Upper) -> Bool {
 }
 
 fn overlaps(from: Voicing, to: Voicing, overlap: Overlap) -> Bool {
+  claim result == rulebook.overlaps(from, to, overlap.mover, overlap.neighbor)
+
   (some(left), some(reached)) =
     (from.note(overlap.neighbor), to.note(overlap.mover)) else return false
   if overlap.is_upward() { reached.pitch() > left.pitch() } else { reached.pitch() < left.pitch() }
@@ -430,4 +494,39 @@ proof fn pairs_cover_the_voices(from: Voicing, to: Voicing) {
       }
     }
   }
+}
+
+proof fn overlaps_cover_the_voices(from: Voicing, to: Voicing) {
+  claim (every mover: Voice {
+    every other: Voice { not rulebook.overlaps(from, to, mover, other) }
+  })
+    == every overlap: Overlap {
+      not rulebook.overlaps(from, to, overlap.mover, overlap.neighbor)
+    }
+}
+
+spec fn is_full(columns: [Column]) -> Bool {
+  every column in columns { column.voicing.is_full() }
+}
+
+// Whether the chord at `at` keeps the rules, and so does any move into it.
+spec fn is_good_at(columns: [Column], at: Size, level: Level) -> Bool {
+  Column { chord, voicing } = columns.get(at) else return false
+  rulebook.is_good_chord(chord, voicing, level)
+    and if columns.get(at - 1) is some(before) {
+      rulebook.is_good_move(
+        Progression { from: before.chord, to: chord },
+        before.voicing,
+        voicing,
+        level,
+      )
+    }
+}
+
+proof fn one_chord_more(columns: [Column], at: Size, level: Level) {
+  require at < columns.size
+
+  claim is_full(columns[..at + 1]) == (is_full(columns[..at]) and columns[at].voicing.is_full())
+  claim rulebook.is_solution(columns[..at + 1], level)
+    == (rulebook.is_solution(columns[..at], level) and is_good_at(columns, at, level))
 }
