@@ -32,25 +32,20 @@ pub fn Exercise.strict_level(self) -> Level { :strict(blanks[Int(self)].keynote)
 pub fn Exercise.has_strict_solution(self) -> Bool {
   claim result == rulebook.can_be_finished(@blank(), @strict_level())
 
-  prove @blank() == blanks[Int(self)].columns
-  prove @strict_level() == :strict(blanks[Int(self)].keynote)
-  prove blanks[Int(self)].has_strict_solution
-    == rulebook.can_be_finished(blanks[Int(self)].columns, :strict(blanks[Int(self)].keynote))
-  blanks[Int(self)].has_strict_solution
+  has_solution(@blank(), @strict_level())
 }
 
-type Solvable { columns: List<Column>, keynote: Spelling, has_strict_solution: Bool }
+type Solvable { columns: List<Column>, keynote: Spelling }
   claim rulebook.can_be_finished(@columns, :basic)
-  claim @has_strict_solution == rulebook.can_be_finished(@columns, :strict(@keynote))
 
-// The build works these out, so it stops at an exercise that has no basic solution.
+// The build works these out, so it stops at an exercise that has no key or no basic solution.
 const blanks: List<Solvable> = Exercise.all.map(exercise => exercise.solvable())
 
 fn Exercise.solvable(self) -> Solvable {
-  (columns, keynote) = (@parsed(), @keynote())
+  columns = @parsed()
   if not has_solution(columns, :basic) { panic("{@name} has no solution") }
 
-  Solvable { columns, keynote, has_strict_solution: has_solution(columns, :strict(keynote)) }
+  Solvable { columns, keynote: @keynote() }
 }
 
 fn has_solution(columns: [Column], level: Level) -> Bool {
