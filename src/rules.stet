@@ -243,7 +243,6 @@ pub fn complaints(columns: [Column], level: Level) -> List<Complaint> {
     }
 
     prove (column.voicing.is_full() and faults.is_empty()) == is_good_at(columns, at, level)
-    proof one_chord_more(columns, at, level)
     found += faults.map(fault => Complaint { at, fault })
   }
 
@@ -521,12 +520,4 @@ spec fn is_good_at(columns: [Column], at: Size, level: Level) -> Bool {
         level,
       )
     }
-}
-
-proof fn one_chord_more(columns: [Column], at: Size, level: Level) {
-  require at < columns.size
-
-  claim is_full(columns[..at + 1]) == (is_full(columns[..at]) and columns[at].voicing.is_full())
-  claim rulebook.is_solution(columns[..at + 1], level)
-    == (rulebook.is_solution(columns[..at], level) and is_good_at(columns, at, level))
 }
