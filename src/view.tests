@@ -322,17 +322,24 @@ test "a complaint about the move from the cursor's chord comes before one that's
   expect headings == ["[6] Leap in chords 3–4", "[5] Parallel octaves in chords 1–2"]
 }
 
+fn chords_named(text: Str) -> List<Int> {
+  text.split_text(" in chord")[1..].flat_map(rest => {
+    samples.chords_in(rest.trim_prefix("s").trim().cut(' ').0.trim_chars(ascii_set(":.")))
+  })
+}
+
 test "each complaint is listed once, by how near the chords that it names are to the cursor" (
   exercise: Exercise,
+  is_strict: Bool,
   changes: Changes,
 ) {
   var state = samples.opened(exercise, samples.changed(exercise, is_begun: true, changes))
+  if is_strict { state.switch_level() }
   for at in 0..state.sheet().columns.size {
     state.cursor = Cursor { at }
     listed = finding_lines(state).map(line => line.text).filter(text => text.starts_with("["))
     distances = listed.map(text => {
-      chords = text.cut(':').0.cut_text(" in ").1 else panic("{text} names no chord")
-      samples.chords_in(chords).map(chord => (chord - at).abs()).sorted()[0]
+      chords_named(text).map(chord => (chord - at).abs()).min() else panic("{text} names no chord")
     })
 
     expect distances.is_sorted() and Set.of(listed).size == listed.size
@@ -845,4 +852,41 @@ test "a basic exercise has the six rules, even after a refused r or a Tab" {
 
 test "r and Tab do nothing while q is asking" {
   expect after_typing("ra3qr\tn").0 == after_typing("ra3").0
+}
+
+test "each strict rule can be broken alone, and its number and complaint are orange" {
+  (number, keys) = each(
+    (7, "a3c4f5"),
+    (8, "n{right}e4"),
+    (9, "{right}{right}{up}{up}b4{up}{up}g4"),
+    (10, "{right}{right}f3{right}{down}g3"),
+    (11, "nnn{right}{right}{up}f4{right}{down}g#4"),
+    (12, "c4f4a4 g3c4e4"),
+  )
+  expect findings_after(keys).is_empty() and findings_after("{keys}r").size == 1
+  (_, frame) = after_typing("{keys}r")
+  expect color_of(frame, "{number}", is_reversed: true) == :numbered(208)
+  expect color_of(frame, "[{number}]", is_reversed: false) == :numbered(208)
+}
+
+test "a switch shows what starting at that level would have, and switching back undoes it" (
+  exercise: Exercise,
+  is_begun: Bool,
+  changes: Changes,
+) {
+  columns = samples.changed(exercise, is_begun, changes)
+  var late = Window { state: samples.opened(exercise, columns) }
+  var early = Window { state: samples.opened(exercise, []) }
+  early.send("r")
+  for at, column in columns {
+    for upper in Upper.all {
+      early.state.sheets[Int(exercise)].write(at, upper, column.voicing.note(upper.voice))
+    }
+  }
+
+  sheets = copy late.state.sheets
+  late.send("r")
+  expect late.state == early.state and late.screen() == early.screen()
+  late.send("r")
+  expect late.state.sheets == sheets
 }

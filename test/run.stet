@@ -49,6 +49,15 @@ fn main() {
   wait_for(terminal, edit screen, "Saved as narrow-stair.txt")
   saved = io.read_text("narrow-stair.txt")
   if not saved.contains("Soprano  Bb4  Db5  Eb5") { panic("it saved {saved}") }
+
+  // It has no strict solution, so the third is the longest at that level.
+  terminal.add("r".bytes)
+  wait_for(terminal, edit screen, "Not changed")
+  terminal.add("nnnr\t b3d4d5 a3d4d5 b3g4b4 b3f#4b4 g3e4e5 g3g4d5 f#3d4c5 d3d4b4 s".bytes)
+  wait_for(terminal, edit screen, "Saved as whole-scale.txt")
+  wait_for(terminal, edit screen, "Use only the chord's")
+  strict = io.read_text("whole-scale.txt")
+  if not strict.starts_with("The whole scale, in G major (strict)\n") { panic("it saved {strict}") }
   terminal.add("q".bytes)
 
   // Read to the end, since it can't end while the terminal's buffer is full.
