@@ -23,9 +23,9 @@
 - A missing note is only reported once its chord is full and has no wrong note.
 - The look-ahead treats a note that has a complaint as unwritten, so a dead end that depends on it shows once the complaint is gone.
 - A warning names the earliest chords that are blocked, and only notes that are needed to block them. Changing one may uncover another dead end.
-- The warning is listed first, and then the complaints, from those nearest the cursor. A move or an overlap is as near as the nearer of its chords. Ties go by the last chord named, and then by the rule's number. Typing, pasting, erasing, moving or `r` scrolls the list back to its top.
+- The warning is listed first, and then the complaints, from those nearest the cursor. A move or an overlap is as near as the nearer of its chords. Ties go in the order of their chords (for a move, the later one), and then by the rule's number. Typing, pasting, erasing, moving or `r` scrolls the list back to its top.
 - A line that breaks several rules has one color: that of parallels first, then that of a leap, and that of rules 7 to 12 last.
-- Two notes of one chord that break rule 7 or 8 are joined by a bracket on their left. Rules 8 and 12 name the bass and draw a line to it, but don't mark it as rules 4 and 5 do.
+- Two notes of one chord that break rule 7 or 8 are joined by a bracket on their left.
 - The panel keeps its width, so the window's height decides whether all twelve rules fit. If they don't, it goes back to 7 to 12 after `r`, `n` or `p`. Tab swaps nothing while every rule of the level is showing.
 - A note that breaks rule 1, 2 or 3 also has a red dash on its left, and crossed voices have a yellow bracket there. Those go on top, so where three or four initials stand side by side in a long exercise, one rule's color may cover another's. The list has every complaint, so 80 by 24 is still enough.
 - A note above G5 or below the bass's last note is drawn at the edge of the picture.

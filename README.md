@@ -2,7 +2,8 @@
 
 A harmony exercise for the terminal. It gives you a falling bass with chord names, and you type the
 tenor, alto and soprano. The voices are drawn as lines, which take the color of any rule that they
-break, and you're warned when your notes leave no legal way to finish. There are eight exercises.
+break, and you're warned when your notes leave no legal way to finish. There are eight exercises,
+and two levels of rules.
 
 ## Running it
 
@@ -34,11 +35,14 @@ Some things to type in the first exercise, each from a fresh start:
 | Esc | Drops a half-typed note |
 | Page Down, Page Up | Scroll the complaints |
 | `n`, `p` | Turn to the next or the previous exercise |
+| `r` | Switches the open exercise between the basic and the strict rules |
+| Tab | Swaps the halves of the strict rules, if the panel has no room for all twelve |
 | `s` | Saves a solved exercise in the working folder |
 | `q` | Quits, and asks first if any notes aren't saved |
 | Ctrl-C | Quits at once. It doesn't ask, and unsaved notes are lost |
 
-In the table, `!` marks a note that a complaint names, and `?` one that causes a dead end.
+In the table, `!` marks a note that a complaint names, and `?` one that causes a dead end. Rules 7
+to 12 never mark the bass.
 
 You can also paste whole notes, with or without spaces, tabs or line ends around them. A paste drops
 any half-typed note, and writes from the cursor as typing would. If it holds anything else, or has
@@ -47,7 +51,7 @@ nothing. This needs a terminal that marks pastes, as most do. On any other, a pa
 from typing, so its letters act as keys.
 
 ## The rules
-They're always on the screen.
+Each exercise starts at the basic level, which has six rules. They're in the panel on the right.
 
 1. Use only the chord's notes, spelled as the chord spells them (red).
 2. Use all of its notes. The bass counts (red).
@@ -57,19 +61,48 @@ They're always on the screen.
    count too (magenta).
 6. An upper voice moves at most five semitones, a perfect fourth (blue).
 
+`r` makes the open exercise strict, which adds six more (all orange). The key is the one in the
+title, and its leading note is one letter and one semitone below the keynote, in minor too. A step
+goes to the next letter.
+
+7. The soprano is at most 12 semitones above the alto, and the alto at most 12 above the tenor.
+8. No two voices of a chord have the leading note. The bass counts.
+9. If the soprano has the leading note and the next chord's root is the keynote, the soprano rises
+   by a step of one semitone.
+10. An upper voice that has the seventh of a 7 chord falls by a step of one or two semitones.
+11. No upper voice moves by an augmented second, a step of three semitones.
+12. No voice is higher than the voice just above it was in the chord before, or lower than the voice
+    just below it was. The bass counts.
+
+Rules 7 and 12 go by pitch alone, and 8 to 11 by spelling too. The panel shows all twelve in a
+window of 42 rows or more, and otherwise six at a time.
+
+Each exercise keeps its own level. Switching keeps your notes and judges them again. A strict save
+has " (strict)" after its title, and notes that were saved at either level count as saved. The
+eighth exercise has no strict solution, so it stays at basic.
+
 ## What's proved, and what's tested
 src/rulebook.stet states the rules apart from the code that checks them. What follows is proved
-against it, for any notes, and for calls that return. It isn't proved that the program never panics
-or always answers. Indexes and arithmetic are checked at run time.
+against it, for any notes at either level, and for calls that return. It isn't proved that the
+program never panics or always answers. Indexes and arithmetic are checked at run time.
 
 **Exercises and notes**
-- Every exercise has a solution. The build runs the look-ahead on each, and stops if one has none.
+- Every exercise has a solution at the level that it's at. For basic, the build runs the look-ahead
+  on each, and stops if one has none.
 - A note's pitch and a chord's tones agree with the circle of fifths, and the tones are those of
   the chord's name.
 
 Only tested: that notes are read and shown by their right names (all 350), that no chord's name is
-refused wrongly (all 140), and that each exercise has the chords and the falling bass of its row in
-src/exercises.stet.
+refused wrongly (all 140), and that each exercise has the key, the chords and the falling bass of
+its row in src/exercises.stet.
+
+**Levels**
+- An exercise starts at basic. Switching its level succeeds exactly when it has a strict solution,
+  whatever notes are written.
+- A switch changes no note, written or half typed. Nor does it move the cursor, or change another
+  exercise. Writing, erasing, pasting, moving and turning the page change no level.
+
+Only tested: that `r` switches the open exercise, its reply, the panel and Tab.
 
 **Complaints**
 - Any solution passes, and nothing else does. The line that says all is well begins "Solved!" exactly
@@ -91,8 +124,9 @@ the "Solved!" line, and the heading's own "solved".
   shorter one that ends at the same chord.
 - The notes that it blames are written in those chords and have no complaint. They block the chords
   by themselves, and wouldn't if any one of them were erased.
-- The stored complaints and warning are always those of the current notes, and each gets a line in
-  the list under the picture. The list only says that all is well when there's a way to finish.
+- The stored complaints and warning are always those of the current notes and level, and each gets a
+  line in the list under the picture. The list only says that all is well when there's a way to
+  finish.
 
 Only tested: the warning's sentence, ordering, drawing and scrolling that list, and the lines, marks
 and colors of each rule and of a dead end.
@@ -126,8 +160,11 @@ Only tested: that it's the first to get each key and paste, at just those sizes,
 that it passes on only quit or answer the question.
 
 **Saving**
-- An exercise is only saved when it's solved, and a solved one is never refused as unsolved.
-  A save only succeeds once a file has been written, and the name that it returns is that file's.
+- An exercise is only saved when it's solved at its level, and a solved one is never refused as
+  unsolved. A save only succeeds once a file has been written, and the name that it returns is that
+  file's.
+- " (strict)" is added to the title exactly when the level is strict, so such a file keeps all
+  twelve rules.
 - The file holds the title, and then a table whose cells are just that exercise's notes and chords,
   each in its own row and column and spelled as it was written.
 - The compiler checks that this is the program's only use of files, and that it only creates new
