@@ -1,17 +1,23 @@
 # Notes
 
+## Open question
+- Should exercises 6 and 8 be rewritten so that they can always be moved? A whole tone higher, with the same ranges, exercise 8 has no solution, and exercise 6 has no strict one. The ticket for `t` makes no exception, but rule 1 below outranks it. So `t` is refused in exercise 8, and in exercise 6 at strict, and `r` is refused in exercise 6 while it's moved.
+
 ## What must always hold
-1. At either level, every exercise that I can work on can be solved under that level's rules, which are the ones in the panel.
+1. At either level and in either key, every exercise that I can work on can be solved under that level's rules, which are the ones in the panel.
 2. Any answer that follows those rules passes, and no other does.
 3. My notes are judged by spelling as well as pitch: Ab is never taken for G#.
 4. Each complaint is true, and names the exact voices and chords involved.
 5. As soon as my notes leave no way to finish, a complaint or a warning says so, and never before.
 6. What's saved is the finished exercise as I wrote it, and saving never destroys another file.
-7. Nothing that I press or paste in a window that's too small changes a note or a level, or saves a file.
+7. Nothing that I press or paste in a window that's too small changes a note, a level or an exercise's key, or saves a file.
 8. A paste writes all of its notes, spelled as I pasted them, or none.
-9. Pasted text is never taken for a command: it can't save, quit, change the level or turn to another exercise.
+9. Pasted text is never taken for a command: it can't save, quit, change the level or the key, or turn to another exercise.
 10. Changing the level never changes a note, and no complaint, warning or "Solved!" is left over from the other level.
 11. Saved text that says "(strict)" keeps all twelve rules.
+12. Moving an exercise up and straight back leaves every note as I wrote it, spelling included.
+13. No complaint, warning or "Solved!" is left over from the other key.
+14. A saved file's title, chords, bass and notes are all in the same key.
 
 ## Other rules
 - A level's rules, six at basic and twelve at strict, are all that's checked. What they don't forbid passes, even at strict, such as hidden fifths, fifths by contrary motion, or an unresolved leading note in the alto or tenor.
@@ -23,10 +29,11 @@
 - A missing note is only reported once its chord is full and has no wrong note.
 - The look-ahead treats a note that has a complaint as unwritten, so a dead end that depends on it shows once the complaint is gone.
 - A warning names the earliest chords that are blocked, and only notes that are needed to block them. Changing one may uncover another dead end.
-- The warning is listed first, and then the complaints, from those nearest the cursor. A move or an overlap is as near as the nearer of its chords. Ties go in the order of their chords (for a move, the later one), and then by the rule's number. Typing, pasting, erasing, moving or `r` scrolls the list back to its top.
+- The warning is listed first, and then the complaints, from those nearest the cursor. A move or an overlap is as near as the nearer of its chords. Ties go in the order of their chords (for a move, the later one), and then by the rule's number. Typing, pasting, erasing, moving, `r` or `t` scrolls the list back to its top.
 - A line that breaks several rules has one color: that of parallels first, then that of a leap, and that of rules 7 to 12 last.
 - Two notes of one chord that break rule 7 or 8 are joined by a bracket on their left.
 - The panel keeps its width, so the window's height decides whether all twelve rules fit. If they don't, it goes back to 7 to 12 after `r`, `n` or `p`. Tab swaps nothing while every rule of the level is showing.
+- If `t` meets both a note that can't be written and a key with no solution, the reply names the note. A refused `t` keeps a half-typed note, and no `t` swaps the panel.
 - A note that breaks rule 1, 2 or 3 also has a red dash on its left, and crossed voices have a yellow bracket there. Those go on top, so where three or four initials stand side by side in a long exercise, one rule's color may cover another's. The list has every complaint, so 80 by 24 is still enough.
 - A note above G5 or below the bass's last note is drawn at the edge of the picture.
 - Keys do the same however quickly they arrive, except that Esc followed at once by `[` or `O` begins a key's code. Most terminals send Alt and a key as Esc and that key, so that's what it does.
@@ -35,4 +42,4 @@
 - A paste that holds anything but notes is refused for that, even if it's too long as well. One that's blank, or made while `q` is asking, does nothing at all.
 - Ctrl-H is Backspace, since some terminals send that for it.
 - Each save makes a new file, and adds -2, -3 and so on if the name is taken. Files aren't read back.
-- Each exercise keeps its notes until the program ends. `q` asks first if any aren't saved, and Ctrl-C quits at once.
+- Each exercise keeps its notes until the program ends. `q` asks first if any aren't saved in the key that they're in now, and Ctrl-C quits at once.
