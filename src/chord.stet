@@ -38,6 +38,12 @@ fn above(root: Spelling, steps: Int, semitones: Int) -> Spelling? {
   Spelling { letter, accidental }
 }
 
+// The chord of the same quality that's a whole tone higher, if its tones can be written.
+pub fn Chord.raised(self) -> Chord? {
+  root = @tones[0]
+  Chord.parse("{try root.raised()}{@name.trim_prefix("{root}")}")
+}
+
 // Only a 7 chord has one.
 pub fn Chord.seventh(self) -> Spelling? { @tones.get(3) }
 

@@ -37,3 +37,13 @@ test "every name is a chord, unless a tone would need a triple sharp or flat" {
 test "other names aren't chords" {
   expect Chord.parse(each("", "m", "H", "Cm7", "C9", "B##")) is none
 }
+
+test "a chord that's raised keeps its quality, and its root is two fifths further on" {
+  names = circle_of_fifths.words().list()
+  suffix = each("", "m", "dim", "7")
+  for at, root in names {
+    chord = Chord.parse(root + suffix) else continue
+    expect chord.raised()
+      == if names.get(at + 2) is some(higher) { Chord.parse(higher + suffix) } else { none }
+  }
+}

@@ -95,6 +95,27 @@ pub fn Note.is_step_above(self, other: Note, semitones: Int) -> Bool {
   @step() == other.step() + 1 and @pitch() == other.pitch() + semitones
 }
 
+pub table Direction | sign: Int {
+  up                | 1
+  down              | -1
+}
+
+// Moves a whole tone, which is one letter and two semitones. It's none if that would need a third
+// sharp or flat, or an octave that has no digit.
+pub fn Note.moved(self, direction: Direction) -> Note? {
+  step = @step() + direction.sign
+  octave = try Octave.of(step.floor_div(7))
+  letter = Letter.all[step.floor_mod(7)]
+  needed = @pitch() + 2 * direction.sign - 12 * octave - letter.semitones
+  accidental = try Accidental.all.first_where(accidental => accidental.semitones == needed)
+  Note { spelling: Spelling { letter, accidental }, octave }
+}
+
+// The name of the note that's a whole tone higher, which is the same in any octave.
+pub fn Spelling.raised(self) -> Spelling? {
+  Note { spelling: self, octave: 4 }.moved(:up)?.spelling
+}
+
 pub type Perfect = fifth | octave
 
 // Returns the perfect fifth or octave that two notes make, in either order and with any octaves

@@ -106,3 +106,24 @@ test "fourths, diminished fifths and intervals that only sound perfect don't cou
 test "an interval is the same from either end" (one: Note, other: Note) {
   expect perfect_interval(one, other) == perfect_interval(other, one)
 }
+
+test "a whole tone is one letter and two semitones" {
+  (low, high) = each(("Bb3", "C4"), ("B3", "C#4"), ("B#3", "C##4"), ("E4", "F#4"), ("Fbb0", "Gbb0"))
+  expect parsed(low).moved(:up) == parsed(high) and parsed(high).moved(:down) == parsed(low)
+}
+
+test "every note moves there and back, unless it needs a third sign or is at the end of the octaves" {
+  spelling = Spelling { letter: each(Letter.all), accidental: each(Accidental.all) }
+  (there, back, last, stuck) = each(
+    (Direction.up, Direction.down, "B9", "E## B##"),
+    (Direction.down, Direction.up, "C0", "Fbb Cbb"),
+  )
+  for octave in 0..=9 {
+    sung = Note { spelling, octave }
+    is_stuck = stuck.words().has("{spelling}") or "{spelling.letter.symbol}{octave}" == last
+    expect (sung.moved(there) is none) == is_stuck
+    moved = sung.moved(there) else continue
+    expect moved.moved(back) == sung
+    expect if there is :up { moved.is_step_above(sung, 2) } else { sung.is_step_above(moved, 2) }
+  }
+}
