@@ -6,58 +6,91 @@ import ./note { Note, Spelling }
 import ./rulebook
 import ./voice { Column, Voicing }
 
-// `chords` and `bass` have a word for each chord.
-pub table Exercise   | title: Str                       | chords: Str                     | bass: Str {
-  four_steps_home    | "Four steps home, in C major"    | "F C G7 C"                      | "F3 E3 D3 C3"
-  down_to_a_cadence  | "Down to a cadence, in F major"  | "F C Dm C F"                    | "F3 E3 D3 C3 F2"
-  whole_scale        | "The whole scale, in G major"    | "G D Em Bm C G D7 G"            | "G3 F#3 E3 D3 C3 B2 A2 G2"
-  andalusian_cadence | "Andalusian cadence, in A minor" | "Am G F E"                      | "A3 G3 F3 E3"
-  lament             | "Lament, in C minor"             | "Cm G C7 F Ab G Cm"             | "C4 B3 Bb3 A3 Ab3 G3 C3"
-  little_room        | "Little room, in D minor"        | "Dm C Bb A A7 Dm"               | "D4 C4 Bb3 A3 G3 F3"
-  sharp_descent      | "Sharp descent, in C# minor"     | "C#m G# C#7 F# A G#7 C#m"       | "C#4 B#3 B3 A#3 A3 G#3 C#3"
-  narrow_stair       | "Narrow stair, in Eb minor"      | "Ebm Db Cb Bb Bb7 Ebm Ddim Ebm" | "Eb4 Db4 Cb4 Bb3 Ab3 Gb3 F3 Eb3"
+// Each row is in the exercise's own key. `chords` and `bass` have a word for each chord.
+pub table Exercise   | caption: Str         | keynote: Str | mode: Str | chords: Str                     | bass: Str {
+  four_steps_home    | "Four steps home"    | "C"          | "major"   | "F C G7 C"                      | "F3 E3 D3 C3"
+  down_to_a_cadence  | "Down to a cadence"  | "F"          | "major"   | "F C Dm C F"                    | "F3 E3 D3 C3 F2"
+  whole_scale        | "The whole scale"    | "G"          | "major"   | "G D Em Bm C G D7 G"            | "G3 F#3 E3 D3 C3 B2 A2 G2"
+  andalusian_cadence | "Andalusian cadence" | "A"          | "minor"   | "Am G F E"                      | "A3 G3 F3 E3"
+  lament             | "Lament"             | "C"          | "minor"   | "Cm G C7 F Ab G Cm"             | "C4 B3 Bb3 A3 Ab3 G3 C3"
+  little_room        | "Little room"        | "D"          | "minor"   | "Dm C Bb A A7 Dm"               | "D4 C4 Bb3 A3 G3 F3"
+  sharp_descent      | "Sharp descent"      | "C#"         | "minor"   | "C#m G# C#7 F# A G#7 C#m"       | "C#4 B#3 B3 A#3 A3 G#3 C#3"
+  narrow_stair       | "Narrow stair"       | "Eb"         | "minor"   | "Ebm Db Cb Bb Bb7 Ebm Ddim Ebm" | "Eb4 Db4 Cb4 Bb3 Ab3 Gb3 F3 Eb3"
+}
+
+// Which of its two keys an exercise is in: its own, or the one that's a whole tone higher.
+pub type Version = original | raised
+
+pub fn Exercise.title(self, version: Version = :original) -> Text {
+  "{@caption}, in {@given(version).keynote} {@mode}"
 }
 
 // Returns the chords and the bass, with no upper notes.
-pub fn Exercise.blank(self) -> List<Column> {
-  // Every exercise has a solution.
-  claim rulebook.can_be_finished(result, :basic)
+pub fn Exercise.blank(self, version: Version = :original) -> List<Column> {
+  // Every exercise has a solution in its own key.
+  claim if version is :original { rulebook.can_be_finished(result, :basic) }
 
-  blanks[Int(self)].columns
+  @given(version).columns
 }
 
 // The strict level, in the key that the title gives.
-pub fn Exercise.strict_level(self) -> Level { :strict(blanks[Int(self)].keynote) }
-
-pub fn Exercise.has_strict_solution(self) -> Bool {
-  claim result == rulebook.can_be_finished(@blank(), @strict_level())
-
-  has_solution(@blank(), @strict_level())
+pub fn Exercise.strict_level(self, version: Version = :original) -> Level {
+  :strict(@given(version).keynote)
 }
 
-type Solvable { columns: List<Column>, keynote: Spelling }
-  claim rulebook.can_be_finished(@columns, :basic)
+pub fn Exercise.has_solution(self, version: Version, level: Level) -> Bool {
+  claim result == rulebook.can_be_finished(@blank(version), level)
 
-// The build works these out, so it stops at an exercise that has no key or no basic solution.
-const blanks: List<Solvable> = Exercise.all.map(exercise => exercise.solvable())
-
-fn Exercise.solvable(self) -> Solvable {
-  columns = @parsed()
-  if not has_solution(columns, :basic) { panic("{@name} has no solution") }
-
-  Solvable { columns, keynote: @keynote() }
+  is_solvable(@blank(version), level)
 }
 
-fn has_solution(columns: [Column], level: Level) -> Bool {
+pub fn Exercise.has_strict_solution(self, version: Version = :original) -> Bool {
+  claim result == rulebook.can_be_finished(@blank(version), @strict_level(version))
+
+  @has_solution(version, @strict_level(version))
+}
+
+// What the student is given in one key.
+type Given { columns: List<Column>, keynote: Spelling }
+
+// The ranges don't move with an exercise, so the raised one may have no solution.
+type Versions { original: Given, raised: Given }
+  claim rulebook.can_be_finished(@original.columns, :basic)
+
+// The build works these out, so it stops at an exercise that has no basic solution in its own key,
+// or that can't be written in both.
+const all_versions: List<Versions> = Exercise.all.map(exercise => exercise.versions())
+
+fn Exercise.given(self, version: Version) -> read Given {
+  match version {
+    :original => all_versions[Int(self)].original
+    :raised => all_versions[Int(self)].raised
+  }
+}
+
+fn Exercise.versions(self) -> Versions {
+  keynote = Spelling.parse(@keynote) else panic("{@keynote} isn't a keynote")
+  original = Given { columns: @parsed(), keynote }
+  if not is_solvable(original.columns, :basic) { panic("{@name} has no solution") }
+
+  raised = original.raised() else panic("{@name} can't be written a whole tone higher")
+  Versions { original, raised }
+}
+
+fn Given.raised(self) -> Given? {
+  var columns = List<Column>()
+  for Column { chord, voicing } in @columns {
+    bass = try voicing.bass.moved(:up)
+    columns.push(Column { chord: try chord.raised(), voicing: Voicing { bass } })
+  }
+
+  Given { columns, keynote: try @keynote.raised() }
+}
+
+fn is_solvable(columns: [Column], level: Level) -> Bool {
   claim result == rulebook.can_be_finished(columns, level)
 
   lookahead.blocked_at(columns, level) is none
-}
-
-// Every title ends with its key, as in "C# minor".
-fn Exercise.keynote(self) -> Spelling {
-  words = @title.words().list()
-  Spelling.parse(words[words.size - 2]) else panic("{@title} names no key")
 }
 
 fn Exercise.parsed(self) -> List<Column> {

@@ -25,3 +25,31 @@ test "every exercise but the last has a strict solution, which passes at either 
     each(Level.basic, exercise.strict_level()),
   )
 }
+
+test "each exercise has its title" {
+  expect Exercise.all.map(exercise => exercise.title()) == [
+    "Four steps home, in C major",
+    "Down to a cadence, in F major",
+    "The whole scale, in G major",
+    "Andalusian cadence, in A minor",
+    "Lament, in C minor",
+    "Little room, in D minor",
+    "Sharp descent, in C# minor",
+    "Narrow stair, in Eb minor",
+  ]
+}
+
+test "each exercise's title, key, chords and bass are raised together" {
+  exercise = each(Exercise.all)
+  (key, chords, bass) = samples.raised(exercise)
+  expect exercise.title(:raised) == "{exercise.title().cut(',').0}, in {key}"
+  expect exercise.strict_level(:raised) == samples.strict_in(key.cut(' ').0)
+  expect exercise.blank(:raised) == samples.music(chords, bass, "")
+}
+
+test "once raised, the last exercise has no solution, and the sixth has no strict one" {
+  (exercise, is_strict) = (each(Exercise.all), each(false, true))
+  level: Level = if is_strict { exercise.strict_level(:raised) } else { :basic }
+  expect exercise.has_solution(:raised, level)
+    == not (exercise, is_strict) is (:narrow_stair, _) | (:little_room, true)
+}

@@ -100,3 +100,15 @@ pub table strict_answer(exercise: Exercise) -> Str? {
   :sharp_descent      => "E4 E4 G#4 | D#4 G#4 G#4 | E#4 G#4 C#5 | C#4 A#4 F#5 | E4 C#5 C#5 | F#4 B#4 D#5 | E4 G#4 E5"
   :narrow_stair       => none
 }
+
+// The key, the chords and the bass a whole tone higher, written out by hand.
+pub table raised(exercise: Exercise) -> (Str, Str, Str) {
+  :four_steps_home    => ("D major", "G D A7 D", "G3 F#3 E3 D3")
+  :down_to_a_cadence  => ("G major", "G D Em D G", "G3 F#3 E3 D3 G2")
+  :whole_scale        => ("A major", "A E F#m C#m D A E7 A", "A3 G#3 F#3 E3 D3 C#3 B2 A2")
+  :andalusian_cadence => ("B minor", "Bm A G F#", "B3 A3 G3 F#3")
+  :lament             => ("D minor", "Dm A D7 G Bb A Dm", "D4 C#4 C4 B3 Bb3 A3 D3")
+  :little_room        => ("E minor", "Em D C B B7 Em", "E4 D4 C4 B3 A3 G3")
+  :sharp_descent      => ("D# minor", "D#m A# D#7 G# B A#7 D#m", "D#4 C##4 C#4 B#3 B3 A#3 D#3")
+  :narrow_stair       => ("F minor", "Fm Eb Db C C7 Fm Edim Fm", "F4 Eb4 Db4 C4 Bb3 Ab3 G3 F3")
+}

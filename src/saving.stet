@@ -52,11 +52,11 @@ fn as_text(finished: Sheet) -> Text {
 
 fn title_of(finished: Sheet) -> Text {
   claim result
-    == finished.exercise.title + if finished.level is :strict(_) { " (strict)" } else { "" }
+    == finished.exercise.title() + if finished.level is :strict(_) { " (strict)" } else { "" }
 
   match finished.level {
-    :basic => finished.exercise.title
-    :strict(_) => "{finished.exercise.title} (strict)"
+    :basic => finished.exercise.title()
+    :strict(_) => "{finished.exercise.title()} (strict)"
   }
 }
 

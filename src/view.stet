@@ -175,7 +175,7 @@ fn heading(state: App) {
   current = state.sheet()
   ui.row(() => {
     ui.label(
-      "Exercise {state.page + 1} of {state.sheets.size}: {current.exercise.title}",
+      "Exercise {state.page + 1} of {state.sheets.size}: {current.exercise.title()}",
       style: Style { bold: true },
     )
     ui.spacer()
