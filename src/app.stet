@@ -17,7 +17,8 @@ pub data App {
   draft: Spelling? = none,
   // A reply to the last key.
   notice: Text = "",
-  // The answers that have been written to a file during this run.
+  // The answers that have been written to a file during this run. Their chords and bass tell one
+  // key from the other.
   saved: List<List<Column>> = [],
   // Whether Tab has swapped the panel from rules 7 to 12 to the others.
   is_panel_swapped: Bool = false,
@@ -187,6 +188,21 @@ pub fn App.switch_level(edit self) {
   }
 }
 
+// Drops the draft, unless the exercise has to stay in its key.
+pub fn App.switch_key(edit self) {
+  @sheets[@page].switch_key() catch refusal {
+    solution = if @sheet().level is :basic { "solution" } else { "strict solution" }
+    @notice = match refusal {
+      :unwritable(sung) => "Not moved: {sung} can't be written in the other key."
+      :no_solution => "Not moved: this exercise has no {solution} in the other key."
+    }
+
+    return
+  }
+
+  @draft = none
+}
+
 // Whether the only change to any exercise is that the open one has `sung` at this place.
 spec fn has_written(after: App, before: App, place: Cursor, sung: Note?) -> Bool {
   after.sheets.size == before.sheets.size and every page in 0..before.sheets.size {
@@ -212,6 +228,7 @@ pub spec fn has_written_run(after: App, before: App, notes: [Note]) -> Bool {
 
 spec fn has_run(after: Sheet, before: Sheet, start: Cursor, notes: [Note]) -> Bool {
   after.exercise == before.exercise
+    and after.version == before.version
     and after.level == before.level
     and after.columns.size == before.columns.size
     and every at in 0..before.columns.size {

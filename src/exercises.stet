@@ -2,7 +2,7 @@
 import ./chord { Chord }
 import ./level { Level }
 import ./lookahead
-import ./note { Note, Spelling }
+import ./note { Direction, Note, Spelling }
 import ./rulebook
 import ./voice { Column, Voicing }
 
@@ -19,7 +19,14 @@ pub table Exercise   | caption: Str         | keynote: Str | mode: Str | chords:
 }
 
 // Which of its two keys an exercise is in: its own, or the one that's a whole tone higher.
-pub type Version = original | raised
+pub table Version | to_other: Direction {
+  original        | :up
+  raised          | :down
+}
+
+pub fn Version.other(self) -> Version {
+  if self is :original { :raised } else { :original }
+}
 
 pub fn Exercise.title(self, version: Version = :original) -> Text {
   "{@caption}, in {@given(version).keynote} {@mode}"

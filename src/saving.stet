@@ -51,12 +51,11 @@ fn as_text(finished: Sheet) -> Text {
 }
 
 fn title_of(finished: Sheet) -> Text {
-  claim result
-    == finished.exercise.title() + if finished.level is :strict(_) { " (strict)" } else { "" }
+  claim result == finished.title() + if finished.level is :strict(_) { " (strict)" } else { "" }
 
   match finished.level {
-    :basic => finished.exercise.title()
-    :strict(_) => "{finished.exercise.title()} (strict)"
+    :basic => finished.title()
+    :strict(_) => "{finished.title()} (strict)"
   }
 }
 

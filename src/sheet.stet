@@ -1,8 +1,8 @@
 // A student's work on one exercise.
-import ./exercises { Exercise }
+import ./exercises { Exercise, Version }
 import ./level { Level }
 import ./lookahead { DeadEnd }
-import ./note { Note }
+import ./note { Direction, Note }
 import ./rulebook
 import ./rules { Complaint }
 import ./voice { Column, Upper }
@@ -10,6 +10,7 @@ import ./voice { Column, Upper }
 // The findings are stored because the screen is drawn far more often than a note changes.
 pub type Sheet {
   pub readonly exercise: Exercise,
+  pub readonly version: Version,
   pub readonly level: Level,
   pub readonly columns: List<Column>,
   pub readonly complaints: List<Complaint>,
@@ -22,26 +23,30 @@ pub type Sheet {
   // There's a complaint or a warning just when there's no way to finish.
   claim (@complaints.is_empty() and @dead_end is none) == rulebook.can_be_finished(@columns, @level)
 
-  // The chords and the bass are always the exercise's own.
-  claim rulebook.is_same_exercise(@columns, @exercise.blank())
+  // The chords and the bass are always the exercise's own, in the key that it's in.
+  claim rulebook.is_same_exercise(@columns, @exercise.blank(@version))
 
-  // The level is in the exercise's own key, and is one at which it has a solution.
-  claim @level is :basic or @level == @exercise.strict_level()
-  claim rulebook.can_be_finished(@exercise.blank(), @level)
+  // The level is in that key too, and is one at which the exercise has a solution there.
+  claim @level is :basic or @level == @exercise.strict_level(@version)
+  claim rulebook.can_be_finished(@exercise.blank(@version), @level)
+
+// Why an exercise stays in the key that it's in.
+pub type NotMoved = unwritable(Note) | no_solution
 
 pub fn Sheet.new(exercise: Exercise) -> Sheet {
   claim result.exercise == exercise and result.columns == exercise.blank()
-  claim result.level is :basic
+  claim result.version is :original and result.level is :basic
 
-  checked(exercise, exercise.blank(), :basic)
+  checked(exercise, :original, exercise.blank(), :basic)
 }
 
-fn checked(exercise: Exercise, columns: [Column], level: Level) -> Sheet {
-  proved require rulebook.is_same_exercise(columns, exercise.blank())
-  proved require level is :basic or level == exercise.strict_level()
-  proved require rulebook.can_be_finished(exercise.blank(), level)
+fn checked(exercise: Exercise, version: Version, columns: [Column], level: Level) -> Sheet {
+  proved require rulebook.is_same_exercise(columns, exercise.blank(version))
+  proved require level is :basic or level == exercise.strict_level(version)
+  proved require rulebook.can_be_finished(exercise.blank(version), level)
 
-  claim result.exercise == exercise and result.columns == columns and result.level == level
+  claim result.exercise == exercise and result.version == version
+  claim result.columns == columns and result.level == level
 
   complaints = rules.complaints(columns, level)
   prove every answer: List<Column> {
@@ -52,8 +57,11 @@ fn checked(exercise: Exercise, columns: [Column], level: Level) -> Sheet {
     }
   }
 
-  Sheet { exercise, level, columns, complaints, dead_end: lookahead.dead_end(columns, level) }
+  dead_end = lookahead.dead_end(columns, level)
+  Sheet { exercise, version, level, columns, complaints, dead_end }
 }
+
+pub fn Sheet.title(self) -> Text { @exercise.title(@version) }
 
 // Writes a note, or erases it if it's none.
 pub fn Sheet.write(edit self, at: Size, upper: Upper, sung: Note?) {
@@ -63,26 +71,58 @@ pub fn Sheet.write(edit self, at: Size, upper: Upper, sung: Note?) {
 
   var columns = @columns
   columns[at].voicing.set(upper, sung)
-  self = checked(@exercise, columns, @level)
+  self = checked(@exercise, @version, columns, @level)
 }
 
-// Returns false, and stays at basic, if the exercise has no strict solution.
+// Returns false, and stays at basic, if the exercise has no strict solution in its present key.
 pub fn Sheet.switch_level(edit self) -> Bool {
-  claim @exercise == old @exercise and @columns == old @columns
+  claim @exercise == old @exercise and @version == old @version and @columns == old @columns
 
   // The student's notes have no say in it.
-  claim result == rulebook.can_be_finished(@exercise.blank(), @exercise.strict_level())
+  claim result
+    == rulebook.can_be_finished(@exercise.blank(@version), @exercise.strict_level(@version))
   claim result == (@level != old @level)
 
-  if not @exercise.has_strict_solution() { return false }
-  other: Level = if @level is :basic { @exercise.strict_level() } else { :basic }
-  self = checked(@exercise, @columns, other)
+  if not @exercise.has_strict_solution(@version) { return false }
+  other: Level = if @level is :basic { @exercise.strict_level(@version) } else { :basic }
+  self = checked(@exercise, @version, @columns, other)
   true
+}
+
+// Moves the exercise and its notes up a whole tone, or back down.
+pub fn Sheet.switch_key(edit self) {
+  version = @version.other()
+  columns = with_moved_notes(@exercise.blank(version), @columns, @version.to_other)
+  level = @level_in(version)
+  if not @exercise.has_solution(version, level) { fail NotMoved.no_solution }
+  self = checked(@exercise, version, columns, level)
+}
+
+fn Sheet.level_in(self, version: Version) -> Level {
+  if @level is :basic { :basic } else { @exercise.strict_level(version) }
+}
+
+// Copies the upper notes of `written` into `columns`, a whole tone away, in the order of typing.
+fn with_moved_notes(
+  take columns: List<Column>,
+  written: [Column],
+  direction: Direction,
+) -> List<Column> {
+  for at, column in written {
+    for upper in Upper.all {
+      sung = column.voicing.note(upper.voice) else continue
+      moved = sung.moved(direction) else fail NotMoved.unwritable(sung)
+      columns[at].voicing.set(upper, moved)
+    }
+  }
+
+  columns
 }
 
 // Whether `after` has `sung` in this one place, and is otherwise the same work as `before`.
 pub spec fn is_rewritten(after: Sheet, before: Sheet, at: Size, upper: Upper, sung: Note?) -> Bool {
   after.exercise == before.exercise
+    and after.version == before.version
     and after.level == before.level
     and rulebook.is_same_exercise(after.columns, before.columns)
     and every chord in 0..before.columns.size {

@@ -17,7 +17,7 @@ const min_rows = 24
 const rules_width = 28
 
 const findings_list = "findings"
-const key_help = "c4 note  ←↑↓→ move  Bksp erase  PgDn more  n/p exercise  r rules  s save  q quit"
+const key_help = "c4 note  ←↑↓→ Bksp edit  PgDn more  n/p exercise  r rules  t key  s save  q quit"
 
 // This runs again after every key, so the state only changes inside a handler.
 //
@@ -89,6 +89,7 @@ fn handle_key(edit state: App, event: Event) -> Bool {
     :char('q') => quit_or_ask(edit state)
     :char('s') => save(edit state)
     :char('r') => state.switch_level()
+    :char('t') => state.switch_key()
     :char('n') => state.turn_page(1)
     :char('p') => state.turn_page(-1)
     :char(char) => state.type_char(char)
@@ -174,10 +175,10 @@ fn quit_dialog(edit state: App) {
 fn heading(state: App) {
   current = state.sheet()
   ui.row(() => {
-    ui.label(
-      "Exercise {state.page + 1} of {state.sheets.size}: {current.exercise.title()}",
-      style: Style { bold: true },
-    )
+    ui.label("Exercise {state.page + 1} of {state.sheets.size}: {current.title()}", style: Style {
+      bold: true,
+    })
+
     ui.spacer()
     ui.label(progress(current))
   })

@@ -786,7 +786,7 @@ test "notes that were saved at either level count as saved" {
 }
 
 test "the key help fits the smallest screen" {
-  expect screen_after("").lines()[23] == key_help and key_help.contains("r rules")
+  expect screen_after("").lines()[23] == key_help and key_help.contains("r rules  t key")
 }
 
 const strict_words = [
@@ -889,4 +889,134 @@ test "a switch shows what starting at that level would have, and switching back 
   expect late.state == early.state and late.screen() == early.screen()
   late.send("r")
   expect late.state.sheets == sheets
+}
+
+// Returns the cells of the table's row that has this label.
+fn row_of(screen: Str, label: Str) -> Text {
+  row = screen.lines().first_where(line => line.starts_with("{label} "))
+    else panic("no {label} row")
+  cells = row.char_list()[label.size..min_columns - rules_width].map(char => "{char}").join("")
+  cells.words().list().join(" ")
+}
+
+test "t moves the open exercise up a whole tone, where it stays until the next t" {
+  screen = screen_after("t")
+  expect screen.starts_with("Exercise 1 of 8: Four steps home, in D major ")
+  expect row_of(screen, "Bass") == "G3 F#3 E3 D3" and row_of(screen, "Chord") == "G D A7 D"
+  expect findings_after("t").is_empty()
+  expect screen_after("tn") == screen_after("n") and screen_after("tn").contains("in F major")
+  expect screen_after("tnp") == screen
+  expect screen_after("tnpt") == screen_after("")
+}
+
+test "a solution that's moved is saved in the key that's showing, under the usual name" {
+  expect screen_after("r{readme_answer}t").contains("Solved!")
+  expect screen_after("r{readme_answer}ts").contains("Saved as four-steps-home.txt.")
+  expect Fs.files["four-steps-home.txt"] == """
+    Four steps home, in D major (strict)
+
+    Soprano  D5  D5   C#5  D5
+    Alto     G4  A4   G4   F#4
+    Tenor    B3  A3   A3   A3
+    Bass     G3  F#3  E3   D3
+    Chord    G   D    A7   D
+
+    """
+}
+
+test "notes count as saved only in the key in which they were saved" {
+  keys = readme_answer + each("st", "tst")
+  expect screen_after(keys).contains("Solved! Press s to save it.")
+  expect not screen_after(keys).contains("Saved as")
+  expect screen_after("{keys}q").contains("Quit?") and not quits_after("{keys}q")
+  expect quits_after("{keys}qntq")
+}
+
+test "the ranges don't move with the exercise" {
+  expect findings_after("{right}g4").is_empty()
+  expect findings_after("{right}g4t") == ["[3] Out of range in chord 2: Tenor A4 is outside C3–G4."]
+  expect screen_after("{right}g4tt") == screen_after("{right}g4")
+}
+
+test "the leading note of D# minor is C##, and never D" {
+  screen = screen_after("nnnnnnt")
+  expect screen.contains("Sharp descent, in D# minor")
+  expect row_of(screen, "Chord") == "D#m A# D#7 G# B A#7 D#m"
+  expect row_of(screen, "Bass") == "D#4 C##4 C#4 B#3 B3 A#3 D#3"
+  keys = "nnnnnn{each("tr", "rt")}{right}"
+  expect findings_after(keys + pasted("e#4 a#4 c##5"))
+    == ["[8] Doubled leading note in chord 2: Bass C##4 and Soprano C##5."]
+  expect findings_after(keys + pasted("e#4 a#4 d5"))
+    == ["[1] Misspelled note in chord 2: Soprano D5 is C##5 in A# (A# C## E#)."]
+}
+
+test "rule 9 goes by the key that's in the title" {
+  keys = "r{right}{right}{up}{up}b4{up}{up}g4"
+  expect findings_after("{keys}t")
+    == ["[9] Leading note in chords 3–4: Soprano C#5→A4 should rise a semitone."]
+  expect findings_after("{keys}tt")
+    == ["[9] Leading note in chords 3–4: Soprano B4→G4 should rise a semitone."]
+}
+
+test "a wrong note moves like any other" {
+  expect findings_after("nnn{right.repeat(3)}{up}ab4t")
+    == ["[1] Misspelled note in chord 4: Alto Bb4 is A#4 in F# (F# A# C#)."]
+}
+
+// Presses t after these keys, and returns the reply, which has to be all that changes.
+fn refusal_after(keys: Str) -> Text {
+  var window = Window {}
+  window.send(keys)
+  before = copy window.state
+  window.send("t")
+  notice = window.reply()
+  expect window.state == App { ..before, notice }
+  notice
+}
+
+test "t names the first note that can't be written in the other key, and changes nothing" {
+  (keys, name) = each(
+    ("a3 e##4 b9", "E##4"),
+    ("a3 e##4 b9{left}{up}{delete}", "B9"),
+    ("tfbb4", "Fbb4"),
+    ("tc0 f#", "C0"),
+    // It goes by their places, and not by when they were written.
+    ("{right}b9{left}{up}e##4{page_down}", "E##4"),
+    // The note is named even if there's no solution in the other key.
+    ("pb##4", "B##4"),
+  )
+  expect refusal_after(keys) == "Not moved: {name} can't be written in the other key."
+}
+
+test "t never leads to an exercise that has no solution, whatever notes are written" {
+  notes = each("", "f4 a4 d", "c#4".repeat(9) + page_down)
+  expect refusal_after("p{notes}") == "Not moved: this exercise has no solution in the other key."
+  expect refusal_after("pppr{notes}")
+    == "Not moved: this exercise has no strict solution in the other key."
+}
+
+test "the sixth exercise can only be strict in its own key" {
+  (state, frame) = after_typing("ppptr")
+  expect state.sheet().level is :basic and frame.text().contains("Little room, in E minor")
+  expect frame.text().contains("Not changed: this exercise has no solution under the strict rules.")
+  expect screen_after("ppptrtr") == screen_after("pppr")
+}
+
+test "t waits for a window with room, and then drops a half-typed note" {
+  var window = Window {}
+  window.send("a3 f")
+  screen = window.screen()
+  window.resize(60, 20)
+  window.send("t")
+  window.resize(80, 24)
+  expect window.screen() == screen
+  window.send("t")
+  expect row_of(window.screen(), "Tenor") == "B3 ·· ·· ··"
+  expect row_of(window.screen(), "Alto") == "·· ·· ·· ··"
+  expect window.state.cursor == Cursor { upper: :alto } and window.state.draft is none
+}
+
+test "t does nothing while q is asking, and isn't a command in a paste" {
+  expect after_typing("a3qtn").0 == after_typing("a3").0
+  expect after_typing("a3" + pasted("t")).0 == App { ..after_typing("a3").0, notice: not_notes }
 }
