@@ -112,3 +112,23 @@ pub table raised(exercise: Exercise) -> (Str, Str, Str) {
   :sharp_descent      => ("D# minor", "D#m A# D#7 G# B A#7 D#m", "D#4 C##4 C#4 B#3 B3 A#3 D#3")
   :narrow_stair       => ("F minor", "Fm Eb Db C C7 Fm Edim Fm", "F4 Eb4 Db4 C4 Bb3 Ab3 G3 F3")
 }
+
+// A separate search found these too, a whole tone higher, and found none where there's none here.
+pub table raised_answer(exercise: Exercise, is_strict: Bool) -> Str? {
+  :four_steps_home    | false => "B3 G4 D5 | F#3 A4 D5 | G3 A4 C#5 | D3 F#4 A4"
+  :four_steps_home    | true  => "B3 D4 G4 | D4 D4 A4 | C#4 G4 A4 | D4 F#4 A4"
+  :down_to_a_cadence  | false => "B3 B3 D5 | F#3 A3 D5 | G3 G3 B4 | D3 A3 F#4 | G3 B3 D4"
+  :down_to_a_cadence  | true  => "G3 B3 D4 | A3 D4 D4 | G3 B3 E4 | F#3 D4 A4 | G3 D4 B4"
+  :whole_scale        | false => "C#4 C#4 E4 | G#3 B3 E4 | A3 A3 C#4 | E3 G#3 C#4 | F#3 A3 D4 | A3 A3 E4 | E3 G#3 D4 | A3 C#4 E4"
+  :whole_scale        | true  => "A3 C#4 E4 | B3 E4 E4 | A3 C#4 F#4 | G#3 C#4 C#4 | F#3 A3 D4 | A3 A3 E4 | G#3 D4 E4 | A3 C#4 E4"
+  :andalusian_cadence | false => "D4 F#4 B4 | A3 C#4 E5 | B3 D4 B4 | F#3 A#3 C#5"
+  :andalusian_cadence | true  => "B3 F#4 D5 | C#4 A4 E5 | D4 B4 B4 | F#4 A#4 C#5"
+  :lament             | false => "F4 F4 A4 | C#4 E4 A4 | D4 F#4 A4 | B3 G4 D5 | D4 D4 F5 | A3 E4 C#5 | D4 F4 A4"
+  :lament             | true  => "D4 F4 A4 | E4 A4 A4 | D4 F#4 A4 | D4 D4 G4 | D4 D4 F4 | C#4 E4 A4 | D4 F4 A4"
+  :little_room        | false => "E4 G4 B4 | F#4 A4 D5 | E4 E4 G5 | B3 F#4 D#5 | B3 F#4 D#5 | E4 E4 B4"
+  :little_room        | true  => none
+  :sharp_descent      | false => "F#4 F#4 A#4 | C##4 E#4 A#4 | D#4 F##4 A#4 | D#4 G#4 G#4 | B3 D#4 F#4 | C##4 E#4 G#4 | D#4 F#4 A#4"
+  :sharp_descent      | true  => "D#4 F#4 A#4 | E#4 A#4 A#4 | D#4 F##4 A#4 | D#4 D#4 G#4 | D#4 D#4 F#4 | C##4 E#4 G#4 | A#3 D#4 F#4"
+  :narrow_stair       | false => none
+  :narrow_stair       | true  => none
+}

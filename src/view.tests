@@ -93,6 +93,7 @@ type Step =
   | along(Bool)
   | turn(Bool)
   | switch_level
+  | switch_key
   | erase
   | erase_back
 
@@ -102,6 +103,7 @@ type Steps = List<Step> where it.size <= 30
 type Model {
   notes: Map<(Int, Int), Note> = Map(),
   strict: Set<Int> = Set(),
+  raised: Set<Int> = Set(),
   page: Int = 0,
   place: Int = 0,
 }
@@ -121,15 +123,32 @@ fn Model.apply(edit self, step: Step) {
     :turn(is_next) => (@page, @place) = ((@page + if is_next { 1 } else { 7 }) % 8, 0)
     :switch_level => if @strict.has(@page) {
       _ = @strict.swap_remove(@page)
-    } else if @page != 7 {
+    } else if @page != 7 and not (@page == 5 and @raised.has(@page)) {
       @strict.add(@page)
     }
+    :switch_key => @switch_key()
     :erase => _ = @notes.swap_remove((@page, @place))
     :erase_back => {
       if @place > 0 and not @notes.has((@page, @place)) { @place -= 1 }
       @apply(:erase)
     }
   }
+}
+
+fn Model.switch_key(edit self) {
+  if @page == 7 or (@page == 5 and @strict.has(@page)) { return }
+  is_up = not @raised.has(@page)
+  var notes = copy @notes
+  for (page, place), sung in @notes {
+    if page != @page { continue }
+    notes[(page, place)] = every_note.first_where(other => {
+      (low, high) = if is_up { (sung, other) } else { (other, sung) }
+      high.is_step_above(low, 2)
+    }) else return
+  }
+
+  @notes = notes
+  if is_up { @raised.add(@page) } else { _ = @raised.swap_remove(@page) }
 }
 
 fn press(edit session: ui.Session, step: Step) {
@@ -140,6 +159,7 @@ fn press(edit session: ui.Session, step: Step) {
     :along(is_up) => if is_up { up } else { down }
     :turn(is_next) => if is_next { "n" } else { "p" }
     :switch_level => "r"
+    :switch_key => "t"
     :erase => delete
     :erase_back => backspace
   })
@@ -151,7 +171,7 @@ fn press(edit session: ui.Session, step: Step) {
   }
 }
 
-test "any keys leave every exercise with the notes and the level that a plain model has" (
+test "any keys leave every exercise with the notes, the level and the key that a plain model has" (
   steps: Steps,
 ) {
   var state = App.new(), session = ui.Session.new((80, 24)), model = Model {}
@@ -165,6 +185,7 @@ test "any keys leave every exercise with the notes and the level that a plain mo
   for page, work in state.sheets {
     expect work.exercise == Exercise.all[page]
     expect (work.level is :strict(_)) == model.strict.has(page)
+    expect (work.version is :raised) == model.raised.has(page)
     for at, column in work.columns {
       for position, sung in [column.voicing.tenor, column.voicing.alto, column.voicing.soprano] {
         expect sung == model.notes.get((page, 3 * at + position))
@@ -487,7 +508,7 @@ test "a half-typed note waits while the window is too small" {
 type Input = usual(u8) | other(Event)
 type Inputs = List<Input> where it.size <= 20
 
-const usual_events: List<Event> = "abcG#345snpyqr".char_list()
+const usual_events: List<Event> = "abcG#345snpyqrt".char_list()
     .map(char => Event.key(:char(char), :plain))
   + [Key.enter, :tab, :backspace, :delete, :escape, :left, :right, :up, :down].map(
     key => Event.key(key, :plain)
@@ -670,8 +691,8 @@ test "pasted notes do what typing them does if there's room for all, and else ar
 
 // None of these becomes a note by what stands before or after it.
 const strays: List<Text> = [
-  "s", "q", "qy", "n", "p", "r", "4", "#4", "c ", "f# 4", "h5", "fb#4", "fB4", "f###4", "bbbb3",
-  ",", "é", "\x03", "\x7f", "\x1b[C",
+  "s", "q", "qy", "n", "p", "r", "t", "4", "#4", "c ", "f# 4", "h5", "fb#4", "fB4", "f###4",
+  "bbbb3", ",", "é", "\x03", "\x7f", "\x1b[C",
 ]
 
 test "a paste with anything else in it is refused whole, and is never a command" (
@@ -1019,4 +1040,54 @@ test "t waits for a window with room, and then drops a half-typed note" {
 test "t does nothing while q is asking, and isn't a command in a paste" {
   expect after_typing("a3qtn").0 == after_typing("a3").0
   expect after_typing("a3" + pasted("t")).0 == App { ..after_typing("a3").0, notice: not_notes }
+}
+
+test "a move shows what starting in that key would have, and moving back undoes it" (
+  exercise: Exercise,
+  is_strict: Bool,
+  is_begun: Bool,
+  changes: Changes,
+) {
+  var late = Window {
+    state: samples.opened(exercise, samples.changed(exercise, is_begun, changes)),
+  }
+
+  var early = Window { state: samples.opened(exercise, []) }
+  late.send(if is_strict { "r" } else { "" })
+  early.send(if is_strict { "r" } else { "" })
+
+  sheets = copy late.state.sheets
+  late.send("t")
+  if late.reply().starts_with("Not moved") {
+    expect late.state.sheets == sheets
+    return
+  }
+
+  early.send("t")
+  for at, column in sheets[Int(exercise)].columns {
+    for upper in Upper.all {
+      sung = column.voicing.note(upper.voice) else continue
+      early.state.sheets[Int(exercise)].write(at, upper, sung.moved(:up))
+    }
+  }
+
+  expect late.state.sheets == early.state.sheets and late.screen() == early.screen()
+  late.send("t")
+  expect late.state.sheets == sheets
+}
+
+test "every exercise that can be moved can be solved there, and is saved wholly in that key" {
+  (exercise, is_strict) = (each(Exercise.all), each(false, true))
+  answer = samples.raised_answer(exercise, is_strict) else return
+  switches = if is_strict { each("rt", "tr") } else { "t" }
+  expect screen_after("{"n".repeat(Int(exercise))}{switches}{answer}s").contains("Saved as")
+
+  (key, chords, bass) = samples.raised(exercise)
+  lines = Fs.files["{exercise.name.replace("_", "-")}.txt"].utf8_lossy().lines()
+  expect lines[0] == "{exercise.caption}, in {key}{if is_strict { " (strict)" } else { "" }}"
+  rows = lines.map(line => line.words().map(word => "{word}"))
+  expect rows[5][1..].join(" ") == bass and rows[6][1..].join(" ") == chords
+  written =
+    List.filled_by(rows[2].size - 1, at => [4, 3, 2].map(row => rows[row][at + 1]).join(" "))
+  expect written.join(" | ") == answer
 }

@@ -53,11 +53,24 @@ fn main() {
   // It has no strict solution, so the third is the longest at that level.
   terminal.add("r".bytes)
   wait_for(terminal, edit screen, "Not changed")
+
+  // Nor has it any a whole tone higher, though all of its notes can be written there.
+  terminal.add("t".bytes)
+  wait_for(terminal, edit screen, "Not moved: this exercise has no solution")
   terminal.add("nnnr\t b3d4d5 a3d4d5 b3g4b4 b3f#4b4 g3e4e5 g3g4d5 f#3d4c5 d3d4b4 s".bytes)
   wait_for(terminal, edit screen, "Saved as whole-scale.txt")
   wait_for(terminal, edit screen, "Use only the chord's")
   strict = io.read_text("whole-scale.txt")
   if not strict.starts_with("The whole scale, in G major (strict)\n") { panic("it saved {strict}") }
+
+  // That answer is still within the ranges a whole tone higher.
+  terminal.add("ts".bytes)
+  wait_for(terminal, edit screen, "Saved as whole-scale-2.txt")
+  raised = io.read_text("whole-scale-2.txt")
+  if not raised.starts_with("The whole scale, in A major (strict)\n\nSoprano  E5") {
+    panic("it saved {raised}")
+  }
+
   terminal.add("q".bytes)
 
   // Read to the end, since it can't end while the terminal's buffer is full.
