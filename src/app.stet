@@ -179,7 +179,11 @@ pub fn App.switch_level(edit self) {
   // No note changes, whether it's written or half typed, and no other exercise's level does.
   claim @page == old @page and @cursor == old @cursor and @draft == old @draft
   claim @sheets.size == (old self).sheets.size and every page, before in old @sheets {
-    if page == @page { @sheets[page].columns == before.columns } else { @sheets[page] == before }
+    if page == @page {
+      @sheets[page].columns == before.columns and @sheets[page].version == before.version
+    } else {
+      @sheets[page] == before
+    }
   }
 
   @is_panel_swapped = false
@@ -190,6 +194,17 @@ pub fn App.switch_level(edit self) {
 
 // Drops the draft, unless the exercise has to stay in its key.
 pub fn App.switch_key(edit self) {
+  // Either the open exercise moves and the draft is dropped, or only the reply changes.
+  claim if (old self).sheet().can_move() {
+    identical(self, App { ..old self, sheets: @sheets, draft: none })
+      and @sheets.size == (old self).sheets.size
+      and every page, before in old @sheets {
+        if page == @page { sheet.is_moved(@sheets[page], before) } else { @sheets[page] == before }
+      }
+  } else {
+    identical(self, App { ..old self, notice: @notice })
+  }
+
   @sheets[@page].switch_key() catch refusal {
     solution = if @sheet().level is :basic { "solution" } else { "strict solution" }
     @notice = match refusal {

@@ -63,6 +63,7 @@ type Given { columns: List<Column>, keynote: Spelling }
 // The ranges don't move with an exercise, so the raised one may have no solution.
 type Versions { original: Given, raised: Given }
   claim rulebook.can_be_finished(@original.columns, :basic)
+  claim @raised.columns.size == @original.columns.size
 
 // The build works these out, so it stops at an exercise that has no basic solution in its own key,
 // or that can't be written in both.
@@ -85,6 +86,8 @@ fn Exercise.versions(self) -> Versions {
 }
 
 fn Given.raised(self) -> Given? {
+  claim if result is some(raised) { raised.columns.size == @columns.size }
+
   var columns = List<Column>()
   for Column { chord, voicing } in @columns {
     bass = try voicing.bass.moved(:up)

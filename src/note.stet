@@ -103,6 +103,10 @@ pub table Direction | sign: Int {
 // Moves a whole tone, which is one letter and two semitones. It's none if that would need a third
 // sharp or flat, or an octave that has no digit.
 pub fn Note.moved(self, direction: Direction) -> Note? {
+  claim every other: Note {
+    (result == other) == rulebook.is_moved(self, other, direction)
+  }
+
   step = @step() + direction.sign
   octave = try Octave.of(step.floor_div(7))
   letter = Letter.all[step.floor_mod(7)]

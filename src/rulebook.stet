@@ -2,7 +2,7 @@
 // these, so they must not call either one.
 import ./chord { Chord, Progression }
 import ./level { Level }
-import ./note { Note, Perfect, Spelling }
+import ./note { Direction, Note, Perfect, Spelling }
 import ./voice { Column, Upper, Voice, Voicing }
 
 pub spec fn is_solution(columns: [Column], level: Level) -> Bool {
@@ -256,6 +256,12 @@ pub spec fn overlaps(from: Voicing, to: Voicing, mover: Voice, other: Voice) -> 
 
 spec fn is_just_below(low: Voice, high: Voice) -> Bool {
   (low, high) is (:bass, :tenor) | (:tenor, :alto) | (:alto, :soprano)
+}
+
+// Whether `to` is a whole tone from `from`, by its spelling as well as its pitch.
+pub spec fn is_moved(from: Note, to: Note, direction: Direction) -> Bool {
+  opaque
+  if direction is :up { is_major_second(from, to) } else { is_major_second(to, from) }
 }
 
 // From C, Db is five fifths down, D is two up, and D# is nine up.

@@ -51,7 +51,9 @@ fn as_text(finished: Sheet) -> Text {
 }
 
 fn title_of(finished: Sheet) -> Text {
-  claim result == finished.title() + if finished.level is :strict(_) { " (strict)" } else { "" }
+  claim result
+    == finished.exercise.title(finished.version)
+      + if finished.level is :strict(_) { " (strict)" } else { "" }
 
   match finished.level {
     :basic => finished.title()

@@ -91,6 +91,18 @@ pub fn Sheet.switch_level(edit self) -> Bool {
 
 // Moves the exercise and its notes up a whole tone, or back down.
 pub fn Sheet.switch_key(edit self) {
+  claim if succeeds { is_moved(self, old self) } else { self == old self }
+
+  // It's refused for the first note that can't be written, and otherwise just if there's no
+  // solution.
+  claim if fails NotMoved.unwritable(sung) {
+    is_first_unwritable(sung, @columns, @version.to_other)
+  }
+
+  claim (fails NotMoved.unwritable(_))
+    == not can_write_all(old @columns, (old self).version.to_other)
+  claim succeeds == (old self).can_move()
+
   version = @version.other()
   columns = with_moved_notes(@exercise.blank(version), @columns, @version.to_other)
   level = @level_in(version)
@@ -108,15 +120,31 @@ fn with_moved_notes(
   written: [Column],
   direction: Direction,
 ) -> List<Column> {
+  proved require columns.size == written.size
+
+  claim succeeds == can_write_all(written, direction)
+  claim if succeeds {
+    rulebook.is_same_exercise(result, old columns) and are_moved(written, result, direction)
+  }
+
+  claim if fails {
+    fails NotMoved.unwritable(sung) and is_first_unwritable(sung, written, direction)
+  }
+
   for at, column in written {
-    for upper in Upper.all {
-      sung = column.voicing.note(upper.voice) else continue
-      moved = sung.moved(direction) else fail NotMoved.unwritable(sung)
-      columns[at].voicing.set(upper, moved)
-    }
+    edit voicing = columns[at].voicing
+    voicing.tenor = moved(column.voicing.tenor, direction)
+    voicing.alto = moved(column.voicing.alto, direction)
+    voicing.soprano = moved(column.voicing.soprano, direction)
   }
 
   columns
+}
+
+// An empty place stays empty.
+fn moved(written: Note?, direction: Direction) -> Note? {
+  sung = written else return none
+  some(sung.moved(direction) else fail NotMoved.unwritable(sung))
 }
 
 // Whether `after` has `sung` in this one place, and is otherwise the same work as `before`.
@@ -135,6 +163,62 @@ pub spec fn is_rewritten(after: Sheet, before: Sheet, at: Size, upper: Upper, su
           }
       }
     }
+}
+
+// Whether `after` is the same work as `before`, at the same level, in the exercise's other key.
+pub spec fn is_moved(after: Sheet, before: Sheet) -> Bool {
+  after.exercise == before.exercise
+    and after.version != before.version
+    and (after.level is :basic) == (before.level is :basic)
+    and are_moved(before.columns, after.columns, if after.version is :raised { :up } else { :down })
+}
+
+// Each upper note is a whole tone from where it was, and each empty place is still empty.
+spec fn are_moved(before: [Column], after: [Column], direction: Direction) -> Bool {
+  after.size == before.size and every at in 0..before.size {
+    every upper: Upper {
+      match (before[at].voicing.note(upper.voice), after[at].voicing.note(upper.voice)) {
+        (some(from), some(to)) => rulebook.is_moved(from, to, direction)
+        (none, none) => true
+        else => false
+      }
+    }
+  }
+}
+
+pub spec fn Sheet.can_move(self) -> Bool {
+  can_write_all(@columns, @version.to_other)
+    and rulebook.can_be_finished(@exercise.blank(@version.other()), @level_in(@version.other()))
+}
+
+spec fn can_write(sung: Note?, direction: Direction) -> Bool {
+  if sung is some(from) {
+    any to: Note { rulebook.is_moved(from, to, direction) }
+  }
+}
+
+spec fn can_write_all(columns: [Column], direction: Direction) -> Bool {
+  every column in columns {
+    every upper: Upper { can_write(column.voicing.note(upper.voice), direction) }
+  }
+}
+
+spec fn is_first_unwritable(sung: Note, columns: [Column], direction: Direction) -> Bool {
+  not can_write(sung, direction) and any at in 0..columns.size {
+    can_write_all(columns[..at], direction) and any upper: Upper {
+      columns[at].voicing.note(upper.voice) == sung and every lower: Upper {
+        if Int(lower) < Int(upper) { can_write(columns[at].voicing.note(lower.voice), direction) }
+      }
+    }
+  }
+}
+
+// The way straight back is never refused, and leaves every note as it was, spelling included.
+pub proof fn moving_back_undoes_it(first: Sheet, there: Sheet, back: Sheet) {
+  require is_moved(there, first)
+
+  claim there.can_move()
+  claim if is_moved(back, there) { back == first }
 }
 
 pub fn Sheet.is_solved(self) -> Bool {
