@@ -3,7 +3,7 @@
 A harmony exercise for the terminal. It gives you a falling bass with chord names, and you type the
 tenor, alto and soprano. The voices are drawn as lines, which take the color of any rule that they
 break, and you're warned when your notes leave no legal way to finish. There are eight exercises,
-and two levels of rules.
+and two levels of rules. All but the last can be tried a whole tone higher too.
 
 ## Running it
 
@@ -36,6 +36,7 @@ Some things to type in the first exercise, each from a fresh start:
 | Page Down, Page Up | Scroll the complaints |
 | `n`, `p` | Turn to the next or the previous exercise |
 | `r` | Switches the open exercise between the basic and the strict rules |
+| `t` | Moves the open exercise up a whole tone, or back to its own key |
 | Tab | Swaps the halves of the strict rules, if the panel has no room for all twelve |
 | `s` | Saves a solved exercise in the working folder |
 | `q` | Quits, and asks first if any notes aren't saved |
@@ -81,14 +82,28 @@ Each exercise keeps its own level. Switching keeps your notes and judges them ag
 has " (strict)" after its title, and notes that were saved at either level count as saved. The
 eighth exercise has no strict solution, so it stays at basic.
 
+## A whole tone higher
+`t` moves the key in the title, the chords, the bass and your notes by one letter and two semitones,
+and judges the notes again. The cursor, the level and the voices' ranges stay, and a half-typed note
+is dropped. Each exercise stays in the key where you leave it. A save is in the key that's showing,
+and notes only count as saved in that key.
+
+`t` is refused, with a reply, in two cases:
+
+- One of your notes would need a third sharp or flat, or an octave outside 0 to 9.
+- The exercise would have no solution at its level. A tone higher, the eighth has none at all, and
+  the sixth has no strict one. So `r` is also refused while the sixth is moved.
+
 ## What's proved, and what's tested
 src/rulebook.stet states the rules apart from the code that checks them. What follows is proved
-against it, for any notes at either level, and for calls that return. It isn't proved that the
-program never panics or always answers. Indexes and arithmetic are checked at run time.
+against it, for any notes at either level and in either key, and for calls that return. It isn't
+proved that the program never panics or always answers. Indexes and arithmetic are checked at run
+time.
 
 **Exercises and notes**
-- Every exercise has a solution at the level that it's at. For basic, the build runs the look-ahead
-  on each, and stops if one has none.
+- Every exercise has a solution at the level and in the key that it's at. For basic in its own key,
+  the build runs the look-ahead on each, and stops if one has none. For the rest, that's checked at
+  each switch.
 - A note's pitch and a chord's tones agree with the circle of fifths, and the tones are those of
   the chord's name.
 
@@ -97,12 +112,26 @@ refused wrongly (all 140), and that each exercise has the key, the chords and th
 its row in src/exercises.stet.
 
 **Levels**
-- An exercise starts at basic. Switching its level succeeds exactly when it has a strict solution,
-  whatever notes are written.
+- An exercise starts at basic. Switching its level succeeds exactly when it has a strict solution in
+  its present key, whatever notes are written.
 - A switch changes no note, written or half typed. Nor does it move the cursor, or change another
   exercise. Writing, erasing, pasting, moving and turning the page change no level.
 
 Only tested: that `r` switches the open exercise, its reply, the panel and Tab.
+
+**Moving a whole tone**
+- An exercise starts in its own key. Writing, erasing, pasting, moving the cursor, turning the page
+  and switching the level leave it in the key that it's in.
+- A move takes every written note a whole tone up, or back down, by spelling as well as pitch. Empty
+  places stay empty, and the half-typed note is dropped. The level, the cursor and the other
+  exercises stay as they are.
+- It's refused exactly when a note can't be written in the other key, or the exercise has no
+  solution there at its level. Then only the reply changes. If any notes can't be written, the
+  refusal records the first in the order of typing.
+- Moving straight back is never refused, and gives the same notes, complaints and warning as before.
+
+Only tested: that the higher key's title, leading note, chords and bass are a whole tone up (all
+eight exercises), that `t` makes the move, the replies, and which notes count as saved.
 
 **Complaints**
 - Any solution passes, and nothing else does. The line that says all is well begins "Solved!" exactly
@@ -124,9 +153,9 @@ the "Solved!" line, and the heading's own "solved".
   shorter one that ends at the same chord.
 - The notes that it blames are written in those chords and have no complaint. They block the chords
   by themselves, and wouldn't if any one of them were erased.
-- The stored complaints and warning are always those of the current notes and level, and each gets a
-  line in the list under the picture. The list only says that all is well when there's a way to
-  finish.
+- The stored complaints and warning are always those of the current notes, level and key, and each
+  gets a line in the list under the picture. The list only says that all is well when there's a way
+  to finish.
 
 Only tested: the warning's sentence, ordering, drawing and scrolling that list, and the lines, marks
 and colors of each rule and of a dead end.
@@ -136,7 +165,7 @@ and colors of each rule and of a dead end.
   any other note, in that exercise or another. Moving the cursor and turning the page change none.
 - Erasing empties the place at the cursor. Backspace's way of erasing may step back one place first,
   but only from an empty one.
-- An exercise always keeps its own chords and bass.
+- An exercise always keeps its own chords and bass, in the key that it's in.
 
 Only tested, partly against a plain model: what each key does, how letters and signs make up a
 note, where the cursor goes, and when `q` asks first.
@@ -166,7 +195,8 @@ that it passes on only quit or answer the question.
 - " (strict)" is added to the title exactly when the level is strict, so such a file keeps all
   twelve rules.
 - The file holds the title, and then a table whose cells are just that exercise's notes and chords,
-  each in its own row and column and spelled as it was written.
+  each in its own row and column and spelled as it was written. The title, the chords and the bass
+  are those of the key that the exercise is in, and the notes solve it there.
 - The compiler checks that this is the program's only use of files, and that it only creates new
   ones.
 
