@@ -96,111 +96,112 @@ and notes only count as saved in that key.
 
 ## What's proved, and what's tested
 src/rulebook.stet states the rules apart from the code that checks them. What follows is proved
-against it, for any notes at either level and in either key, and for calls that return. It isn't
-proved that the program never panics or always answers. Indexes and arithmetic are checked at run
-time.
+against it, for any notes at either level and in either key. It isn't proved that the program never
+crashes or hangs. Indexes and arithmetic are checked at run time.
+
+Three things that the rules below rely on are only tested:
+
+- **The exercises themselves.** That each has the title, chords and falling bass of its row in
+  src/exercises.stet, that these are a whole tone higher after `t`, and that rules 8 and 9 go by the
+  key in the title. So it's tested, for all eight, that a title names the key of the music under it,
+  on the screen or in a saved file.
+- **The keyboard.** That each key does the job that the table of keys gives it, in the open
+  exercise.
+- **The screen.** The wording of replies, the lines, marks and colors, the panel, and the drawing,
+  order and scrolling of the list.
 
 **Exercises and notes**
-- Every exercise has a solution at the level and in the key that it's at. For basic in its own key,
-  the build runs the look-ahead on each, and stops if one has none. For the rest, that's checked at
-  each switch.
-- A note's pitch and a chord's tones agree with the circle of fifths, and the tones are those of
-  the chord's name.
+- Every exercise has a solution at its present level and in its present key. The build checks this
+  for basic in the exercise's own key, and the program checks it at each `r` or `t`.
+- An exercise always keeps the chords and the bass that it's given for its present key.
+- A note's pitch agrees with the circle of fifths, and a chord's tones are those of its name.
 
-Only tested: that notes are read and shown by their right names (all 350), that no chord's name is
-refused wrongly (all 140), and that each exercise has the key, the chords and the falling bass of
-its row in src/exercises.stet.
+Only tested: that notes are read and shown by their right names (all 350), and that no chord's name
+is refused wrongly (all 140).
 
 **Levels**
-- An exercise starts at basic. Switching its level succeeds exactly when it has a strict solution in
+- An exercise starts at basic. Its level can be switched exactly when it has a strict solution in
   its present key, whatever notes are written.
 - A switch changes no note, written or half typed. Nor does it move the cursor, or change another
-  exercise. Writing, erasing, pasting, moving and turning the page change no level.
-
-Only tested: that `r` switches the open exercise, its reply, the panel and Tab.
+  exercise.
+- Writing, erasing, pasting, moving the cursor and turning the page change no level.
 
 **Moving a whole tone**
 - An exercise starts in its own key. Writing, erasing, pasting, moving the cursor, turning the page
   and switching the level leave it in the key that it's in.
-- A move takes every written note a whole tone up, or back down, by spelling as well as pitch. Empty
-  places stay empty, and the half-typed note is dropped. The level, the cursor and the other
-  exercises stay as they are.
+- A move takes every note that you wrote a whole tone up, or back down, by spelling as well as
+  pitch. Empty places stay empty, and a half-typed note is dropped. The level, the cursor and the
+  other exercises stay as they are.
 - It's refused exactly when a note can't be written in the other key, or the exercise has no
-  solution there at its level. Then only the reply changes. If any notes can't be written, the
-  refusal records the first in the order of typing.
+  solution there at its level. Then only the reply changes. If several notes can't be written, the
+  one to blame is the first in the order of typing.
 - Moving straight back is never refused, and gives the same notes, complaints and warning as before.
 
-Only tested: that the higher key's title, leading note, chords and bass are a whole tone up (all
-eight exercises), that `t` makes the move, the replies, and which notes count as saved.
-
 **Complaints**
-- Any solution passes, and nothing else does. The line that says all is well begins "Solved!" exactly
-  when the notes are a solution.
-- Every complaint is true of the voices and chords that it records, and none is left out, except
-  that a missing note is only reported once its chord is full and has no wrong note.
-- A complaint involves just the upper notes that cause it. Erasing any of them ends it, and
-  changing the others doesn't.
+- Any solution passes, and nothing else does. When the list says that all is well, it says "Solved!"
+  exactly when the notes are a solution.
+- Every complaint is true of the voices and chords that it's about. None is left out, except that a
+  missing note is only reported once its chord is full and has no wrong note.
+- A complaint blames just the upper notes that cause it. Erasing any of them ends it, and changing
+  the others doesn't.
 
-Only tested: that the rules' words on the screen say what the rulebook does, that a complaint's
-sentence has the right rule's number, voices, chords and notes, that none is listed twice, showing
-the "Solved!" line, and the heading's own "solved".
+Only tested: that the rules in the panel say what the rulebook does, that a complaint's sentence
+gives the right rule's number, voices, chords and notes, that none is listed twice, and that a
+solution always gets its "Solved!" line and the heading's "solved".
 
 **Dead ends**
 - There's a complaint or a warning exactly when there's no way to finish.
-- There's a warning exactly when there would be no way to finish even with every note that has a
-  complaint erased.
-- With those erased, a warning's chords are blocked, no passage that ends earlier is, and nor is a
-  shorter one that ends at the same chord.
+- The warning treats every note that has a complaint as erased. It comes exactly when there's still
+  no way to finish.
+- Its chords are the first passage that can't be finished, and the shortest one that ends there.
 - The notes that it blames are written in those chords and have no complaint. They block the chords
   by themselves, and wouldn't if any one of them were erased.
-- The stored complaints and warning are always those of the current notes, level and key, and each
-  gets a line in the list under the picture. The list only says that all is well when there's a way
-  to finish.
+- The complaints and the warning are always those of the present notes, level and key, and each gets
+  a line in the list under the picture. The list only says that all is well when there's a way to
+  finish.
 
-Only tested: the warning's sentence, ordering, drawing and scrolling that list, and the lines, marks
-and colors of each rule and of a dead end.
+Only tested: that the warning's sentence names those chords and notes.
 
 **Writing**
-- Finishing a note puts it at the cursor, and erasing one empties a single place. Neither changes
-  any other note, in that exercise or another. Moving the cursor and turning the page change none.
-- Erasing empties the place at the cursor. Backspace's way of erasing may step back one place first,
-  but only from an empty one.
-- An exercise always keeps its own chords and bass, in the key that it's in.
+- Finishing a note puts it at the cursor, and changes no other note in any exercise.
+- Erasing empties one place, and changes no other. That's the place at the cursor, though Backspace
+  may first step back by one from an empty place. While a note is half typed, erasing changes no
+  written note.
+- Moving the cursor and turning the page change no written note.
 
-Only tested, partly against a plain model: what each key does, how letters and signs make up a
-note, where the cursor goes, and when `q` asks first.
+Only tested, partly against a plain model: how letters and signs make up a note, and where the
+cursor goes.
 
 **Pasting**
-- If the notes that were read from a paste fit between the cursor and the end of the exercise,
-  they're all written there, in order, and no other note changes. Otherwise only the reply does.
-- The code that takes a paste writes all of the notes that it read, or none. If it can't read the
-  text as notes, only the reply changes. It never saves, quits, asks to quit or turns the page.
+- The code that writes pasted notes writes all that it's given, in order from the cursor, and
+  changes no other note. If they don't fit before the end of the exercise, only the reply changes.
+- The code that takes a paste never saves, quits, asks to quit or turns the page. If it can't read
+  the text as notes, only the reply changes.
 
 Only tested: reading the text as notes (all 350 in either case, and short texts against a plain
-grammar), that a paste which fits is passed on to be written, that no paste is handled as keys,
-where the cursor ends up, dropping the half-typed note, the replies, and ignoring a paste that's
-blank or made while `q` is asking.
+grammar), and passing them all on to be written, so that a paste is never cut short to fit. Also
+that no paste is handled as keys, where the cursor ends up, dropping the half-typed note, and
+ignoring a paste that's blank or made while `q` is asking.
 
 **A window that's too small**
 - The code that takes keys and pastes there saves nothing, and changes nothing except whether `q` is
-  asking its question. It only passes on Ctrl-C, and keys while that question is open.
+  asking its question. It only lets through Ctrl-C, and keys while that question is open.
 
-Only tested: that it's the first to get each key and paste, at just those sizes, and that the keys
-that it passes on only quit or answer the question.
+Only tested: that this code is the first to get each key and paste, at just those sizes, and that
+the keys that it lets through only quit or answer the question.
 
 **Saving**
-- An exercise is only saved when it's solved at its level, and a solved one is never refused as
-  unsolved. A save only succeeds once a file has been written, and the name that it returns is that
-  file's.
+- An exercise is only saved when it's solved at its level and in its present key. A solved one is
+  never refused as unsolved.
+- A save only succeeds once a file has been written, and the name that it gives is that file's.
 - " (strict)" is added to the title exactly when the level is strict, so such a file keeps all
   twelve rules.
-- The file holds the title, and then a table whose cells are just that exercise's notes and chords,
-  each in its own row and column and spelled as it was written. The title, the chords and the bass
-  are those of the key that the exercise is in, and the notes solve it there.
+- The file holds the title, and then a table of just that exercise's notes and chords, each in its
+  own row and column and spelled as it was written.
 - The compiler checks that this is the program's only use of files, and that it only creates new
   ones.
 
-Only tested: laying the cells out as text, which a library does, that `s` saves the open exercise,
-how the name is chosen, the notice on the screen, and saving on a failing disk or by two students at
-once. On a disk with neither hard links nor a rename that refuses to replace, such as some shared
-folders, a save could replace a file that another program creates at the same moment.
+Only tested: laying the table out as text, which a library does, how the name is chosen, which notes
+count as saved and so when `q` asks first, and saving on a failing disk or by two students at once.
+On a disk with neither hard links nor a rename that refuses to replace, such as some shared folders,
+a save could replace a file that another program creates at the same moment.
