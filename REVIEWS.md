@@ -38,3 +38,12 @@ None of these breaks a rule in SPEC.md, README.md or NOTES.md.
    then Ctrl-C or `q`: nothing happens until `ESC [201~` comes. It takes a faulty terminal or link,
    but closing the window then loses unsaved notes. Is that an acceptable price for never taking
    pasted text as a command?
+
+### What was called proved
+The program gets both of these right, but README.md called them proved, and now calls them tested.
+Each slip was made in a throwaway copy, where `stet prove` still passed.
+
+- That a saved file's title is in the key of its music. The slip: `Exercise.title` names the other
+  key.
+- That a paste writes all of its notes or none. The slip: `handle_paste` cuts a paste that's too
+  long down to the room that's left.
