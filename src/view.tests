@@ -1091,3 +1091,41 @@ test "every exercise that can be moved can be solved there, and is saved wholly 
     List.filled_by(rows[2].size - 1, at => [4, 3, 2].map(row => rows[row][at + 1]).join(" "))
   expect written.join(" | ") == answer
 }
+
+const bad_sign = "Not written: a note's sign is #, ##, b or bb, with a small b."
+
+test "a note with any other sign isn't written, and the reply says why" {
+  var window = Window {}
+  window.send(
+    each("f♯4", "e♭4", "fx4", "cb#4", "c#b4", "f###4", "ebbbb4", "fxb4", "EB4", "BB3", "EBB4")
+  )
+  expect window.state == App { ..App.new(), notice: bad_sign } and window.reply() == bad_sign
+  window.send("a3")
+  expect has_notes(window.state, "A3") and not window.screen().contains(bad_sign)
+}
+
+test "a spoiled note is dropped by its digit or by Backspace, and the note under it stays" {
+  var window = Window {}
+  window.send("a3{down}gx")
+  expect window.reply() == bad_sign
+  window.send("3")
+  expect has_notes(window.state, "A3")
+  window.send("gx{backspace}")
+  expect has_notes(window.state, "A3") and window.state.draft is none
+  window.send("b3")
+  expect has_notes(window.state, "B3")
+}
+
+test "another letter starts afresh, Enter spoils nothing, and a capital B begins a note" {
+  expect notes_after("fxa3 ef4 c\r5") == "A3 F4 C5"
+  expect notes_after("B3 Bb3 bbb3 F##4") == "B3 Bb3 Bbb3 F##4"
+}
+
+test "a spoiled note outlasts a switch of level, but not a paste" {
+  var window = Window {}
+  window.send("fxr4")
+  expect window.state.sheet().level is :strict(_) and has_notes(window.state, "")
+  expect window.reply() == bad_sign
+  window.send("fx" + pasted("a3"))
+  expect has_notes(window.state, "A3") and window.state.draft is none
+}
