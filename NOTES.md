@@ -18,6 +18,7 @@
 12. Moving an exercise up and straight back leaves every note as I wrote it, spelling included.
 13. No complaint, warning or "Solved!" is left over from the other key.
 14. A saved file's title, chords, bass and notes are all in the same key.
+15. A note is only ever written as I spelled it, whether I type it or paste it.
 
 ## Other rules
 - A level's rules, six at basic and twelve at strict, are all that's checked. What they don't forbid passes, even at strict, such as hidden fifths, fifths by contrary motion, or an unresolved leading note in the alto or tenor.
@@ -26,6 +27,7 @@
 - The octave's number goes with the letter, so B#3 sounds as C4. Parallels go by spelling and pitch, and ranges, crossings and leaps by pitch alone.
 - A chord's name doesn't give its inversion. The bass shows that.
 - Notes can be written in any order, and neither a complaint nor a warning stops the typing.
+- Any character spoils a half-typed note unless it's a digit from 0 to 9, a sign that fits, a letter that starts afresh, a plain space or a command. So a no-break space does, and so does a capital S. Space and Enter bring up the typing help, whether the note is spoiled or not.
 - A missing note is only reported once its chord is full and has no wrong note.
 - The look-ahead treats a note that has a complaint as unwritten, so a dead end that depends on it shows once the complaint is gone.
 - A warning names the earliest chords that are blocked, and only notes that are needed to block them. Changing one may uncover another dead end.

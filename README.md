@@ -29,7 +29,7 @@ Some things to type in the first exercise, each from a fresh start:
 
 | Key | What it does |
 |-|-|
-| `a` to `g`, any `#` or `b`, then a digit | Writes a note, such as `c4` (middle C), `f#4` or `bb3`, and moves up a voice or on to the next chord |
+| `a` to `g`, any sign, then a digit | Writes a note, such as `c4` (middle C), `f#4` or `bb3`, and moves up a voice or on to the next chord |
 | Arrows | Move to any upper note |
 | Backspace, Delete | Erase |
 | Esc | Drops a half-typed note |
@@ -41,6 +41,11 @@ Some things to type in the first exercise, each from a fresh start:
 | `s` | Saves a solved exercise in the working folder |
 | `q` | Quits, and asks first if any notes aren't saved |
 | Ctrl-C | Quits at once. It doesn't ask, and unsaved notes are lost |
+
+A note's sign is `#`, `##`, `b`, `bb` or nothing. Any other, such as `x`, `♯`, `#b` or a capital B,
+spoils the half-typed note, which is then struck through. Its digit drops it with a reply, and
+writes nothing. The letters a and c to g start afresh, in either case. Space, Enter and the command
+keys spoil nothing.
 
 In the table, `!` marks a note that a complaint names, and `?` one that causes a dead end. Rules 7
 to 12 never mark the bass.

@@ -1,20 +1,24 @@
 // The state of the interface, and what the student can do to it. There are no ports here.
 import ./exercises { Exercise }
-import ./note { Accidental, Letter, Note, Octave, Spelling }
+import ./note { Letter, Note, Octave, Spelling }
 import ./sheet { Sheet }
 import ./voice { Column, Upper }
 
 pub const typing_help = "Type a letter, then any # or b, then the octave: c4 (middle C), f#4, bb3."
+const sign_help = "Not written: a note's sign is #, ##, b or bb, with a small b."
 
 pub data Cursor { at: Size = 0, upper: Upper = :tenor }
+
+// A note that's being typed, which still lacks its octave. A spoiled one has been given a sign that
+// no note has, and only keeps its earlier spelling to show it.
+pub type Draft = valid(Spelling) | spoiled(Spelling)
 
 pub data App {
   // One for each exercise, so that turning to another loses nothing.
   sheets: List<Sheet>,
   page: Size = 0,
   cursor: Cursor = Cursor {},
-  // The note that's being typed, which still lacks its octave.
-  draft: Spelling? = none,
+  draft: Draft? = none,
   // A reply to the last key.
   notice: Text = "",
   // The answers that have been written to a file during this run. Their chords and bass tell one
@@ -37,36 +41,44 @@ pub fn App.has_unsaved_notes(self) -> Bool {
   @sheets.any(work => work.notes_written() > 0 and not @is_saved(work))
 }
 
-// After a letter, a small b is a flat. Any other letter starts the note again.
+// A letter starts a note afresh, except that b and B are taken for signs while there's a draft.
 pub fn App.type_char(edit self, char: Char) {
-  // A digit writes the draft at the cursor. Nothing else changes a note.
-  claim if (old self).draft is some(spelling) and char.to_digit(10) is some(digit) {
+  // A digit writes a valid draft at the cursor. Nothing else changes a note.
+  claim if (old self).draft is some(:valid(spelling)) and char.to_digit(10) is some(digit) {
     has_written(self, old self, (old self).cursor, Note { spelling, octave: Octave(digit) })
   } else {
     @sheets == old @sheets
   }
 
-  if @draft is some(spelling) {
-    if char is '#' | 'b' {
-      return @alter_draft(spelling, if char == '#' { 1 } else { -1 })
-    }
-
-    if char.to_digit(10) is some(digit) { return @enter(Note { spelling, octave: Octave(digit) }) }
+  if @draft is some(draft) and char is not ' ' | 'a' | 'c'..='g' | 'A' | 'C'..='G' {
+    if char.to_digit(10) is some(digit) { return @finish_draft(draft, Octave(digit)) }
+    return @add_sign(draft, char)
   }
 
   if Letter.from_name("{char.lower_ascii()}") is some(letter) {
-    @draft = Spelling { letter }
+    @draft = :valid(Spelling { letter })
   } else if not char.is_space() or @draft is not none {
     @notice = typing_help
   }
 }
 
-fn App.alter_draft(edit self, spelling: Spelling, semitones: Int) {
-  wanted = spelling.accidental.semitones + semitones
-  if Accidental.all.first_where(accidental => accidental.semitones == wanted) is some(accidental) {
-    @draft = Spelling { ..spelling, accidental }
-  } else {
-    @notice = "A note takes at most two sharps or flats."
+fn App.add_sign(edit self, draft: Draft, sign: Char) {
+  match draft {
+    :valid(spelling) if spelling.with_sign(sign) is some(signed) => @draft = :valid(signed)
+    :valid(spelling) | :spoiled(spelling) => {
+      @draft = :spoiled(spelling)
+      @notice = sign_help
+    }
+  }
+}
+
+fn App.finish_draft(edit self, draft: Draft, octave: Octave) {
+  match draft {
+    :valid(spelling) => @enter(Note { spelling, octave })
+    :spoiled(_) => {
+      @draft = none
+      @notice = sign_help
+    }
   }
 }
 

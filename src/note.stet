@@ -44,6 +44,9 @@ pub fn Spelling.parse(text: Str) -> Spelling? {
   Spelling { letter, accidental }
 }
 
+// Adds a character to the end of the name, if that still makes a name.
+pub fn Spelling.with_sign(self, sign: Char) -> Spelling? { Spelling.parse("{self}{sign}") }
+
 // Reads a note such as "F#4".
 pub fn Note.parse(text: Str) -> Note? {
   digit = text.last_bytes(1)

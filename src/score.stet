@@ -196,7 +196,10 @@ fn draw_table(edit frame: Frame, state: App, top: Int, spacing: Int) {
 
 fn cell(state: App, place: Place) -> (Text, Style) {
   has_cursor = place == Place { at: state.cursor.at, voice: state.cursor.upper.voice }
-  if has_cursor and state.draft is some(draft) { return ("{draft}_", Style { reverse: true }) }
+  if has_cursor and state.draft is some(:valid(spelling) | :spoiled(spelling)) {
+    return ("{spelling}_", Style { reverse: true, strike: state.draft is some(:spoiled(_)) })
+  }
+
   sung = state.sheet().columns[place.at].voicing.note(place.voice)
     else return ("··", Style { dim: not has_cursor, reverse: has_cursor })
 

@@ -1,7 +1,7 @@
 // A Session runs the view with no terminal.
 import system { FakeDisk }
 import extra/tui { Color, Frame }
-import ./app { Cursor }
+import ./app { Cursor, Draft }
 import ./exercises { Exercise }
 import ./note { Accidental, Letter, Note, Octave, Spelling }
 import ./rules
@@ -51,13 +51,13 @@ test "notes go up through a chord and on to the next" {
 }
 
 test "b is a letter at first, and then a flat" {
-  expect notes_after("b3 bb3 bbb3 eb4 eB4") == "B3 Bb3 Bbb3 Eb4 B4"
+  expect notes_after("b3 bb3 bbb3 eb4 B4") == "B3 Bb3 Bbb3 Eb4 B4"
 }
 
 test "a key that makes no note says why" {
   expect screen_after(each("c4 4", "c4 h", "c4 f\r")).contains(typing_help)
   expect not screen_after("c4 ").contains(typing_help)
-  expect screen_after("c###").contains("at most two sharps")
+  expect screen_after("c###").contains(bad_sign)
 }
 
 test "a half-typed note is shown, and moving away drops it" {
@@ -88,7 +88,7 @@ test "each exercise keeps its own notes" {
 
 type Step =
   | write(Note)
-  | abandon(Spelling)
+  | abandon(Draft)
   | across(Bool)
   | along(Bool)
   | turn(Bool)
@@ -151,10 +151,18 @@ fn Model.switch_key(edit self) {
   if is_up { @raised.add(@page) } else { _ = @raised.swap_remove(@page) }
 }
 
+fn keys_of(draft: Draft?) -> Text {
+  match draft {
+    some(:valid(spelling)) => "{spelling}"
+    some(:spoiled(spelling)) => "{spelling}x"
+    none => ""
+  }
+}
+
 fn press(edit session: ui.Session, step: Step) {
   session.send_keys(match step {
     :write(sung) => "{sung}".lower_ascii()
-    :abandon(spelling) => "{spelling}"
+    :abandon(draft) => keys_of(draft)
     :across(is_right) => if is_right { right } else { left }
     :along(is_up) => if is_up { up } else { down }
     :turn(is_next) => if is_next { "n" } else { "p" }
@@ -520,7 +528,7 @@ const small_sizes: List<(Int, Int)> = [(79, 24), (80, 23), (60, 20), (200, 5), (
 test "a window that's too small takes only q and its answers, and keeps nothing for later" (
   is_solved: Bool,
   steps: Steps,
-  draft: Spelling?,
+  draft: Draft?,
   size: u8,
   inputs: Inputs,
 ) {
@@ -532,7 +540,7 @@ test "a window that's too small takes only q and its answers, and keeps nothing 
     for step in steps { press(edit window.session, step) }
   }
 
-  window.send(if draft is some(spelling) { "{spelling}" } else { "" })
+  window.send(keys_of(draft))
   var expected = copy window.state
 
   (columns, rows) = small_sizes[size % small_sizes.size]
@@ -648,10 +656,10 @@ test "a paste doesn't answer q's question, or wait for the answer" {
 }
 
 // The program after any work, with the list scrolled down from a reply, and perhaps a draft.
-fn window_after(steps: Steps, draft: Spelling?) -> Window {
+fn window_after(steps: Steps, draft: Draft?) -> Window {
   var window = Window {}
   for step in steps { press(edit window.session, step) }
-  window.send((if draft is some(spelling) { "{spelling}" } else { "" }) + "h{page_down}")
+  window.send((if draft is none { "h" } else { "{keys_of(draft)} " }) + page_down)
   window
 }
 
@@ -671,7 +679,7 @@ fn text_of(run: [Written]) -> Text {
 
 test "pasted notes do what typing them does if there's room for all, and else are refused" (
   steps: Steps,
-  draft: Spelling?,
+  draft: Draft?,
   run: Run,
 ) {
   var window = window_after(steps, draft), typist = window_after(steps, draft)
@@ -697,7 +705,7 @@ const strays: List<Text> = [
 
 test "a paste with anything else in it is refused whole, and is never a command" (
   steps: Steps,
-  draft: Spelling?,
+  draft: Draft?,
   run: Run,
   at: u8,
   stray: u8,
@@ -712,7 +720,7 @@ test "a paste with anything else in it is refused whole, and is never a command"
 
 test "a blank paste does nothing, and nor does any while q is asking" {
   var window = Window {}
-  window.send("c#4".repeat(9) + "f#h{page_down}")
+  window.send("c#4".repeat(9) + each("f# ", "f#h") + page_down)
   text = if each(false, true) {
     each(gaps)
   } else {
@@ -1128,4 +1136,29 @@ test "a spoiled note outlasts a switch of level, but not a paste" {
   expect window.reply() == bad_sign
   window.send("fx" + pasted("a3"))
   expect has_notes(window.state, "A3") and window.state.draft is none
+}
+
+test "more signs leave a note spoiled, and it's shown struck through" {
+  (state, frame) = after_typing("f#x" + each("", " ", "\r", "r", "s") + each("#", "b", "B", "♭"))
+  expect state.notice == bad_sign and frame.text().contains("Tenor   F#_")
+  expect frame.runs()
+      .flat_map(row => row.filter_map(run => if run.style.strike { run.text } else { none }))
+    == ["F#_"]
+}
+
+test "any other key drops or keeps a spoiled note just as it does a valid one" {
+  event = each(usual_events + [Event.key(:char(' '), :plain), :paste(" "), :paste("c4c4")])
+  if event is :key(:char('b' | '#' | '3'..='5' | 'y'), :plain) { return }
+  before = each("a3{down}", "pa3", "a3{right.repeat(3)}{up}")
+  var valid = Window {}, spoiled = Window {}
+  valid.send("{before}e#")
+  spoiled.send("{before}e#x")
+  spoiled.state.notice.clear()
+  valid.session.send_event(event)
+  spoiled.session.send_event(event)
+  expect spoiled.screen() == valid.screen()
+
+  sharp = Spelling { letter: :e, accidental: :sharp }
+  if valid.state.draft == :valid(sharp) { valid.state.draft = :spoiled(sharp) }
+  expect spoiled.state == valid.state
 }
