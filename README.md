@@ -168,14 +168,17 @@ solution always gets its "Solved!" line and the heading's "solved".
 Only tested: that the warning's sentence names those chords and notes.
 
 **Writing**
-- Finishing a note puts it at the cursor, and changes no other note in any exercise.
+- A half-typed note that isn't spoiled is exactly the letter and the signs that you typed, with no
+  character but a space left out. A b or B never starts it afresh.
+- Its digit puts it at the cursor, and changes no other note in any exercise. A spoiled note is
+  never written.
 - Erasing empties one place, and changes no other. That's the place at the cursor, though Backspace
   may first step back by one from an empty place. While a note is half typed, erasing changes no
   written note.
 - Moving the cursor and turning the page change no written note.
 
-Only tested, partly against a plain model: how letters and signs make up a note, and where the
-cursor goes.
+Only tested, partly against a plain model: that a rightly spelled note is never spoiled (all 350),
+what drops a spoiled one, and where the cursor goes.
 
 **Pasting**
 - The code that writes pasted notes writes all that it's given, in order from the cursor, and

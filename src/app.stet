@@ -50,6 +50,9 @@ pub fn App.type_char(edit self, char: Char) {
     @sheets == old @sheets
   }
 
+  // No key but a space is ever left out of a valid draft, and nothing else gets into one.
+  claim if @draft is some(:valid(spelling)) { is_typed(spelling, old @draft, char) }
+
   if @draft is some(draft) and char is not ' ' | 'a' | 'c'..='g' | 'A' | 'C'..='G' {
     if char.to_digit(10) is some(digit) { return @finish_draft(draft, Octave(digit)) }
     return @add_sign(draft, char)
@@ -228,6 +231,17 @@ pub fn App.switch_key(edit self) {
   }
 
   @draft = none
+}
+
+// Whether `spelling` is just this key's letter, or else the draft's keys followed by this one.
+spec fn is_typed(spelling: Spelling, draft: Draft?, char: Char) -> Bool {
+  is_begun = spelling.accidental is :natural
+    and char is 'a'..='g' | 'A'..='G'
+    and spelling.letter.symbol.bytes == [u8(char.upper_ascii())]
+    and (draft is none or spelling.letter is not :b)
+  is_begun
+    or (draft is some(:valid(before))
+      and if char == ' ' { spelling == before } else { note.is_signed(spelling, before, char) })
 }
 
 // Whether the only change to any exercise is that the open one has `sung` at this place.

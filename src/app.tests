@@ -33,6 +33,18 @@ test "any few keys and a digit write the note that they spell, or else nothing" 
   }
 }
 
+test "every note can be typed, with its letter in either case" {
+  (start, letter) = (nearly_solved(), each(Letter.all))
+  for accidental in note.Accidental.all {
+    name = "{Spelling { letter, accidental }}"
+    for keys in [name, name.lower_ascii()] {
+      for octave in "0123456789".chars {
+        expect_written_as_spelled(start, keys.char_list(), octave)
+      }
+    }
+  }
+}
+
 test "no key is ever left out of a note, whatever it is and wherever it comes" (
   spelling: Spelling,
   stray: Char,

@@ -45,7 +45,18 @@ pub fn Spelling.parse(text: Str) -> Spelling? {
 }
 
 // Adds a character to the end of the name, if that still makes a name.
-pub fn Spelling.with_sign(self, sign: Char) -> Spelling? { Spelling.parse("{self}{sign}") }
+pub fn Spelling.with_sign(self, sign: Char) -> Spelling? {
+  claim if result is some(signed) { is_signed(signed, self, sign) }
+
+  Spelling.parse("{self}{sign}")
+}
+
+// Whether the name of `after` is that of `before` with `sign` at its end.
+pub spec fn is_signed(after: Spelling, before: Spelling, sign: Char) -> Bool {
+  after.letter == before.letter
+    and sign is '#' | 'b'
+    and after.accidental.symbol.bytes == before.accidental.symbol.bytes + [u8(sign)]
+}
 
 // Reads a note such as "F#4".
 pub fn Note.parse(text: Str) -> Note? {
