@@ -10,11 +10,13 @@ import ./app { App }
 import ./saving
 import ./view
 
-// No file is ever replaced, changed or removed.
-claim never uses files except [io.save_new]
+// No file is ever replaced, on any disk, since nothing is renamed. The only way to open one is to
+// create it, which the system refuses if the name is taken, and only an open file can be written or
+// removed.
+claim never uses files except [io.create_new, io.File.add, io.File.sync, io.sync_parent, Disk.unlink]
 
 // So the claims on `saving.save` cover every file that's written.
-claim never uses io.save_new except [saving.save]
+claim never uses files except [saving.save]
 
 // Harmony exercises over a falling bass. Finished ones are saved in the working folder.
 data Options is cli.Cli {}
