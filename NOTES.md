@@ -9,7 +9,7 @@
 3. My notes are judged by spelling as well as pitch: Ab is never taken for G#.
 4. Each complaint is true, and names the exact voices and chords involved.
 5. As soon as my notes leave no way to finish, a complaint or a warning says so, and never before.
-6. What's saved is the finished exercise as I wrote it, and saving never destroys another file.
+6. What's saved is the finished exercise as I wrote it, and saving never destroys another file, on any disk.
 7. Nothing that I press or paste in a window that's too small changes a note, a level or an exercise's key, or saves a file.
 8. A paste writes all of its notes, spelled as I pasted them, or none.
 9. Pasted text is never taken for a command: it can't save, quit, change the level or the key, or turn to another exercise.
@@ -44,4 +44,5 @@
 - A paste that holds anything but notes is refused for that, even if it's too long as well. One that's blank, or made while `q` is asking, does nothing at all.
 - Ctrl-H is Backspace, since some terminals send that for it.
 - Each save makes a new file, and adds -2, -3 and so on if the name is taken. Files aren't read back.
+- A save also counts as failed, and its file is removed, if the text was written but couldn't be flushed to the disk.
 - Each exercise keeps its notes until the program ends. `q` asks first if any aren't saved in the key that they're in now, and Ctrl-C quits at once.

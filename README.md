@@ -56,6 +56,11 @@ more notes than there are places left in the exercise, it's refused with a reply
 nothing. This needs a terminal that marks pastes, as most do. On any other, a paste can't be told
 from typing, so its letters act as keys.
 
+A save creates a file under a free name and then writes it, so it replaces no other file on any
+disk, even in a shared folder. If the disk fails, it removes that file again, and the reply says so
+if it can't. Ctrl-C waits for a save, but if the program is killed or the power fails in mid-save,
+an empty or unfinished file can be left under that name. Later saves leave it alone.
+
 ## The rules
 Each exercise starts at the basic level, which has six rules. They're in the panel on the right.
 
@@ -201,15 +206,17 @@ the keys that it lets through only quit or answer the question.
 **Saving**
 - An exercise is only saved when it's solved at its level and in its present key. A solved one is
   never refused as unsolved.
-- A save only succeeds once a file has been written, and the name that it gives is that file's.
+- A save only succeeds once a new file has been written and flushed, and the name that it gives is
+  that file's. It never removes a file that it reports as saved.
+- If the disk fails after the file was created, the save removes it, or else fails with its name.
 - " (strict)" is added to the title exactly when the level is strict, so such a file keeps all
   twelve rules.
 - The file holds the title, and then a table of just that exercise's notes and chords, each in its
   own row and column and spelled as it was written.
-- The compiler checks that this is the program's only use of files, and that it only creates new
-  ones.
+- The compiler checks that this is the program's only use of files. It never renames one, and only
+  writes or removes a file that it has itself created under a free name.
 
 Only tested: laying the table out as text, which a library does, how the name is chosen, which notes
-count as saved and so when `q` asks first, and saving on a failing disk or by two students at once.
-On a disk with neither hard links nor a rename that refuses to replace, such as some shared folders,
-a save could replace a file that another program creates at the same moment.
+count as saved and so when `q` asks first, and saving on a failing disk, by two students at once or
+beside another program. The disk without hard links or a rename that refuses to replace is only
+simulated, by a script that needs strace.

@@ -13,7 +13,14 @@ import ./view
 // No file is ever replaced, on any disk, since nothing is renamed. The only way to open one is to
 // create it, which the system refuses if the name is taken, and only an open file can be written or
 // removed.
-claim never uses files except [io.create_new, io.File.add, io.File.sync, io.sync_parent, Disk.unlink]
+claim never uses files except [
+  io.create_new,
+  io.File.add,
+  io.File.sync,
+  io.File.close,
+  io.sync_parent,
+  Disk.unlink,
+]
 
 // So the claims on `saving.save` cover every file that's written.
 claim never uses files except [saving.save]

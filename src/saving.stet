@@ -8,21 +8,36 @@ import ./voice { Column, Voice }
 
 pub data NotSolved {}
 
+// The disk failed during a save, and then wouldn't remove the file that the save had begun.
+pub data LeftBehind { name: Text, cause: io.Error }
+
 // Saves a new file in the working folder, and returns its name. That's the exercise's name, with a
 // number added if it's taken.
 pub fn save(finished: Sheet) -> Text {
   // Only a solution at its own level is saved, so text that says "(strict)" keeps all twelve
-  // rules. Success is only reported after a file has been written.
-  claim before io.save_new(_, _, _) { rulebook.is_solution(finished.columns, finished.level) }
-  claim if succeeds { io.save_new returned _ }
+  // rules.
+  claim before io.create_new(_, _) { rulebook.is_solution(finished.columns, finished.level) }
 
-  // The name that's returned is that file's.
+  // Success is only reported after a file has been written, and the name is that file's.
   claim if succeeds {
-    any io.save_new(path, _, _) returned _ { path.bytes == in_working_folder(result).bytes }
+    any io.create_new(path, _) returned created {
+      path.bytes == in_working_folder(result).bytes
+        and any io.File.add(file, _) returned _ { file.name == created.name }
+    }
+  }
+
+  // It's written once, and is safely on the disk by then.
+  claim io.File.add.calls.size <= 1
+  claim if succeeds { io.File.sync returned _ and io.sync_parent returned _ }
+
+  // A file that's reported is kept. One that isn't is removed, unless it's `LeftBehind`.
+  claim if succeeds { Disk.unlink never called }
+  claim if fails io.Error(_) {
+    io.create_new never returned _ or Disk.unlink returned :done | :failed(:missing)
   }
 
   // What's written is the title, and then a table with just this sheet's notes and chords.
-  claim before io.save_new(_, contents, _) {
+  claim before io.File.add(_, contents) {
     contents
       == "{title_of(finished)}\n\n{unicode.format_table(table_of(finished.columns), [])}".bytes
   }
@@ -38,12 +53,37 @@ pub fn save(finished: Sheet) -> Text {
   loop {
     number += 1
     name = if number == 1 { "{stem}.txt" } else { "{stem}-{number}.txt" }
-    io.save_new("./{name}", text) catch io.Error { reason: :exists, .. } { continue }
+    path = in_working_folder(name)
+
+    // The file is written under its own name. `io.save_new` would rename it into place, which on
+    // some disks replaces a file that has just arrived.
+    file = io.create_new(path, replacing: none) catch io.Error { reason: :exists, .. } { continue }
+    write_durably(file, path, text) catch cause {
+      if discard(file, path) { fail cause }
+      fail LeftBehind { name, cause }
+    }
+
     return name
   }
 }
 
-// Only the claim calls this, since a spec function can't write out a Path.
+fn write_durably(file: io.File, path: Path, text: Str) {
+  file.add(text)
+  file.sync()
+  io.sync_parent(path)
+}
+
+// Removes the file, but not another that has taken its name. Returns false if it's still there.
+fn discard(take file: io.File, path: Path) -> Bool {
+  if Disk.unlink(file.handle) is not :done | :failed(:missing) { return false }
+
+  // Until these are done, a disk may keep it under a hidden name, or bring it back after a power
+  // cut. The failure that's worth reporting is the earlier one.
+  file.close() catch _ {}
+  io.sync_parent(path) catch _ {}
+  true
+}
+
 fn in_working_folder(name: Str) -> Path { "./{name}" }
 
 fn as_text(finished: Sheet) -> Text {

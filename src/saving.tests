@@ -52,3 +52,20 @@ test "whatever fails, an earlier file is kept, and a save that's reported is who
   expect Fs.files[earlier] == as_text(answers[0])
   if later is some(name) { expect Fs.files[name] == as_text(answers[1]) }
 }
+
+test "a save that the disk fails at any call leaves nothing, and one that it doesn't is whole" {
+  is_ordinary = each(true, false)
+  (Fs.supports_links, Fs.supports_new_renames) = (is_ordinary, is_ordinary)
+  earlier = save(answers[0])
+  call = each(0..20)
+  Fs.failing_calls = [call]
+  later: Text? = save(answers[1]) catch io.Error(_) { none }
+  Fs.failing_calls = []
+
+  expect call < 19 or later is not none  // So no call was left out.
+  expect Fs.open_count() == 0
+  if each(false, true) { Disk.restart(each(0..10)) }
+  expect Fs.files[earlier] == as_text(answers[0])
+  if later is some(name) { expect Fs.files[name] == as_text(answers[1]) }
+  expect Fs.files.size == if later is none { 1 } else { 2 }
+}

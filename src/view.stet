@@ -147,6 +147,8 @@ fn save(edit state: App) {
     state.notice = match e {
       saving.NotSolved(_) => "Not saved: write every note and clear every complaint first."
       io.Error(problem) => "Not saved: {problem}"
+      saving.LeftBehind(left) =>
+        "Not saved: {left.cause}. {left.name} couldn't be removed, and may be unfinished."
     }
 
     return

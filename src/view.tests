@@ -462,6 +462,15 @@ test "a save that fails says so, and the notes still count as unsaved" {
   expect not quits_after("{first_answer}sq") and Fs.files.is_empty()
 }
 
+test "a save that can't remove its unfinished file says so" {
+  Fs.free_bytes = 0
+  Disk.unlink.answer_next(:failed(:read_only))
+  (state, frame) = after_typing("{first_answer}s")
+  expect state.notice
+    == "Not saved: \"./four-steps-home.txt\": the disk is full. four-steps-home.txt couldn't be removed, and may be unfinished."
+  expect frame.text().contains("unfinished.") and state.has_unsaved_notes()
+}
+
 // The program from a fresh start, for tests that resize its window. What it's sent is handled at
 // once, as on a terminal.
 type Window {
