@@ -773,7 +773,7 @@ test "a basic solution is judged again at each switch, and isn't saved as strict
   expect not screen_after("{keys}r").lower_ascii().words().any(word => word.starts_with("solved"))
   expect screen_after("{keys}rs").contains("Not saved") and Fs.files.is_empty()
   expect findings_after("{keys}r") == [
-    "[9] Leading note in chords 3–4: Soprano B4→E5 should rise a semitone.",
+    "[9] Leading note in chords 3–4: Soprano B4→E5 should rise a semitone to C.",
     "[10] Unresolved seventh in chords 3–4: Alto F4→G4 should fall a step.",
   ]
   expect screen_after("{keys}rr") == screen_after(keys)
@@ -991,9 +991,16 @@ test "the leading note of D# minor is C##, and never D" {
 test "rule 9 goes by the key that's in the title" {
   keys = "r{right}{right}{up}{up}b4{up}{up}g4"
   expect findings_after("{keys}t")
-    == ["[9] Leading note in chords 3–4: Soprano C#5→A4 should rise a semitone."]
-  expect findings_after("{keys}tt")
-    == ["[9] Leading note in chords 3–4: Soprano B4→G4 should rise a semitone."]
+    == ["[9] Leading note in chords 3–4: Soprano C#5→A4 should rise a semitone to D."]
+  expect findings_after(keys + each("", "tt"))
+    == ["[9] Leading note in chords 3–4: Soprano B4→G4 should rise a semitone to C."]
+}
+
+test "a leading note that rises a semitone to the wrong letter is told the keynote" {
+  expect findings_after("nnnnnnr{right.repeat(5)}{up}{up}b#4{up}{up}db5") == [
+    "[1] Misspelled note in chord 7: Soprano Db5 is C#5 in C#m (C# E G#).",
+    "[9] Leading note in chords 6–7: Soprano B#4→Db5 should rise a semitone to C#.",
+  ]
 }
 
 test "a wrong note moves like any other" {
