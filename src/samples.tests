@@ -3,10 +3,19 @@ import ./app { App }
 import ./chord { Chord }
 import ./exercises { Exercise }
 import ./level { Level }
-import ./note { Note, Spelling }
+import ./note { Accidental, Letter, Note, Octave, Spelling }
 import ./voice { Column, Upper, Voicing }
 
 pub fn note_of(text: Str) -> Note { Note.parse(text) else panic("{text} isn't a note") }
+
+pub const every_note: List<Note> = Letter.all.flat_map(
+  letter => Accidental.all.flat_map(accidental => {
+    List.filled_by(10, octave => Note {
+      spelling: Spelling { letter, accidental },
+      octave: Octave(octave),
+    })
+  })
+)
 
 pub fn strict_in(keynote: Str) -> Level {
   :strict(Spelling.parse(keynote) else panic("{keynote} isn't a keynote"))

@@ -3,9 +3,9 @@ import system { FakeDisk }
 import extra/tui { Color, Frame }
 import ./app { Cursor, Draft }
 import ./exercises { Exercise }
-import ./note { Accidental, Letter, Note, Octave, Spelling }
+import ./note { Note, Spelling }
 import ./rules
-import ./samples { Changes }
+import ./samples { Changes, every_note }
 import ./voice { Upper }
 
 with Fs, Disk, FileInfo, FileControl = FakeDisk.new()
@@ -290,13 +290,6 @@ fn shown_after(word: Str) -> Text {
   rest = shown_rules().cut_text("{word} ").1 else panic("the rules don't say {word}")
   rest.cut(' ').0.trim_chars(ascii_set(",."))
 }
-
-const every_note: List<Note> = Letter.all.flat_map(letter => Accidental.all.flat_map(accidental => {
-  List.filled_by(10, octave => Note {
-    spelling: Spelling { letter, accidental },
-    octave: Octave(octave),
-  })
-}))
 
 test "the ranges and the leap on the screen are those that are enforced, for every note" {
   upper = each(Upper.all)

@@ -1,4 +1,4 @@
-import ./exercises { Exercise }
+import ./exercises { Exercise, Version }
 import ./samples { Changes, changed, chords_in, music }
 import ./voice { Place }
 
@@ -115,4 +115,43 @@ test "each overlap names its two notes, and which is above" {
     Overlap: Alto C4 in chord 3 is below Tenor D4 in chord 2.
     Overlap: Soprano E4 in chord 3 is below Alto F4 in chord 2.
     """
+}
+
+// Whether a move does what these words ask, as a student would take them. A step goes to the next
+// letter.
+fn does_as_asked(advice: Str, from: Note, to: Note) -> Bool {
+  (letters, semitones) = (to.step() - from.step(), to.pitch() - from.pitch())
+  match advice.words().list() {
+    ["rise", "a", "semitone"] => semitones == 1
+    ["rise", "a", "semitone", "to", name] => semitones == 1 and "{to.spelling}" == name
+    ["fall", "a", "step"] => letters == -1 and semitones < 0
+    ["fall", "a", "step", "of", "1", "or", "2", "semitones"] =>
+      letters == -1 and semitones is -1 | -2
+    else => panic("say here what it means to {advice}")
+  }
+}
+
+test "no complaint asks for the move that a voice already makes, and rule 9 names the title's key" {
+  (exercise, version, upper) = (each(Exercise.all), each(Version.all), each(Upper.all))
+  keynote = exercise.title(version).words().list().reversed()[1]
+  blank = exercise.blank(version)
+  targets = samples.every_note.filter(sung => sung.octave is 3..=5)
+  for at in 1..blank.size {
+    var columns = copy blank[at - 1..at + 1]
+    for spelling in columns[0].chord.tones {
+      from = Note { spelling, octave: 4 }
+      columns[0].voicing.set(upper, from)
+      for to in targets {
+        columns[1].voicing.set(upper, to)
+        for complaint in rules.complaints(columns, exercise.strict_level(version)) {
+          text = complaint_text(complaint, columns)
+          advice = text.trim_suffix(".").cut_text(" should ").1 else continue
+          if does_as_asked(advice, from, to) { panic("it already does: {text}") }
+          if complaint.fault is :unresolved_leading_note {
+            expect advice == "rise a semitone to {keynote}"
+          }
+        }
+      }
+    }
+  }
 }
