@@ -7,7 +7,7 @@
 1. At either level and in either key, every exercise that I can work on can be solved under that level's rules, which are the ones in the panel.
 2. Any answer that follows those rules passes, and no other does.
 3. My notes are judged by spelling as well as pitch: Ab is never taken for G#.
-4. Each complaint is true, and names the exact voices and chords involved.
+4. Each complaint and refusal is true as it's worded, and a complaint names the exact voices and chords involved.
 5. As soon as my notes leave no way to finish, a complaint or a warning says so, and never before.
 6. What's saved is the finished exercise as I wrote it, and saving never destroys another file, on any disk.
 7. Nothing that I press or paste in a window that's too small changes a note, a level or an exercise's key, or saves a file.
@@ -23,7 +23,8 @@
 ## Other rules
 - A level's rules, six at basic and twelve at strict, are all that's checked. What they don't forbid passes, even at strict, such as hidden fifths, fifths by contrary motion, or an unresolved leading note in the alto or tenor.
 - A step's letter and pitch go the same way. So B4 to Cbb5 doesn't resolve a seventh, and E##4 to Fbb4 isn't an augmented second. Nor is an augmented ninth.
-- Rule 9 goes by the next chord's root alone, so in C minor it holds before C7 as well as Cm, whatever is in the bass.
+- Rule 9 goes by the next chord's root alone, so in C minor it holds before C7 as well as Cm, whatever is in the bass. Its complaint ends by naming the title's keynote, with no octave.
+- Rule 10's complaint says "should fall a step". If the voice already falls a step, but too wide a one, as from F4 to Ebb4, it says "should fall a step of 1 or 2 semitones".
 - The octave's number goes with the letter, so B#3 sounds as C4. Parallels go by spelling and pitch, and ranges, crossings and leaps by pitch alone.
 - A chord's name doesn't give its inversion. The bass shows that.
 - Notes can be written in any order, and neither a complaint nor a warning stops the typing.

@@ -156,8 +156,9 @@ is refused wrongly (all 140).
   the others doesn't.
 
 Only tested: that the rules in the panel say what the rulebook does, that a complaint's sentence
-gives the right rule's number, voices, chords and notes, that none is listed twice, and that a
-solution always gets its "Solved!" line and the heading's "solved".
+gives the right rule's number, voices, chords and notes, that it never asks for the move that a
+voice already makes, that none is listed twice, and that a solution always gets its "Solved!" line
+and the heading's "solved".
 
 **Dead ends**
 - There's a complaint or a warning exactly when there's no way to finish.

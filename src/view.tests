@@ -996,6 +996,13 @@ test "a leading note that rises a semitone to the wrong letter is told the keyno
   ]
 }
 
+test "a seventh that falls too wide a step is told the step's size" {
+  (next, step) = each(("Ebb4", "a step of 1 or 2 semitones"), ("E#4", "a step"), ("D4", "a step"))
+  screen = screen_after("r{right}{right}{up}f4{right}{down}{next}")
+  text = "[10] Unresolved seventh in chords 3–4: Alto F4→{next} should fall {step}."
+  expect screen.words().list().join(" ").contains(text)
+}
+
 test "a wrong note moves like any other" {
   expect findings_after("nnn{right.repeat(3)}{up}ab4t")
     == ["[1] Misspelled note in chord 4: Alto Bb4 is A#4 in F# (F# A# C#)."]

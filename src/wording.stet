@@ -100,11 +100,18 @@ pub fn complaint_text(complaint: Complaint, columns: [Column]) -> Text {
     }
     :unresolved_leading_note => {
       move = moving(columns[at - 1].voicing, voicing, :soprano)
-      "Leading note in {chords}: {move} should rise a semitone."
+
+      // The rule only applies when this chord's root is the keynote.
+      "Leading note in {chords}: {move} should rise a semitone to {chord.tones[0]}."
     }
     :unresolved_seventh(upper) => {
-      move = moving(columns[at - 1].voicing, voicing, upper.voice)
-      "Unresolved seventh in {chords}: {move} should fall a step."
+      from = columns[at - 1].voicing
+      (seventh, next) = (written(from, upper.voice), written(voicing, upper.voice))
+
+      // A voice that already falls a step is told what's wrong with it.
+      is_step_down = next.step() == seventh.step() - 1 and next.pitch() < seventh.pitch()
+      step = if is_step_down { "a step of 1 or 2 semitones" } else { "a step" }
+      "Unresolved seventh in {chords}: {moving(from, voicing, upper.voice)} should fall {step}."
     }
     :augmented_second(upper) =>
       "Augmented second in {chords}: {moving(columns[at - 1].voicing, voicing, upper.voice)}."

@@ -122,7 +122,6 @@ test "each overlap names its two notes, and which is above" {
 fn does_as_asked(advice: Str, from: Note, to: Note) -> Bool {
   (letters, semitones) = (to.step() - from.step(), to.pitch() - from.pitch())
   match advice.words().list() {
-    ["rise", "a", "semitone"] => semitones == 1
     ["rise", "a", "semitone", "to", name] => semitones == 1 and "{to.spelling}" == name
     ["fall", "a", "step"] => letters == -1 and semitones < 0
     ["fall", "a", "step", "of", "1", "or", "2", "semitones"] =>
