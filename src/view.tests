@@ -1043,7 +1043,7 @@ test "t never leads to an exercise that has no solution, whatever notes are writ
 test "the sixth exercise can only be strict in its own key" {
   (state, frame) = after_typing("ppptr")
   expect state.sheet().level is :basic and frame.text().contains("Little room, in E minor")
-  expect frame.text().contains("Not changed: this exercise has no solution under the strict rules.")
+  expect frame.text().contains("Not changed: this exercise has no strict solution in this key.")
   expect screen_after("ppptrtr") == screen_after("pppr")
 }
 
