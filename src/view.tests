@@ -1047,6 +1047,33 @@ test "the sixth exercise can only be strict in its own key" {
   expect screen_after("ppptrtr") == screen_after("pppr")
 }
 
+// Whether the separate search of samples.tests found an answer.
+fn has_answer(exercise: Exercise, is_raised: Bool, is_strict: Bool) -> Bool {
+  if is_raised {
+    return samples.raised_answer(exercise, is_strict) is not none
+  }
+
+  not is_strict or samples.strict_answer(exercise) is not none
+}
+
+test "whenever r or t says that there's no solution, there's none wherever it says" {
+  (exercise, key) = (each(Exercise.all), each("r", "t"))
+  (state, _) = after_typing("n".repeat(Int(exercise)) + each("", "r", "t", "rt", "tr") + key)
+  is_raised = state.sheet().version is :raised
+
+  // Each is whether the exercise is raised, and whether it's strict.
+  denied: List<(Bool, Bool)> = match state.notice.cut_text("this exercise has no ").1 else "" {
+    "" => []
+    "solution under the strict rules." => [(false, true), (true, true)]
+    "strict solution in this key." => [(is_raised, true)]
+    "strict solution in the other key." => [(not is_raised, true)]
+    "solution in the other key." => [(not is_raised, false), (not is_raised, true)]
+    else => panic("say here what this means: {state.notice}")
+  }
+
+  for (raised, strict) in denied { expect not has_answer(exercise, raised, strict) }
+}
+
 test "t waits for a window with room, and then drops a half-typed note" {
   var window = Window {}
   window.send("a3 f")
