@@ -102,7 +102,8 @@ and notes only count as saved in that key.
 
 - One of your notes would need a third sharp or flat, or an octave outside 0 to 9.
 - The exercise would have no solution at its level. A tone higher, the eighth has none at all, and
-  the sixth has no strict one. So `r` is also refused while the sixth is moved.
+  the sixth has no strict one. So `r` is also refused while the sixth is moved, and says that it has
+  no strict solution in this key.
 
 ## What's proved, and what's tested
 src/rulebook.stet states the rules apart from the code that checks them. What follows is proved

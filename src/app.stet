@@ -203,7 +203,11 @@ pub fn App.switch_level(edit self) {
 
   @is_panel_swapped = false
   if not @sheets[@page].switch_level() {
-    @notice = "Not changed: this exercise has no solution under the strict rules."
+    @notice = if @sheet().exercise.has_strict_solution(@sheet().version.other()) {
+      "Not changed: this exercise has no strict solution in this key."
+    } else {
+      "Not changed: this exercise has no solution under the strict rules."
+    }
   }
 }
 
