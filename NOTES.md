@@ -1,7 +1,7 @@
 # Notes
 
 ## Open question
-- Should exercises 6 and 8 be rewritten so that they can always be moved? A whole tone higher, with the same ranges, exercise 8 has no solution, and exercise 6 has no strict one. The ticket for `t` makes no exception, but rule 1 below outranks it. So `t` is refused in exercise 8, and in exercise 6 at strict, and `r` is refused in exercise 6 while it's moved.
+- Is rule 10's longer complaint wanted? The ticket only rewords rule 9's, but "F4→Ebb4 should fall a step" also asked for what the voice already did, and rule 4 below forbids that. So just such moves get the longer words under "Other rules".
 
 ## What must always hold
 1. At either level and in either key, every exercise that I can work on can be solved under that level's rules, which are the ones in the panel.
@@ -36,6 +36,7 @@
 - A line that breaks several rules has one color: that of parallels first, then that of a leap, and that of rules 7 to 12 last.
 - Two notes of one chord that break rule 7 or 8 are joined by a bracket on their left.
 - The panel keeps its width, so the window's height decides whether all twelve rules fit. If they don't, it goes back to 7 to 12 after `r`, `n` or `p`. Tab swaps nothing while every rule of the level is showing.
+- The ranges don't move with an exercise, so a whole tone higher exercise 8 has no solution, and exercise 6 has no strict one. Both stay as they are. To keep rule 1, `t` is refused in exercise 8 and in exercise 6 at strict, and `r` in exercise 8 and in exercise 6 while it's moved.
 - If `t` meets both a note that can't be written and a key with no solution, the reply names the note. A refused `t` keeps a half-typed note, and no `t` swaps the panel.
 - A note that breaks rule 1, 2 or 3 also has a red dash on its left, and crossed voices have a yellow bracket there. Those go on top, so where three or four initials stand side by side in a long exercise, one rule's color may cover another's. The list has every complaint, so 80 by 24 is still enough.
 - A note above G5 or below the bass's last note is drawn at the edge of the picture.

@@ -11,7 +11,8 @@ and two levels of rules. All but the last can be tried a whole tone higher too.
     tmp/main
 
 It needs a UTF-8 terminal of at least 80 by 24. In a smaller window only `q`, the answers to its
-question and Ctrl-C work, and your work waits as you left it.
+question and Ctrl-C work, and your work waits as you left it. It takes 256 colors to tell orange
+from yellow.
 
 Some things to type in the first exercise, each from a fresh start:
 
@@ -54,7 +55,8 @@ You can also paste whole notes, with or without spaces, tabs or line ends around
 any half-typed note, and writes from the cursor as typing would. If it holds anything else, or has
 more notes than there are places left in the exercise, it's refused with a reply and changes
 nothing. This needs a terminal that marks pastes, as most do. On any other, a paste can't be told
-from typing, so its letters act as keys.
+from typing, so its letters act as keys. If a paste's end never arrives, as over a faulty link, it
+goes on taking every key, even Ctrl-C, since pasted text must never be a command.
 
 A save creates a file under a free name and then writes it, so it replaces no other file on any
 disk, even in a shared folder. If the disk fails, it removes that file again, and the reply says so
