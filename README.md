@@ -30,7 +30,7 @@ Some things to type in the first exercise, each from a fresh start:
 
 | Key | What it does |
 |-|-|
-| `a` to `g`, any sign, then a digit | Writes a note, such as `c4` (middle C), `f#4` or `bb3`, and moves up a voice or on to the next chord |
+| `a` to `g`, any `#` or `b`, then a digit | Writes a note, such as `c4` (middle C), `f#4` or `bb3`, and moves up a voice or on to the next chord |
 | Arrows | Move to any upper note |
 | Backspace, Delete | Erase |
 | Esc | Drops a half-typed note |
@@ -212,7 +212,7 @@ the keys that it lets through only quit or answer the question.
   never refused as unsolved.
 - A save only succeeds once a new file has been written and flushed, and the name that it gives is
   that file's. It never removes a file that it reports as saved.
-- If the disk fails after the file was created, the save removes it, or else fails with its name.
+- If the disk fails after the file was created, the save removes it, or reports that it couldn't.
 - " (strict)" is added to the title exactly when the level is strict, so such a file keeps all
   twelve rules.
 - The file holds the title, and then a table of just that exercise's notes and chords, each in its
@@ -224,3 +224,7 @@ Only tested: laying the table out as text, which a library does, how the name is
 count as saved and so when `q` asks first, and saving on a failing disk, by two students at once or
 beside another program. The disk without hard links or a rename that refuses to replace is only
 simulated, by a script that needs strace.
+
+The system can't check a file and remove it in one step. So when a failed save removes its own
+file, it first checks that the name is still that file's, but would miss a program that replaced the
+file in the instant after the check. One that only takes free names is never affected.
