@@ -1,24 +1,18 @@
 # Notes
 
-## Open question
-- Is rule 10's longer complaint wanted? The ticket only rewords rule 9's, but "F4→Ebb4 should fall a step" also asked for what the voice already did, and rule 4 below forbids that. So just such moves get the longer words under "Other rules".
-
 ## What must always hold
 1. At either level and in either key, every exercise that I can work on can be solved under that level's rules, which are the ones in the panel.
 2. Any answer that follows those rules passes, and no other does.
 3. My notes are judged by spelling as well as pitch: Ab is never taken for G#.
 4. Each complaint and refusal is true as it's worded, and a complaint names the exact voices and chords involved.
 5. As soon as my notes leave no way to finish, a complaint or a warning says so, and never before.
-6. What's saved is the finished exercise as I wrote it, and saving never destroys another file, on any disk.
-7. Nothing that I press or paste in a window that's too small changes a note, a level or an exercise's key, or saves a file.
-8. A paste writes all of its notes, spelled as I pasted them, or none.
+6. What's saved is the finished exercise as I wrote it, with its title, chords, bass and notes all in the same key. If it says "(strict)", it keeps all twelve rules.
+7. Saving never destroys another file, on any disk. The one exception, which I accept, is README.md's limit on a failed save.
+8. A note is only ever written as I spelled it, whether I type it or paste it, and a paste writes all of its notes or none.
 9. Pasted text is never taken for a command: it can't save, quit, change the level or the key, or turn to another exercise.
-10. Changing the level never changes a note, and no complaint, warning or "Solved!" is left over from the other level.
-11. Saved text that says "(strict)" keeps all twelve rules.
-12. Moving an exercise up and straight back leaves every note as I wrote it, spelling included.
-13. No complaint, warning or "Solved!" is left over from the other key.
-14. A saved file's title, chords, bass and notes are all in the same key.
-15. A note is only ever written as I spelled it, whether I type it or paste it.
+10. Nothing that I press or paste in a window that's too small changes a note, a level or an exercise's key, or saves a file.
+11. Changing the level never changes a note. Nor does transposing an exercise up and straight back, spelling included.
+12. No complaint, warning or "Solved!" is left over from the other level or the other key.
 
 ## Other rules
 - A level's rules, six at basic and twelve at strict, are all that's checked. What they don't forbid passes, even at strict, such as hidden fifths, fifths by contrary motion, or an unresolved leading note in the alto or tenor.
@@ -35,10 +29,9 @@
 - The warning is listed first, and then the complaints, from those nearest the cursor. A move or an overlap is as near as the nearer of its chords. Ties go in the order of their chords (for a move, the later one), and then by the rule's number. Typing, pasting, erasing, moving, `r` or `t` scrolls the list back to its top.
 - A line that breaks several rules has one color: that of parallels first, then that of a leap, and that of rules 7 to 12 last.
 - Two notes of one chord that break rule 7 or 8 are joined by a bracket on their left.
-- The panel keeps its width, so the window's height decides whether all twelve rules fit. If they don't, it goes back to 7 to 12 after `r`, `n` or `p`. Tab swaps nothing while every rule of the level is showing.
-- The ranges don't move with an exercise, so a whole tone higher exercise 8 has no solution, and exercise 6 has no strict one. Both stay as they are. To keep rule 1, `t` is refused in exercise 8 and in exercise 6 at strict, and `r` in exercise 8 and in exercise 6 while it's moved.
+- A panel that has no room for all twelve rules goes back to 7 to 12 after `r`, `n` or `p`. Tab swaps nothing while every rule of the level is showing.
 - If `t` meets both a note that can't be written and a key with no solution, the reply names the note. A refused `t` keeps a half-typed note, and no `t` swaps the panel.
-- A note that breaks rule 1, 2 or 3 also has a red dash on its left, and crossed voices have a yellow bracket there. Those go on top, so where three or four initials stand side by side in a long exercise, one rule's color may cover another's. The list has every complaint, so 80 by 24 is still enough.
+- A note that breaks rule 1, 2 or 3 also has a red dash on its left, and crossed voices have a yellow bracket there. Those go on top, so where three or four initials stand side by side in a long exercise, one rule's color may cover another's.
 - A note above G5 or below the bass's last note is drawn at the edge of the picture.
 - Keys do the same however quickly they arrive, except that Esc followed at once by `[` or `O` begins a key's code. Most terminals send Alt and a key as Esc and that key, so that's what it does.
 - A window that's too small ignores Ctrl-Z, Ctrl-L and Page Down too, and Esc there only answers `q`'s question. A key goes by the size that the window has when the key is read.
