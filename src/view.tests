@@ -1,4 +1,3 @@
-// A Session runs the view with no terminal.
 import system { FakeDisk }
 import extra/tui { Color, Frame }
 import ./app { Cursor, Draft }
@@ -7,44 +6,14 @@ import ./note { Note, Spelling }
 import ./rules
 import ./samples { Changes, every_note }
 import ./voice { Upper }
+import ./window {
+  Window, after_typing, backspace, delete, down, left, notes_after, page_down, pasted, quits_after,
+  right, screen_after, up,
+}
 
 with Fs, Disk, FileInfo, FileControl = FakeDisk.new()
 
-const up = "\x1b[A"
-const down = "\x1b[B"
-const right = "\x1b[C"
-const left = "\x1b[D"
-const delete = "\x1b[3~"
-const page_down = "\x1b[6~"
-const backspace = "\x7f"
 const first_answer = "f4a4c5 g4g4c5 f4g4b4 e4g4c5"
-
-fn render(edit session: ui.Session, edit state: App, size: (Int, Int) = (80, 24)) -> Frame {
-  session.render((edit provider) => with ui.View = edit provider { show(edit state, size) })
-}
-
-fn after_typing(keys: Str, size: (Int, Int) = (80, 24)) -> (App, Frame) {
-  var state = App.new(), session = ui.Session.new(size)
-  session.send_keys(keys)
-  frame = render(edit session, edit state, size)
-  (state, frame)
-}
-
-fn screen_after(keys: Str) -> Text { after_typing(keys).1.text() }
-
-// Returns the upper notes in the order of typing, up to the last one that's written.
-fn notes_after(keys: Str) -> Text {
-  (state, _) = after_typing(keys)
-  var notes = ""
-  for column in state.sheet().columns {
-    for upper in Upper.all {
-      notes.add(if column.voicing.note(upper.voice) is some(sung) { " {sung}" } else { " -" })
-    }
-  }
-
-  while notes.ends_with(" -") { notes.truncate(notes.size - 2) }
-  notes.trim()
-}
 
 test "notes go up through a chord and on to the next" {
   expect notes_after("c4 F4\ra4g##3") == "C4 F4 A4 G##3"
@@ -159,8 +128,8 @@ fn keys_of(draft: Draft?) -> Text {
   }
 }
 
-fn press(edit session: ui.Session, step: Step) {
-  session.send_keys(match step {
+fn press(edit window: Window, step: Step) {
+  window.session.send_keys(match step {
     :write(sung) => "{sung}".lower_ascii()
     :abandon(draft) => keys_of(draft)
     :across(is_right) => if is_right { right } else { left }
@@ -174,21 +143,22 @@ fn press(edit session: ui.Session, step: Step) {
 
   // With the draft dropped, the digit has nothing to finish.
   if step is :abandon(_) {
-    session.send_event(:key(:escape, :plain))
-    session.send_keys("4")
+    window.session.send_event(:key(:escape, :plain))
+    window.session.send_keys("4")
   }
 }
 
 test "any keys leave every exercise with the notes, the level and the key that a plain model has" (
   steps: Steps,
 ) {
-  var state = App.new(), session = ui.Session.new((80, 24)), model = Model {}
+  var window = Window(), model = Model {}
   for step in steps {
-    press(edit session, step)
+    press(edit window, step)
     model.apply(step)
   }
 
-  _ = render(edit session, edit state)
+  _ = window.draw()
+  state = window.state
   expect (state.page, 3 * state.cursor.at + Int(state.cursor.upper)) == (model.page, model.place)
   for page, work in state.sheets {
     expect work.exercise == Exercise.all[page]
@@ -224,8 +194,8 @@ test "every rule is shown in full on the smallest screen" {
 // Returns the screen with these notes in the first exercise.
 fn screen_with(notes: Str) -> Frame {
   columns = samples.written(Exercise.four_steps_home.blank(), notes)
-  var state = samples.opened(:four_steps_home, columns), session = ui.Session.new((80, 40))
-  render(edit session, edit state, (80, 40))
+  var window = Window(samples.opened(:four_steps_home, columns), (80, 40))
+  window.draw()
 }
 
 // Returns the numbers that the screen has beside its complaints.
@@ -369,13 +339,13 @@ test "each complaint is listed once, by how near the chords that it names are to
 }
 
 test "any notes can be drawn in any exercise" (page: u8, notes: List<Note>) {
-  var state = App.new(), session = ui.Session.new((80, 24))
-  state.turn_page(page)
+  var window = Window()
+  window.state.turn_page(page)
   for sung in notes {
-    for char in "{sung}".chars { state.type_char(char) }
+    for char in "{sung}".chars { window.state.type_char(char) }
   }
 
-  expect render(edit session, edit state).text().contains("Soprano")
+  expect window.screen().contains("Soprano")
 }
 
 test "a screen of any size can be drawn" (columns: u8, rows: u8) {
@@ -408,12 +378,11 @@ test "a save holds the open exercise as it is then, and leaves the earlier saves
 test "every exercise is called solved at its last note, and q asks first after each" {
   exercise = each(Exercise.all)
   notes = samples.answer(exercise).words().filter(word => word != "|")
-  var state = samples.opened(exercise, []), session = ui.Session.new((80, 24))
+  var window = Window(samples.opened(exercise, []))
   for index, sung in notes {
-    session.send_keys("{sung}qn")
-    screen = render(edit session, edit state).text()
+    screen = window.frame_after("{sung}qn").text()
     is_last = index == notes.size - 1
-    expect screen.contains("Solved!") == is_last and not session.has_quit()
+    expect screen.contains("Solved!") == is_last and not window.session.has_quit()
     expect screen.lines()[0]
       .ends_with(if is_last { " solved" } else { " {index + 1}/{notes.size} notes" })
   }
@@ -434,13 +403,6 @@ test "a name that's taken gets a number" {
   Fs.folders["four-steps-home-2.txt"] = true
   expect screen_after("{first_answer}s").contains("Saved as four-steps-home-3.txt.")
   expect Fs.files["four-steps-home.txt"] == "mine"
-}
-
-fn quits_after(keys: Str) -> Bool {
-  var state = App.new(), session = ui.Session.new((80, 24))
-  session.send_keys(keys)
-  _ = render(edit session, edit state)
-  session.has_quit()
 }
 
 test "q asks first if any exercise has notes that aren't saved" {
@@ -464,37 +426,13 @@ test "a save that can't remove its unfinished file says so" {
   expect frame.text().contains("unfinished.") and state.has_unsaved_notes()
 }
 
-// The program from a fresh start, for tests that resize its window. What it's sent is handled at
-// once, as on a terminal.
-type Window {
-  state: App = App.new(),
-  size: (Int, Int) = (80, 24),
-  session: ui.Session = ui.Session.new((80, 24)),
-}
-
-fn Window.screen(edit self) -> Text { render(edit @session, edit @state, @size).text() }
-
-fn Window.send(edit self, input: Str) {
-  @session.send_keys(input)
-  _ = @screen()
-}
-
-// The screen isn't drawn again first, since a key may arrive before it is.
-fn Window.resize(edit self, columns: Int, rows: Int) {
-  @size = (columns, rows)
-  @session.resize(@size)
-}
-
-// Returns what a terminal that marks pastes sends for this text.
-fn pasted(text: Str) -> Text { "\x1b[200~{text}\x1b[201~" }
-
 // Whether these are the first exercise's notes, written as for `samples.written`.
 fn has_notes(state: App, notes: Str) -> Bool {
   state.sheet().columns == samples.written(Exercise.four_steps_home.blank(), notes)
 }
 
 test "no note is erased or written in a window that's too small" {
-  var window = Window {}
+  var window = Window()
   window.send("a3f4c5")
   window.resize(60, 20)
   window.send("{backspace}{backspace}ng3" + pasted("c4"))
@@ -504,7 +442,7 @@ test "no note is erased or written in a window that's too small" {
 }
 
 test "a half-typed note waits while the window is too small" {
-  var window = Window {}
+  var window = Window()
   window.send("a3f#")
   window.resize(80, 23)
   window.send("5")
@@ -535,11 +473,11 @@ test "a window that's too small takes only q and its answers, and keeps nothing 
   inputs: Inputs,
 ) {
   set_time_limit(120s)
-  var window = Window {}
+  var window = Window()
   if is_solved {
     window.send(first_answer)
   } else {
-    for step in steps { press(edit window.session, step) }
+    for step in steps { press(edit window, step) }
   }
 
   window.send(keys_of(draft))
@@ -582,11 +520,8 @@ test "a pasted solution solves the exercise" {
 
 const not_notes = "Not pasted: paste only notes, such as c4 f#4 bb3."
 
-// Returns the first line of the list under the picture, without the scroll bar of a long list.
-fn Window.reply(edit self) -> Text { @screen().lines()[19].trim_suffix("┃").trim_end() }
-
 test "a refused paste's reply is at the top of a list that was scrolled" {
-  var window = Window {}
+  var window = Window()
   window.send("c#4".repeat(10) + page_down + pasted("x"))
   expect window.reply() == not_notes
   window.send(page_down + pasted("c4c4c4"))
@@ -594,7 +529,7 @@ test "a refused paste's reply is at the top of a list that was scrolled" {
 }
 
 test "a pasted solution is only saved once the window has room" {
-  var window = Window {}
+  var window = Window()
   window.send(pasted(readme_answer))
   window.resize(79, 24)
   window.send("sq")
@@ -623,14 +558,14 @@ test "a paste goes to the open exercise, and keeps its spelling" {
 }
 
 test "a paste that isn't whole notes is refused" {
-  var window = Window {}
+  var window = Window()
   window.send("a3" + pasted(each("f4 h5", "f4 c", "fb#4", "f###4", "f44", "n", "qy")))
   expect window.reply() == not_notes and not window.session.has_quit()
   expect has_notes(window.state, "A3") and window.state.cursor == Cursor { upper: :alto }
 }
 
 test "a paste may fill the exercise's last place, but not go past it" {
-  var window = Window {}
+  var window = Window()
   window.send(right.repeat(3) + pasted("g3 e4 c5 c5"))
   expect window.reply() == "Not pasted: 4 notes, but room for 3." and has_notes(window.state, "")
   window.send(pasted("g3 e4 c5 c5 x"))
@@ -641,7 +576,7 @@ test "a paste may fill the exercise's last place, but not go past it" {
 }
 
 test "a half-typed note outlasts a refused paste, but not one that's written" {
-  var window = Window {}
+  var window = Window()
   window.send("f#" + pasted("x") + "3")
   expect has_notes(window.state, "F#3")
   window.send("{down}g#" + pasted("a3"))
@@ -650,7 +585,7 @@ test "a half-typed note outlasts a refused paste, but not one that's written" {
 }
 
 test "a paste doesn't answer q's question, or wait for the answer" {
-  var window = Window {}
+  var window = Window()
   window.send("a3q" + pasted("y") + pasted("f4"))
   expect window.screen().contains("Quit?") and not window.session.has_quit()
   window.send("n")
@@ -659,8 +594,8 @@ test "a paste doesn't answer q's question, or wait for the answer" {
 
 // The program after any work, with the list scrolled down from a reply, and perhaps a draft.
 fn window_after(steps: Steps, draft: Draft?) -> Window {
-  var window = Window {}
-  for step in steps { press(edit window.session, step) }
+  var window = Window()
+  for step in steps { press(edit window, step) }
   window.send((if draft is none { "h" } else { "{keys_of(draft)} " }) + page_down)
   window
 }
@@ -721,7 +656,7 @@ test "a paste with anything else in it is refused whole, and is never a command"
 }
 
 test "a blank paste does nothing, and nor does any while q is asking" {
-  var window = Window {}
+  var window = Window()
   window.send("c#4".repeat(9) + each("f# ", "f#h") + page_down)
   text = if each(false, true) {
     each(gaps)
@@ -832,7 +767,7 @@ const strict_words = [
 const tab_help = "Tab shows the rest."
 
 test "Tab swaps the halves of the strict rules, except in a window that's too small" {
-  var window = Window {}
+  var window = Window()
   window.send("a3 fr")
   expect window.screen().contains("Strict rules")
   expect panel_of(window.screen()) == "{strict_words} {tab_help}"
@@ -906,8 +841,8 @@ test "a switch shows what starting at that level would have, and switching back 
   changes: Changes,
 ) {
   columns = samples.changed(exercise, is_begun, changes)
-  var late = Window { state: samples.opened(exercise, columns) }
-  var early = Window { state: samples.opened(exercise, []) }
+  var late = Window(samples.opened(exercise, columns))
+  var early = Window(samples.opened(exercise, []))
   early.send("r")
   for at, column in columns {
     for upper in Upper.all {
@@ -1010,7 +945,7 @@ test "a wrong note moves like any other" {
 
 // Presses t after these keys, and returns the reply, which has to be all that changes.
 fn refusal_after(keys: Str) -> Text {
-  var window = Window {}
+  var window = Window()
   window.send(keys)
   before = copy window.state
   window.send("t")
@@ -1075,7 +1010,7 @@ test "whenever r or t says that there's no solution, there's none wherever it sa
 }
 
 test "t waits for a window with room, and then drops a half-typed note" {
-  var window = Window {}
+  var window = Window()
   window.send("a3 f")
   screen = window.screen()
   window.resize(60, 20)
@@ -1099,11 +1034,8 @@ test "a move shows what starting in that key would have, and moving back undoes 
   is_begun: Bool,
   changes: Changes,
 ) {
-  var late = Window {
-    state: samples.opened(exercise, samples.changed(exercise, is_begun, changes)),
-  }
-
-  var early = Window { state: samples.opened(exercise, []) }
+  var late = Window(samples.opened(exercise, samples.changed(exercise, is_begun, changes)))
+  var early = Window(samples.opened(exercise, []))
   late.send(if is_strict { "r" } else { "" })
   early.send(if is_strict { "r" } else { "" })
 
@@ -1146,7 +1078,7 @@ test "every exercise that can be moved can be solved there, and is saved wholly 
 const bad_sign = "Not written: a note's sign is #, ##, b or bb, with a small b."
 
 test "a note with any other sign isn't written, and the reply says why" {
-  var window = Window {}
+  var window = Window()
   window.send(
     each("f♯4", "e♭4", "fx4", "cb#4", "c#b4", "f###4", "ebbbb4", "fxb4", "EB4", "BB3", "EBB4")
   )
@@ -1156,7 +1088,7 @@ test "a note with any other sign isn't written, and the reply says why" {
 }
 
 test "a spoiled note is dropped by its digit or by Backspace, and the note under it stays" {
-  var window = Window {}
+  var window = Window()
   window.send("a3{down}gx")
   expect window.reply() == bad_sign
   window.send("3")
@@ -1173,7 +1105,7 @@ test "another letter starts afresh, Enter spoils nothing, and a capital B begins
 }
 
 test "a spoiled note outlasts a switch of level, but not a paste" {
-  var window = Window {}
+  var window = Window()
   window.send("fxr4")
   expect window.state.sheet().level is :strict(_) and has_notes(window.state, "")
   expect window.reply() == bad_sign
@@ -1193,7 +1125,7 @@ test "any other key drops or keeps a spoiled note just as it does a valid one" {
   event = each(usual_events + [Event.key(:char(' '), :plain), :paste(" "), :paste("c4c4")])
   if event is :key(:char('b' | '#' | '3'..='5' | 'y'), :plain) { return }
   before = each("a3{down}", "pa3", "a3{right.repeat(3)}{up}")
-  var valid = Window {}, spoiled = Window {}
+  var valid = Window(), spoiled = Window()
   valid.send("{before}e#")
   spoiled.send("{before}e#x")
   spoiled.state.notice.clear()
