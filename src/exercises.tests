@@ -18,8 +18,9 @@ test "each exercise is in its title's key" {
 
 test "every exercise but the last has a strict solution, which passes at either level" {
   exercise = each(Exercise.all)
-  expect exercise.has_strict_solution() == (samples.strict_answer(exercise) is not none)
-  answer = samples.strict_answer(exercise) else return
+  known = samples.answer(exercise, :original, is_strict: true)
+  expect exercise.has_strict_solution() == (known is not none)
+  answer = known else return
   expect rules.passes(
     samples.written(exercise.blank(), answer),
     each(Level.basic, exercise.strict_level()),

@@ -1,6 +1,6 @@
 import random
 import ./exercises { Exercise }
-import ./samples { answer, written }
+import ./samples { written }
 
 fn after_writing(exercise: Exercise, notes: Str) -> DeadEnd? {
   dead_end(written(exercise.blank(), notes), :basic)
@@ -8,7 +8,7 @@ fn after_writing(exercise: Exercise, notes: Str) -> DeadEnd? {
 
 test "no exercise starts at a dead end, or is at one when it's solved" {
   exercise = each(Exercise.all)
-  expect after_writing(exercise, each("", answer(exercise))) is none
+  expect after_writing(exercise, each("", samples.starting_answer(exercise))) is none
 }
 
 test "a chord can be a dead end before it's full" {

@@ -1,5 +1,5 @@
 import ./exercises { Exercise }
-import ./samples { answer, music, strict_in, written }
+import ./samples { music, strict_in, written }
 
 fn faults(chords: Str, bass: Str, notes: Str) -> List<Fault> {
   complaints(music(chords, bass, notes), :basic).map(complaint => complaint.fault)
@@ -7,7 +7,7 @@ fn faults(chords: Str, bass: Str, notes: Str) -> List<Fault> {
 
 test "every exercise has an answer that passes" {
   exercise = each(Exercise.all)
-  expect passes(written(exercise.blank(), answer(exercise)), :basic)
+  expect passes(written(exercise.blank(), samples.starting_answer(exercise)), :basic)
 }
 
 test "an unfinished answer draws no complaint, and doesn't pass" {

@@ -1,7 +1,7 @@
 // Music for the tests, written as text.
 import ./app { App }
 import ./chord { Chord }
-import ./exercises { Exercise }
+import ./exercises { Exercise, Version }
 import ./level { Level }
 import ./note { Accidental, Letter, Note, Octave, Spelling }
 import ./voice { Column, Upper, Voicing }
@@ -56,7 +56,7 @@ pub type Changes = List<Change> where it.size <= 12
 
 // Starts from a solution or from nothing. Each change writes a tone of the chord, or a stray note.
 pub fn changed(exercise: Exercise, is_begun: Bool, changes: Changes) -> List<Column> {
-  var columns = written(exercise.blank(), if is_begun { answer(exercise) } else { "" })
+  var columns = written(exercise.blank(), if is_begun { starting_answer(exercise) } else { "" })
   for change in changes {
     edit column = columns[change.at % columns.size]
     tone = column.chord.tones[change.tone % column.chord.tones.size]
@@ -87,29 +87,6 @@ pub fn chords_in(words: Str) -> List<Int> {
   numbers.map(number => (number.to_int() else panic("{words} names no chord")) - 1)
 }
 
-pub table answer(exercise: Exercise) -> Str {
-  :four_steps_home    => "F4 A4 C5 | G4 G4 C5 | F4 G4 B4 | E4 G4 C5"
-  :down_to_a_cadence  => "C4 A4 C5 | C4 G4 C5 | D4 F4 A4 | E4 G4 C5 | F4 A4 C5"
-  :whole_scale        => "D4 B4 D5 | D4 A4 D5 | E4 G4 B4 | F#4 F#4 B4 | E4 G4 C5 | D4 G4 D5 | D4 F#4 C5 | D4 G4 B4"
-  :andalusian_cadence => "C4 C4 E4 | B3 D4 G4 | C4 F4 A4 | E4 G#4 B4"
-  :lament             => "Eb4 G4 C5 | D4 G4 D5 | E4 G4 C5 | F4 A4 C5 | Eb4 C5 C5 | G4 B4 D5 | G4 C5 Eb5"
-  :little_room        => "F4 A4 F5 | G4 C5 E5 | D4 D5 F5 | E4 A4 C#5 | E4 A4 C#5 | F4 A4 D5"
-  :sharp_descent      => "E4 G#4 C#5 | D#4 G#4 D#5 | E#4 G#4 C#5 | C#4 F#4 C#5 | C#4 E4 C#5 | D#4 F#4 B#4 | E4 G#4 C#5"
-  :narrow_stair       => "Gb4 Gb4 Bb4 | F4 Ab4 Db5 | Gb4 Cb5 Eb5 | D4 D5 F5 | D4 Bb4 F5 | Eb4 Bb4 Eb5 | F4 Ab4 D5 | Gb4 Bb4 Eb5"
-}
-
-// A separate search, written from the rules' words, found these, and none for the last exercise.
-pub table strict_answer(exercise: Exercise) -> Str? {
-  :four_steps_home    => "A3 C4 C5 | G3 E4 C5 | B3 G4 F5 | G3 E4 E5"
-  :down_to_a_cadence  => "A3 C4 C5 | C4 C4 G4 | A3 D4 F4 | C4 E4 G4 | A3 C4 A4"
-  :whole_scale        => "B3 D4 D5 | A3 D4 D5 | B3 G4 B4 | B3 F#4 B4 | G3 E4 E5 | G3 G4 D5 | F#3 D4 C5 | D3 D4 B4"
-  :andalusian_cadence => "C4 E4 C5 | B3 G4 D5 | C4 A4 A4 | E4 G#4 B4"
-  :lament             => "Eb4 G4 G4 | D4 G4 G4 | E4 G4 C5 | F4 A4 C5 | Eb4 C5 C5 | G4 B4 D5 | G4 G4 Eb5"
-  :little_room        => "F4 A4 D5 | E4 C5 G5 | F4 D5 D5 | C#4 A4 E5 | C#4 A4 E5 | F4 A4 D5"
-  :sharp_descent      => "E4 E4 G#4 | D#4 G#4 G#4 | E#4 G#4 C#5 | C#4 A#4 F#5 | E4 C#5 C#5 | F#4 B#4 D#5 | E4 G#4 E5"
-  :narrow_stair       => none
-}
-
 // The key, the chords and the bass a whole tone higher, written out by hand.
 pub table raised(exercise: Exercise) -> (Str, Str, Str) {
   :four_steps_home    => ("D major", "G D A7 D", "G3 F#3 E3 D3")
@@ -122,22 +99,44 @@ pub table raised(exercise: Exercise) -> (Str, Str, Str) {
   :narrow_stair       => ("F minor", "Fm Eb Db C C7 Fm Edim Fm", "F4 Eb4 Db4 C4 Bb3 Ab3 G3 F3")
 }
 
-// A separate search found these too, a whole tone higher, and found none where there's none here.
-pub table raised_answer(exercise: Exercise, is_strict: Bool) -> Str? {
-  :four_steps_home    | false => "B3 G4 D5 | F#3 A4 D5 | G3 A4 C#5 | D3 F#4 A4"
-  :four_steps_home    | true  => "B3 D4 G4 | D4 D4 A4 | C#4 G4 A4 | D4 F#4 A4"
-  :down_to_a_cadence  | false => "B3 B3 D5 | F#3 A3 D5 | G3 G3 B4 | D3 A3 F#4 | G3 B3 D4"
-  :down_to_a_cadence  | true  => "G3 B3 D4 | A3 D4 D4 | G3 B3 E4 | F#3 D4 A4 | G3 D4 B4"
-  :whole_scale        | false => "C#4 C#4 E4 | G#3 B3 E4 | A3 A3 C#4 | E3 G#3 C#4 | F#3 A3 D4 | A3 A3 E4 | E3 G#3 D4 | A3 C#4 E4"
-  :whole_scale        | true  => "A3 C#4 E4 | B3 E4 E4 | A3 C#4 F#4 | G#3 C#4 C#4 | F#3 A3 D4 | A3 A3 E4 | G#3 D4 E4 | A3 C#4 E4"
-  :andalusian_cadence | false => "D4 F#4 B4 | A3 C#4 E5 | B3 D4 B4 | F#3 A#3 C#5"
-  :andalusian_cadence | true  => "B3 F#4 D5 | C#4 A4 E5 | D4 B4 B4 | F#4 A#4 C#5"
-  :lament             | false => "F4 F4 A4 | C#4 E4 A4 | D4 F#4 A4 | B3 G4 D5 | D4 D4 F5 | A3 E4 C#5 | D4 F4 A4"
-  :lament             | true  => "D4 F4 A4 | E4 A4 A4 | D4 F#4 A4 | D4 D4 G4 | D4 D4 F4 | C#4 E4 A4 | D4 F4 A4"
-  :little_room        | false => "E4 G4 B4 | F#4 A4 D5 | E4 E4 G5 | B3 F#4 D#5 | B3 F#4 D#5 | E4 E4 B4"
-  :little_room        | true  => none
-  :sharp_descent      | false => "F#4 F#4 A#4 | C##4 E#4 A#4 | D#4 F##4 A#4 | D#4 G#4 G#4 | B3 D#4 F#4 | C##4 E#4 G#4 | D#4 F#4 A#4"
-  :sharp_descent      | true  => "D#4 F#4 A#4 | E#4 A#4 A#4 | D#4 F##4 A#4 | D#4 D#4 G#4 | D#4 D#4 F#4 | C##4 E#4 G#4 | A#3 D#4 F#4"
-  :narrow_stair       | false => none
-  :narrow_stair       | true  => none
+// A solution in each key and at each level. Wherever there's none here, a separate search that was
+// written from the rules' words found none.
+pub table answer(exercise: Exercise, version: Version, is_strict: Bool) -> Str? {
+  :four_steps_home    | :original | false => "F4 A4 C5 | G4 G4 C5 | F4 G4 B4 | E4 G4 C5"
+  :four_steps_home    | :original | true  => "A3 C4 C5 | G3 E4 C5 | B3 G4 F5 | G3 E4 E5"
+  :four_steps_home    | :raised   | false => "B3 G4 D5 | F#3 A4 D5 | G3 A4 C#5 | D3 F#4 A4"
+  :four_steps_home    | :raised   | true  => "B3 D4 G4 | D4 D4 A4 | C#4 G4 A4 | D4 F#4 A4"
+  :down_to_a_cadence  | :original | false => "C4 A4 C5 | C4 G4 C5 | D4 F4 A4 | E4 G4 C5 | F4 A4 C5"
+  :down_to_a_cadence  | :original | true  => "A3 C4 C5 | C4 C4 G4 | A3 D4 F4 | C4 E4 G4 | A3 C4 A4"
+  :down_to_a_cadence  | :raised   | false => "B3 B3 D5 | F#3 A3 D5 | G3 G3 B4 | D3 A3 F#4 | G3 B3 D4"
+  :down_to_a_cadence  | :raised   | true  => "G3 B3 D4 | A3 D4 D4 | G3 B3 E4 | F#3 D4 A4 | G3 D4 B4"
+  :whole_scale        | :original | false => "D4 B4 D5 | D4 A4 D5 | E4 G4 B4 | F#4 F#4 B4 | E4 G4 C5 | D4 G4 D5 | D4 F#4 C5 | D4 G4 B4"
+  :whole_scale        | :original | true  => "B3 D4 D5 | A3 D4 D5 | B3 G4 B4 | B3 F#4 B4 | G3 E4 E5 | G3 G4 D5 | F#3 D4 C5 | D3 D4 B4"
+  :whole_scale        | :raised   | false => "C#4 C#4 E4 | G#3 B3 E4 | A3 A3 C#4 | E3 G#3 C#4 | F#3 A3 D4 | A3 A3 E4 | E3 G#3 D4 | A3 C#4 E4"
+  :whole_scale        | :raised   | true  => "A3 C#4 E4 | B3 E4 E4 | A3 C#4 F#4 | G#3 C#4 C#4 | F#3 A3 D4 | A3 A3 E4 | G#3 D4 E4 | A3 C#4 E4"
+  :andalusian_cadence | :original | false => "C4 C4 E4 | B3 D4 G4 | C4 F4 A4 | E4 G#4 B4"
+  :andalusian_cadence | :original | true  => "C4 E4 C5 | B3 G4 D5 | C4 A4 A4 | E4 G#4 B4"
+  :andalusian_cadence | :raised   | false => "D4 F#4 B4 | A3 C#4 E5 | B3 D4 B4 | F#3 A#3 C#5"
+  :andalusian_cadence | :raised   | true  => "B3 F#4 D5 | C#4 A4 E5 | D4 B4 B4 | F#4 A#4 C#5"
+  :lament             | :original | false => "Eb4 G4 C5 | D4 G4 D5 | E4 G4 C5 | F4 A4 C5 | Eb4 C5 C5 | G4 B4 D5 | G4 C5 Eb5"
+  :lament             | :original | true  => "Eb4 G4 G4 | D4 G4 G4 | E4 G4 C5 | F4 A4 C5 | Eb4 C5 C5 | G4 B4 D5 | G4 G4 Eb5"
+  :lament             | :raised   | false => "F4 F4 A4 | C#4 E4 A4 | D4 F#4 A4 | B3 G4 D5 | D4 D4 F5 | A3 E4 C#5 | D4 F4 A4"
+  :lament             | :raised   | true  => "D4 F4 A4 | E4 A4 A4 | D4 F#4 A4 | D4 D4 G4 | D4 D4 F4 | C#4 E4 A4 | D4 F4 A4"
+  :little_room        | :original | false => "F4 A4 F5 | G4 C5 E5 | D4 D5 F5 | E4 A4 C#5 | E4 A4 C#5 | F4 A4 D5"
+  :little_room        | :original | true  => "F4 A4 D5 | E4 C5 G5 | F4 D5 D5 | C#4 A4 E5 | C#4 A4 E5 | F4 A4 D5"
+  :little_room        | :raised   | false => "E4 G4 B4 | F#4 A4 D5 | E4 E4 G5 | B3 F#4 D#5 | B3 F#4 D#5 | E4 E4 B4"
+  :little_room        | :raised   | true  => none
+  :sharp_descent      | :original | false => "E4 G#4 C#5 | D#4 G#4 D#5 | E#4 G#4 C#5 | C#4 F#4 C#5 | C#4 E4 C#5 | D#4 F#4 B#4 | E4 G#4 C#5"
+  :sharp_descent      | :original | true  => "E4 E4 G#4 | D#4 G#4 G#4 | E#4 G#4 C#5 | C#4 A#4 F#5 | E4 C#5 C#5 | F#4 B#4 D#5 | E4 G#4 E5"
+  :sharp_descent      | :raised   | false => "F#4 F#4 A#4 | C##4 E#4 A#4 | D#4 F##4 A#4 | D#4 G#4 G#4 | B3 D#4 F#4 | C##4 E#4 G#4 | D#4 F#4 A#4"
+  :sharp_descent      | :raised   | true  => "D#4 F#4 A#4 | E#4 A#4 A#4 | D#4 F##4 A#4 | D#4 D#4 G#4 | D#4 D#4 F#4 | C##4 E#4 G#4 | A#3 D#4 F#4"
+  :narrow_stair       | :original | false => "Gb4 Gb4 Bb4 | F4 Ab4 Db5 | Gb4 Cb5 Eb5 | D4 D5 F5 | D4 Bb4 F5 | Eb4 Bb4 Eb5 | F4 Ab4 D5 | Gb4 Bb4 Eb5"
+  :narrow_stair       | :original | true  => none
+  :narrow_stair       | :raised   | false => none
+  :narrow_stair       | :raised   | true  => none
+}
+
+// The answer in the key and at the level that an exercise starts in.
+pub fn starting_answer(exercise: Exercise) -> Str {
+  answer(exercise, :original, is_strict: false) else panic("every exercise starts with a solution")
 }

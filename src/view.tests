@@ -1,7 +1,7 @@
 import system { FakeDisk }
 import extra/tui { Color, Frame }
 import ./app { Cursor, Draft }
-import ./exercises { Exercise }
+import ./exercises { Exercise, Version }
 import ./note { Note, Spelling }
 import ./rules
 import ./samples { Changes, every_note }
@@ -355,7 +355,7 @@ test "a screen of any size can be drawn" (columns: u8, rows: u8) {
 
 test "every exercise can be solved from the keyboard, and is saved as it was typed" {
   exercise = each(Exercise.all)
-  answer = samples.answer(exercise)
+  answer = samples.starting_answer(exercise)
   expect screen_after("n".repeat(Int(exercise)) + answer.lower_ascii() + "s").contains("Saved as")
 
   [file] = Fs.files.values() else panic("there should be one file")
@@ -377,7 +377,7 @@ test "a save holds the open exercise as it is then, and leaves the earlier saves
 
 test "every exercise is called solved at its last note, and q asks first after each" {
   exercise = each(Exercise.all)
-  notes = samples.answer(exercise).words().filter(word => word != "|")
+  notes = samples.starting_answer(exercise).words().filter(word => word != "|")
   var window = Window(samples.opened(exercise, []))
   for index, sung in notes {
     screen = window.frame_after("{sung}qn").text()
@@ -982,31 +982,22 @@ test "the sixth exercise can only be strict in its own key" {
   expect screen_after("ppptrtr") == screen_after("pppr")
 }
 
-// Whether the separate search of samples.tests found an answer.
-fn has_answer(exercise: Exercise, is_raised: Bool, is_strict: Bool) -> Bool {
-  if is_raised {
-    return samples.raised_answer(exercise, is_strict) is not none
-  }
-
-  not is_strict or samples.strict_answer(exercise) is not none
-}
-
 test "whenever r or t says that there's no solution, there's none wherever it says" {
   (exercise, key) = (each(Exercise.all), each("r", "t"))
   (state, _) = after_typing("n".repeat(Int(exercise)) + each("", "r", "t", "rt", "tr") + key)
-  is_raised = state.sheet().version is :raised
+  here = state.sheet().version
 
-  // Each is whether the exercise is raised, and whether it's strict.
-  denied: List<(Bool, Bool)> = match state.notice.cut_text("this exercise has no ").1 else "" {
+  // Each is one of the exercise's keys, and whether the level is strict.
+  denied: List<(Version, Bool)> = match state.notice.cut_text("this exercise has no ").1 else "" {
     "" => []
-    "solution under the strict rules." => [(false, true), (true, true)]
-    "strict solution in this key." => [(is_raised, true)]
-    "strict solution in the other key." => [(not is_raised, true)]
-    "solution in the other key." => [(not is_raised, false), (not is_raised, true)]
+    "solution under the strict rules." => [(:original, true), (:raised, true)]
+    "strict solution in this key." => [(here, true)]
+    "strict solution in the other key." => [(here.other(), true)]
+    "solution in the other key." => [(here.other(), false), (here.other(), true)]
     else => panic("say here what this means: {state.notice}")
   }
 
-  for (raised, strict) in denied { expect not has_answer(exercise, raised, strict) }
+  for (version, is_strict) in denied { expect samples.answer(exercise, version, is_strict) is none }
 }
 
 test "t waits for a window with room, and then drops a half-typed note" {
@@ -1061,7 +1052,7 @@ test "a move shows what starting in that key would have, and moving back undoes 
 
 test "every exercise that can be moved can be solved there, and is saved wholly in that key" {
   (exercise, is_strict) = (each(Exercise.all), each(false, true))
-  answer = samples.raised_answer(exercise, is_strict) else return
+  answer = samples.answer(exercise, :raised, is_strict) else return
   switches = if is_strict { each("rt", "tr") } else { "t" }
   expect screen_after("{"n".repeat(Int(exercise))}{switches}{answer}s").contains("Saved as")
 
