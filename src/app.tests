@@ -12,7 +12,7 @@ fn spelled_by(keys: [Char]) -> Note? {
 // The first exercise with only its first place empty, which leaves the look-ahead little to do.
 fn nearly_solved() -> App {
   notes = "- A4 C5 | G4 G4 C5 | F4 G4 B4 | E4 G4 C5"
-  samples.opened(:four_steps_home, samples.written(Exercise.four_steps_home.blank(), notes))
+  samples.opened(:four_steps_home, samples.first_exercise(notes))
 }
 
 // Types the keys, none of which is a digit, and then the octave.

@@ -42,7 +42,7 @@ test "a mistake isn't a dead end, and doesn't hide one" {
 test "no kind of complaint is a dead end, or hides one in another chord" {
   // These are out of range, crossed, a leap, a missing note and parallel octaves.
   mistake = each("A4 | -", "- A4 F4 | -", "C4 | G4", "F3 F4 F5 | -", "- F4 | - E4")
-  expect not rules.complaints(written(Exercise.four_steps_home.blank(), mistake), :basic).is_empty()
+  expect not rules.complaints(samples.first_exercise(mistake), :basic).is_empty()
   expect after_writing(:four_steps_home, mistake) is none
   expect after_writing(:four_steps_home, "{mistake} | D4")
     == DeadEnd { first: 2, last: 2, causes: [Place { at: 2, voice: :tenor }] }

@@ -2,7 +2,6 @@
 import sockets { FakeSignals }
 import system { FakeDisk, FakeEnv, FakeLog, FakeStdin, FakeStdout }
 import unix { FakeTerminal }
-import ./exercises { Exercise }
 import ./samples
 
 with Env = FakeEnv.new(),
@@ -102,7 +101,7 @@ test "keys are dropped from the moment that the window is too small, until it ha
   resize_after(2s - lead, 60, 20)
   resize_after(3s - lead, 80, 24)
   expect after_bursts(["a3f#", "\x7f\x7fn", "4"]).sheet().columns
-    == samples.written(Exercise.four_steps_home.blank(), "A3 F#4")
+    == samples.first_exercise("A3 F#4")
 }
 
 test "keys that are typed ahead do nothing if the window starts too small, but Ctrl-C quits" {
@@ -124,17 +123,8 @@ test "a paste is one paste, and never keys, however slowly it arrives" {
 
 test "an exercise is solved and saved as text" {
   run_as_written()
-  Stdin.after(1s, "a3f4c5 g3g4c5 g3f4b4 g3e4c5 s")
+  Stdin.after(1s, "{samples.readme_answer} s")
   Stdin.after(2s, "q")
   expect main() == 0
-  expect Fs.files["four-steps-home.txt"] == """
-    Four steps home, in C major
-
-    Soprano  C5  C5  B4  C5
-    Alto     F4  G4  F4  E4
-    Tenor    A3  G3  G3  G3
-    Bass     F3  E3  D3  C3
-    Chord    F   C   G7  C
-
-    """
+  expect Fs.files["four-steps-home.txt"] == samples.readme_file
 }

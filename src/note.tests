@@ -1,6 +1,6 @@
-fn parsed(text: Str) -> Note { Note.parse(text) else panic("{text} isn't a note") }
+import ./samples { note_of }
 
-fn interval(one: Str, other: Str) -> Perfect? { perfect_interval(parsed(one), parsed(other)) }
+fn interval(one: Str, other: Str) -> Perfect? { perfect_interval(note_of(one), note_of(other)) }
 
 test "a note reads back as it's written" (note: Note) { expect Note.parse("{note}") == note }
 
@@ -69,7 +69,7 @@ test "every note is written with the name of its key on a piano" {
   key = keyboard.find_where(names => names.words().has("{spelling}")) else panic("no such name")
   for octave in 0..=9 {
     sung = Note { spelling, octave }
-    expect parsed("{spelling}{octave}") == sung and "{sung}" == "{spelling}{octave}"
+    expect note_of("{spelling}{octave}") == sung and "{sung}" == "{spelling}{octave}"
     expect sung.pitch() == 12 * octave + key - 2
   }
 }
@@ -82,15 +82,15 @@ test "a name has its own letter" {
 }
 
 test "the octave's number goes with the letter" {
-  expect parsed("B#3").pitch() == parsed("C4").pitch()
-  expect parsed("Cb4").pitch() == parsed("B3").pitch()
-  expect parsed("A4").pitch() - parsed("C4").pitch() == 9
+  expect note_of("B#3").pitch() == note_of("C4").pitch()
+  expect note_of("Cb4").pitch() == note_of("B3").pitch()
+  expect note_of("A4").pitch() - note_of("C4").pitch() == 9
 }
 
 test "spellings can sound alike across the end of an octave" {
-  expect parsed("B#3").spelling.sounds_like(parsed("C4").spelling)
-  expect parsed("Cb4").spelling.sounds_like(parsed("B3").spelling)
-  expect not parsed("G#3").spelling.sounds_like(parsed("G3").spelling)
+  expect note_of("B#3").spelling.sounds_like(note_of("C4").spelling)
+  expect note_of("Cb4").spelling.sounds_like(note_of("B3").spelling)
+  expect not note_of("G#3").spelling.sounds_like(note_of("G3").spelling)
 }
 
 test "fifths and octaves may have octaves added" {
@@ -109,7 +109,7 @@ test "an interval is the same from either end" (one: Note, other: Note) {
 
 test "a whole tone is one letter and two semitones" {
   (low, high) = each(("Bb3", "C4"), ("B3", "C#4"), ("B#3", "C##4"), ("E4", "F#4"), ("Fbb0", "Gbb0"))
-  expect parsed(low).moved(:up) == parsed(high) and parsed(high).moved(:down) == parsed(low)
+  expect note_of(low).moved(:up) == note_of(high) and note_of(high).moved(:down) == note_of(low)
 }
 
 test "every note moves there and back, unless it needs a third sign or is at the end of the octaves" {

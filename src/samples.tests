@@ -4,6 +4,7 @@ import ./chord { Chord }
 import ./exercises { Exercise, Version }
 import ./level { Level }
 import ./note { Accidental, Letter, Note, Octave, Spelling }
+import ./sheet { Sheet }
 import ./voice { Column, Upper, Voicing }
 
 pub fn note_of(text: Str) -> Note { Note.parse(text) else panic("{text} isn't a note") }
@@ -38,6 +39,10 @@ pub fn written(take columns: List<Column>, notes: Str) -> List<Column> {
   columns
 }
 
+pub fn first_exercise(notes: Str) -> List<Column> {
+  written(Exercise.four_steps_home.blank(), notes)
+}
+
 pub fn music(chords: Str, bass: Str, notes: Str) -> List<Column> {
   names = chords.words().list()
   var columns = List<Column>()
@@ -67,17 +72,27 @@ pub fn changed(exercise: Exercise, is_begun: Bool, changes: Changes) -> List<Col
   columns
 }
 
+// Writes the upper notes of `columns` in the sheet.
+pub fn fill(edit work: Sheet, columns: [Column]) {
+  for at, column in columns {
+    for upper in Upper.all {
+      sung = column.voicing.note(upper.voice) else continue
+      work.write(at, upper, sung)
+    }
+  }
+}
+
+pub fn sheet_of(exercise: Exercise, columns: [Column]) -> Sheet {
+  var work = Sheet.new(exercise)
+  fill(edit work, columns)
+  work
+}
+
 // Returns the program with this exercise open, and with the upper notes of `columns` written in it.
 pub fn opened(exercise: Exercise, columns: [Column]) -> App {
   var state = App.new()
   state.turn_page(Int(exercise))
-  for at, column in columns {
-    for upper in Upper.all {
-      sung = column.voicing.note(upper.voice) else continue
-      state.sheets[state.page].write(at, upper, sung)
-    }
-  }
-
+  fill(edit state.sheets[Int(exercise)], columns)
   state
 }
 
@@ -86,6 +101,23 @@ pub fn chords_in(words: Str) -> List<Int> {
   numbers = words.trim_prefix("chords ").trim_prefix("chord ").split_text("–")
   numbers.map(number => (number.to_int() else panic("{words} names no chord")) - 1)
 }
+
+// The keys that solve the first exercise in README.md, and the file that s then saves.
+pub const readme_answer = "a3 f4 c5 g3 g4 c5 g3 f4 b4 g3 e4 c5"
+
+pub const readme_file = """
+  Four steps home, in C major
+
+  Soprano  C5  C5  B4  C5
+  Alto     F4  G4  F4  E4
+  Tenor    A3  G3  G3  G3
+  Bass     F3  E3  D3  C3
+  Chord    F   C   G7  C
+
+  """
+
+// The keys of another solution to it.
+pub const other_answer = "f4a4c5 g4g4c5 f4g4b4 e4g4c5"
 
 // The key, the chords and the bass a whole tone higher, written out by hand.
 pub table raised(exercise: Exercise) -> (Str, Str, Str) {

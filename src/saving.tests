@@ -1,23 +1,13 @@
 import sim
 import system { FakeDisk }
 import tasks
-import ./samples
-import ./voice { Upper }
+import ./samples { first_exercise }
 
 with Fs, Disk, FileInfo, FileControl = FakeDisk.new()
 
-fn filled(notes: Str) -> Sheet {
-  var work = Sheet.new(:four_steps_home)
-  for index, word in notes.words().list() {
-    work.write(index / 3, Upper.all[index % 3], samples.note_of(word))
-  }
-
-  work
-}
-
 const answers: List<Sheet> = [
-  filled("A3 F4 C5 G3 G4 C5 G3 F4 B4 G3 E4 C5"),
-  filled("F4 A4 C5 G4 G4 C5 F4 G4 B4 E4 G4 C5"),
+  samples.sheet_of(:four_steps_home, first_exercise("A3 F4 C5 | G3 G4 C5 | G3 F4 B4 | G3 E4 C5")),
+  samples.sheet_of(:four_steps_home, first_exercise("F4 A4 C5 | G4 G4 C5 | F4 G4 B4 | E4 G4 C5")),
 ]
 
 // The layout is left to a library, which the claims don't look into.
@@ -32,7 +22,8 @@ test "any notes are written in columns, two spaces apart" (notes: [Note; 12]) {
     for row, cell in cells { lines[row] = lines[row].pad_end(width + 2) + cell }
   }
 
-  work = filled(notes.map(sung => "{sung}").join(" "))
+  groups = notes.chunks(3).map(chord => "{chord[0]} {chord[1]} {chord[2]}")
+  work = samples.sheet_of(:four_steps_home, first_exercise(groups.join(" | ")))
   expect as_text(work) == "Four steps home, in C major\n\n{lines.join("\n")}\n"
 }
 

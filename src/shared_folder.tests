@@ -6,19 +6,9 @@ import server/scenarios {
   HostProcess, becomes_true, main_host, read_file, remove_file, start_command, write_file,
 }
 import ./main
+import ./samples { readme_answer, readme_file }
 
 const first_name = "four-steps-home.txt"
-
-const whole_text = """
-  Four steps home, in C major
-
-  Soprano  C5  C5  B4  C5
-  Alto     F4  G4  F4  E4
-  Tenor    A3  G3  G3  G3
-  Bass     F3  E3  D3  C3
-  Chord    F   C   G7  C
-
-  """
 
 // A save makes fewer file operations than this.
 const operations = 12
@@ -41,7 +31,7 @@ fn press(app: HostProcess, keys: Str, texts: [Text]) -> Text {
 fn start_solved() -> HostProcess {
   main_host().edit_disk(disk => (disk.supports_links, disk.supports_new_renames) = (false, false))
   app = start_command("", has_terminal: true)
-  _ = press(app, "a3 f4 c5 g3 g4 c5 g3 f4 b4 g3 e4 c5", ["Solved!"])
+  _ = press(app, readme_answer, ["Solved!"])
   app
 }
 
@@ -74,7 +64,7 @@ test "a file that another program creates during a save is kept, even if the sav
       _ = press(app, "q", ["Quit?"])
     } else {
       name = if has_name == true { "four-steps-home-2.txt" } else { first_name }
-      expect reply == "Saved as {name}." and read_file(name) == whole_text
+      expect reply == "Saved as {name}." and read_file(name) == readme_file
     }
   })
 }
@@ -95,6 +85,6 @@ test "Ctrl-C or SIGTERM during a save leaves the whole file or none" with scenar
     )
 
     if operation == operations { expect stopped is none }
-    expect read_file(first_name) == whole_text or (is_signal and file_count() == 0)
+    expect read_file(first_name) == readme_file or (is_signal and file_count() == 0)
   })
 }

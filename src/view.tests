@@ -4,7 +4,7 @@ import ./app { Cursor, Draft }
 import ./exercises { Exercise, Version }
 import ./note { Note, Spelling }
 import ./rules
-import ./samples { Changes, every_note }
+import ./samples { Changes, every_note, other_answer, readme_answer }
 import ./voice { Upper }
 import ./window {
   Window, after_typing, backspace, delete, down, left, notes_after, page_down, pasted, quits_after,
@@ -12,8 +12,6 @@ import ./window {
 }
 
 with Fs, Disk, FileInfo, FileControl = FakeDisk.new()
-
-const first_answer = "f4a4c5 g4g4c5 f4g4b4 e4g4c5"
 
 test "notes go up through a chord and on to the next" {
   expect notes_after("c4 F4\ra4g##3") == "C4 F4 A4 G##3"
@@ -46,7 +44,7 @@ test "any note can be replaced or deleted" {
 
 test "the cursor stays on the upper voices" {
   expect after_typing("{left}{down}").0.cursor == Cursor {}
-  expect after_typing(each(first_answer, "{right}{up}".repeat(9))).0.cursor
+  expect after_typing(each(other_answer, "{right}{up}".repeat(9))).0.cursor
     == Cursor { at: 3, upper: :soprano }
 }
 
@@ -193,7 +191,7 @@ test "every rule is shown in full on the smallest screen" {
 
 // Returns the screen with these notes in the first exercise.
 fn screen_with(notes: Str) -> Frame {
-  columns = samples.written(Exercise.four_steps_home.blank(), notes)
+  columns = samples.first_exercise(notes)
   var window = Window(samples.opened(:four_steps_home, columns), (80, 40))
   window.draw()
 }
@@ -281,7 +279,7 @@ test "complaints, warnings and success appear as the notes are typed" {
   expect screen_after("b#3").contains("B#3!")
   expect screen_after("f3f4").contains("Dead end") and screen_after("f3f4").contains("F4?")
   expect not screen_after("f3f4{backspace}").contains("Dead end")
-  expect screen_after(first_answer).contains("Solved!")
+  expect screen_after(other_answer).contains("Solved!")
 }
 
 test "the latest complaints come first, and Page Down reaches the rest" {
@@ -353,22 +351,38 @@ test "a screen of any size can be drawn" (columns: u8, rows: u8) {
   expect frame.text().contains("Rules") == (columns >= 80 and rows >= 24)
 }
 
+// What a saved file holds. `notes` is written as for `samples.written`.
+data Saved { title: Text, notes: Text, bass: Text, chords: Text }
+
+fn read_back(file: [u8]) -> Saved {
+  lines = file.utf8_lossy().lines().map(line => "{line}")
+  rows = lines.map(line => line.words().map(word => "{word}"))
+  groups = List.filled_by(rows[2].size - 1, at => [4, 3, 2].map(row => rows[row][at + 1]).join(" "))
+  Saved {
+    title: lines[0],
+    notes: groups.join(" | "),
+    bass: rows[5][1..].join(" "),
+    chords: rows[6][1..].join(" "),
+  }
+}
+
 test "every exercise can be solved from the keyboard, and is saved as it was typed" {
   exercise = each(Exercise.all)
   answer = samples.starting_answer(exercise)
   expect screen_after("n".repeat(Int(exercise)) + answer.lower_ascii() + "s").contains("Saved as")
 
   [file] = Fs.files.values() else panic("there should be one file")
-  lines = file.utf8_lossy().lines().map(line => line.words().map(word => "{word}"))
-  chords =
-    List.filled_by(lines[2].size - 1, at => [4, 3, 2].map(row => lines[row][at + 1]).join(" "))
-  expect chords.join(" | ") == answer
-  expect lines[5][1..].join(" ") == exercise.bass and lines[6][1..].join(" ") == exercise.chords
+  expect read_back(file) == Saved {
+    title: exercise.title(),
+    notes: answer,
+    bass: exercise.bass,
+    chords: exercise.chords,
+  }
 }
 
 test "a save holds the open exercise as it is then, and leaves the earlier saves alone" {
   andalusian = "c4c4e4 b3d4g4 c4f4a4 e4g#4b4"
-  _ = after_typing("{first_answer}s {down}{down}{left}{left}c4 s nnn{andalusian}s")
+  _ = after_typing("{other_answer}s {down}{down}{left}{left}c4 s nnn{andalusian}s")
   expect Fs.files.size == 3
   expect Fs.files["four-steps-home.txt"].contains("Tenor    F4  G4  F4  E4\n")
   expect Fs.files["four-steps-home-2.txt"].contains("Tenor    F4  C4  F4  E4\n")
@@ -389,38 +403,38 @@ test "every exercise is called solved at its last note, and q asks first after e
 }
 
 test "a solved exercise says what to do next" {
-  expect screen_after(first_answer).contains("Press s to save it.")
-  expect screen_after("{first_answer}s").contains("Press n for the next exercise.")
+  expect screen_after(other_answer).contains("Press s to save it.")
+  expect screen_after("{other_answer}s").contains("Press n for the next exercise.")
 }
 
 test "an unfinished or faulty exercise isn't saved" {
-  expect screen_after(each("s", "c4s", "{first_answer}b#4s")).contains("Not saved")
+  expect screen_after(each("s", "c4s", "{other_answer}b#4s")).contains("Not saved")
   expect Fs.files.is_empty()
 }
 
 test "a name that's taken gets a number" {
   Fs.files["four-steps-home.txt"] = copy "mine".bytes
   Fs.folders["four-steps-home-2.txt"] = true
-  expect screen_after("{first_answer}s").contains("Saved as four-steps-home-3.txt.")
+  expect screen_after("{other_answer}s").contains("Saved as four-steps-home-3.txt.")
   expect Fs.files["four-steps-home.txt"] == "mine"
 }
 
 test "q asks first if any exercise has notes that aren't saved" {
-  expect quits_after(each("q", "c4qy", "{first_answer}sq"))
-  expect not quits_after(each("c4q", "c4nq", "c4qny", "{first_answer}sg4q"))
+  expect quits_after(each("q", "c4qy", "{other_answer}sq"))
+  expect not quits_after(each("c4q", "c4nq", "c4qny", "{other_answer}sg4q"))
   expect notes_after("c4qe4nf4") == "C4 F4"
 }
 
 test "a save that fails says so, and the notes still count as unsaved" {
   Fs.free_bytes = 0
-  expect screen_after("{first_answer}s").contains("Not saved")
-  expect not quits_after("{first_answer}sq") and Fs.files.is_empty()
+  expect screen_after("{other_answer}s").contains("Not saved")
+  expect not quits_after("{other_answer}sq") and Fs.files.is_empty()
 }
 
 test "a save that can't remove its unfinished file says so" {
   Fs.free_bytes = 0
   Disk.unlink.answer_next(:failed(:read_only))
-  (state, frame) = after_typing("{first_answer}s")
+  (state, frame) = after_typing("{other_answer}s")
   expect state.notice
     == "Not saved: \"./four-steps-home.txt\": the disk is full. four-steps-home.txt couldn't be removed, and may be unfinished."
   expect frame.text().contains("unfinished.") and state.has_unsaved_notes()
@@ -428,7 +442,7 @@ test "a save that can't remove its unfinished file says so" {
 
 // Whether these are the first exercise's notes, written as for `samples.written`.
 fn has_notes(state: App, notes: Str) -> Bool {
-  state.sheet().columns == samples.written(Exercise.four_steps_home.blank(), notes)
+  state.sheet().columns == samples.first_exercise(notes)
 }
 
 test "no note is erased or written in a window that's too small" {
@@ -475,7 +489,7 @@ test "a window that's too small takes only q and its answers, and keeps nothing 
   set_time_limit(120s)
   var window = Window()
   if is_solved {
-    window.send(first_answer)
+    window.send(other_answer)
   } else {
     for step in steps { press(edit window, step) }
   }
@@ -512,8 +526,6 @@ test "a window that's too small takes only q and its answers, and keeps nothing 
   expect window.state == expected and Fs.files.is_empty()
 }
 
-const readme_answer = "a3 f4 c5 g3 g4 c5 g3 f4 b4 g3 e4 c5"
-
 test "a pasted solution solves the exercise" {
   expect screen_after(pasted(readme_answer)).contains("Solved!")
 }
@@ -538,16 +550,7 @@ test "a pasted solution is only saved once the window has room" {
   expect not window.screen().contains("Quit?") and not window.session.has_quit()
   window.resize(80, 24)
   window.send("s")
-  expect Fs.files["four-steps-home.txt"] == """
-    Four steps home, in C major
-
-    Soprano  C5  C5  B4  C5
-    Alto     F4  G4  F4  E4
-    Tenor    A3  G3  G3  G3
-    Bass     F3  E3  D3  C3
-    Chord    F   C   G7  C
-
-    """
+  expect Fs.files["four-steps-home.txt"] == samples.readme_file
 }
 
 test "a paste goes to the open exercise, and keeps its spelling" {
@@ -681,16 +684,8 @@ fn findings_after(keys: Str) -> List<Text> {
 test "a strict solution is saved as strict, and each exercise keeps its own level" {
   expect screen_after("r{readme_answer}").contains("Solved!")
   expect screen_after("r{readme_answer}s").contains("Saved as four-steps-home.txt.")
-  expect Fs.files["four-steps-home.txt"] == """
-    Four steps home, in C major (strict)
-
-    Soprano  C5  C5  B4  C5
-    Alto     F4  G4  F4  E4
-    Tenor    A3  G3  G3  G3
-    Bass     F3  E3  D3  C3
-    Chord    F   C   G7  C
-
-    """
+  expect Fs.files["four-steps-home.txt"]
+    == samples.readme_file.replace("C major", "C major (strict)")
   expect after_typing("r{readme_answer}sn").0.sheet().level is :basic
   expect after_typing("r{readme_answer}snp").0.sheet().level is :strict(_)
 }
@@ -844,11 +839,7 @@ test "a switch shows what starting at that level would have, and switching back 
   var late = Window(samples.opened(exercise, columns))
   var early = Window(samples.opened(exercise, []))
   early.send("r")
-  for at, column in columns {
-    for upper in Upper.all {
-      early.state.sheets[Int(exercise)].write(at, upper, column.voicing.note(upper.voice))
-    }
-  }
+  samples.fill(edit early.state.sheets[Int(exercise)], columns)
 
   sheets = copy late.state.sheets
   late.send("r")
@@ -1057,13 +1048,9 @@ test "every exercise that can be moved can be solved there, and is saved wholly 
   expect screen_after("{"n".repeat(Int(exercise))}{switches}{answer}s").contains("Saved as")
 
   (key, chords, bass) = samples.raised(exercise)
-  lines = Fs.files["{exercise.name.replace("_", "-")}.txt"].utf8_lossy().lines()
-  expect lines[0] == "{exercise.caption}, in {key}{if is_strict { " (strict)" } else { "" }}"
-  rows = lines.map(line => line.words().map(word => "{word}"))
-  expect rows[5][1..].join(" ") == bass and rows[6][1..].join(" ") == chords
-  written =
-    List.filled_by(rows[2].size - 1, at => [4, 3, 2].map(row => rows[row][at + 1]).join(" "))
-  expect written.join(" | ") == answer
+  title = "{exercise.caption}, in {key}{if is_strict { " (strict)" } else { "" }}"
+  expect read_back(Fs.files["{exercise.name.replace("_", "-")}.txt"])
+    == Saved { title, notes: answer, bass, chords }
 }
 
 const bad_sign = "Not written: a note's sign is #, ##, b or bb, with a small b."

@@ -1,7 +1,7 @@
 // Types into the built program, PROGRAM, on a terminal of its own, and checks what it draws.
 //
-// Keep this to starting, a key or two, the longest input and quitting. Test whole screens with a
-// ui.Session.
+// It tries a very long paste, solves and saves the longest exercise at each level, transposes one
+// and quits. The tests in src/ check whole screens, without a terminal.
 import exec
 import io
 import net
@@ -27,7 +27,6 @@ fn main() {
     input_permit: exec.any_input(),
   }
 
-  // To pass arguments, write "{program} ARG" in place of `program`.
   :started(child) = exec.start(program, options) else panic("it didn't start")
   terminal = Exec.stream(child, :input) else panic("it has no terminal")
   var screen = tui.Pane.new(80, 24, 0)
