@@ -2,180 +2,16 @@ import system { FakeDisk }
 import extra/tui { Color, Frame }
 import ./app { Cursor, Draft }
 import ./exercises { Exercise, Version }
-import ./note { Note, Spelling }
-import ./rules
+import ./note { Note }
 import ./samples { Changes, every_note, other_answer, readme_answer }
+import ./steps { Steps, keys_of, press, usual_events }
 import ./voice { Upper }
 import ./window {
-  Window, after_typing, backspace, delete, down, left, notes_after, page_down, pasted, quits_after,
-  right, screen_after, up,
+  Window, after_typing, backspace, delete, down, has_notes, left, notes_after, page_down, pasted,
+  quits_after, right, screen_after, up,
 }
 
 with Fs, Disk, FileInfo, FileControl = FakeDisk.new()
-
-test "notes go up through a chord and on to the next" {
-  expect notes_after("c4 F4\ra4g##3") == "C4 F4 A4 G##3"
-}
-
-test "b is a letter at first, and then a flat" {
-  expect notes_after("b3 bb3 bbb3 eb4 B4") == "B3 Bb3 Bbb3 Eb4 B4"
-}
-
-test "a key that makes no note says why" {
-  expect screen_after(each("c4 4", "c4 h", "c4 f\r")).contains(typing_help)
-  expect not screen_after("c4 ").contains(typing_help)
-  expect screen_after("c###").contains(bad_sign)
-}
-
-test "a half-typed note is shown, and moving away drops it" {
-  expect screen_after("f#").contains("Tenor   F#_")
-  expect notes_after("f#{right}4") == ""
-}
-
-test "Backspace drops the draft, and then the notes from the last" {
-  expect notes_after("c4f4a4g{backspace}4") == "C4 F4 A4"
-  expect notes_after("c4f4a4{backspace}{backspace}") == "C4"
-  expect notes_after("c4{backspace}{backspace}a3") == "A3"
-}
-
-test "any note can be replaced or deleted" {
-  expect notes_after("c4f4a4{left}a3{delete}") == "A3 - A4"
-}
-
-test "the cursor stays on the upper voices" {
-  expect after_typing("{left}{down}").0.cursor == Cursor {}
-  expect after_typing(each(other_answer, "{right}{up}".repeat(9))).0.cursor
-    == Cursor { at: 3, upper: :soprano }
-}
-
-test "each exercise keeps its own notes" {
-  expect notes_after("c4na3") == "A3" and notes_after("c4na3p") == "C4"
-  expect screen_after("p").contains("Exercise 8 of 8")
-}
-
-type Step =
-  | write(Note)
-  | abandon(Draft)
-  | across(Bool)
-  | along(Bool)
-  | turn(Bool)
-  | switch_level
-  | switch_key
-  | erase
-  | erase_back
-
-type Steps = List<Step> where it.size <= 30
-
-// The README's table of keys. `place` counts an exercise's upper notes in the order of typing.
-type Model {
-  notes: Map<(Int, Int), Note> = Map(),
-  strict: Set<Int> = Set(),
-  raised: Set<Int> = Set(),
-  page: Int = 0,
-  place: Int = 0,
-}
-
-fn Model.apply(edit self, step: Step) {
-  places = 3 * Exercise.all[@page].chords.words().count()
-  match step {
-    :write(sung) => {
-      @notes[(@page, @place)] = sung
-      if @place + 1 < places { @place += 1 }
-    }
-    :abandon(_) => {}
-    :across(true) => if @place + 3 < places { @place += 3 }
-    :across(false) => if @place >= 3 { @place -= 3 }
-    :along(true) => if @place % 3 != 2 { @place += 1 }
-    :along(false) => if @place % 3 != 0 { @place -= 1 }
-    :turn(is_next) => (@page, @place) = ((@page + if is_next { 1 } else { 7 }) % 8, 0)
-    :switch_level => if @strict.has(@page) {
-      _ = @strict.swap_remove(@page)
-    } else if @page != 7 and not (@page == 5 and @raised.has(@page)) {
-      @strict.add(@page)
-    }
-    :switch_key => @switch_key()
-    :erase => _ = @notes.swap_remove((@page, @place))
-    :erase_back => {
-      if @place > 0 and not @notes.has((@page, @place)) { @place -= 1 }
-      @apply(:erase)
-    }
-  }
-}
-
-fn Model.switch_key(edit self) {
-  if @page == 7 or (@page == 5 and @strict.has(@page)) { return }
-  is_up = not @raised.has(@page)
-  var notes = copy @notes
-  for (page, place), sung in @notes {
-    if page != @page { continue }
-    notes[(page, place)] = every_note.first_where(other => {
-      (low, high) = if is_up { (sung, other) } else { (other, sung) }
-      high.is_step_above(low, 2)
-    }) else return
-  }
-
-  @notes = notes
-  if is_up { @raised.add(@page) } else { _ = @raised.swap_remove(@page) }
-}
-
-fn keys_of(draft: Draft?) -> Text {
-  match draft {
-    some(:valid(spelling)) => "{spelling}"
-    some(:spoiled(spelling)) => "{spelling}x"
-    none => ""
-  }
-}
-
-fn press(edit window: Window, step: Step) {
-  window.session.send_keys(match step {
-    :write(sung) => "{sung}".lower_ascii()
-    :abandon(draft) => keys_of(draft)
-    :across(is_right) => if is_right { right } else { left }
-    :along(is_up) => if is_up { up } else { down }
-    :turn(is_next) => if is_next { "n" } else { "p" }
-    :switch_level => "r"
-    :switch_key => "t"
-    :erase => delete
-    :erase_back => backspace
-  })
-
-  // With the draft dropped, the digit has nothing to finish.
-  if step is :abandon(_) {
-    window.session.send_event(:key(:escape, :plain))
-    window.session.send_keys("4")
-  }
-}
-
-test "any keys leave every exercise with the notes, the level and the key that a plain model has" (
-  steps: Steps,
-) {
-  var window = Window(), model = Model {}
-  for step in steps {
-    press(edit window, step)
-    model.apply(step)
-  }
-
-  _ = window.draw()
-  state = window.state
-  expect (state.page, 3 * state.cursor.at + Int(state.cursor.upper)) == (model.page, model.place)
-  for page, work in state.sheets {
-    expect work.exercise == Exercise.all[page]
-    expect (work.level is :strict(_)) == model.strict.has(page)
-    expect (work.version is :raised) == model.raised.has(page)
-    for at, column in work.columns {
-      for position, sung in [column.voicing.tenor, column.voicing.alto, column.voicing.soprano] {
-        expect sung == model.notes.get((page, 3 * at + position))
-      }
-    }
-  }
-}
-
-// main reads an Esc before a letter as two keys, so it only sees Alt if the terminal has a code for
-// it.
-test "a letter with Ctrl or Alt isn't a note or a command" {
-  expect notes_after(each("\x01", "\x1ba", "\x1bn") + "4 c4") == "C4"
-  expect screen_after("\x1bn").contains("Exercise 1 of 8")
-}
 
 fn shown_rules() -> Text { panel_of(screen_after("p")) }
 
@@ -440,11 +276,6 @@ test "a save that can't remove its unfinished file says so" {
   expect frame.text().contains("unfinished.") and state.has_unsaved_notes()
 }
 
-// Whether these are the first exercise's notes, written as for `samples.written`.
-fn has_notes(state: App, notes: Str) -> Bool {
-  state.sheet().columns == samples.first_exercise(notes)
-}
-
 test "no note is erased or written in a window that's too small" {
   var window = Window()
   window.send("a3f4c5")
@@ -469,13 +300,6 @@ test "a half-typed note waits while the window is too small" {
 // Random events rarely do anything, so `usual` picks from those that do in a larger window.
 type Input = usual(u8) | other(Event)
 type Inputs = List<Input> where it.size <= 20
-
-const usual_events: List<Event> = "abcG#345snpyqrt".char_list()
-    .map(char => Event.key(:char(char), :plain))
-  + [Key.enter, :tab, :backspace, :delete, :escape, :left, :right, :up, :down].map(
-    key => Event.key(key, :plain)
-  )
-  + [Event.key(:char('h'), :ctrl), :paste("c4"), :paste("y")]
 
 const small_sizes: List<(Int, Int)> = [(79, 24), (80, 23), (60, 20), (200, 5), (1, 60), (0, 0)]
 
@@ -1051,67 +875,4 @@ test "every exercise that can be moved can be solved there, and is saved wholly 
   title = "{exercise.caption}, in {key}{if is_strict { " (strict)" } else { "" }}"
   expect read_back(Fs.files["{exercise.name.replace("_", "-")}.txt"])
     == Saved { title, notes: answer, bass, chords }
-}
-
-const bad_sign = "Not written: a note's sign is #, ##, b or bb, with a small b."
-
-test "a note with any other sign isn't written, and the reply says why" {
-  var window = Window()
-  window.send(
-    each("f♯4", "e♭4", "fx4", "cb#4", "c#b4", "f###4", "ebbbb4", "fxb4", "EB4", "BB3", "EBB4")
-  )
-  expect window.state == App { ..App.new(), notice: bad_sign } and window.reply() == bad_sign
-  window.send("a3")
-  expect has_notes(window.state, "A3") and not window.screen().contains(bad_sign)
-}
-
-test "a spoiled note is dropped by its digit or by Backspace, and the note under it stays" {
-  var window = Window()
-  window.send("a3{down}gx")
-  expect window.reply() == bad_sign
-  window.send("3")
-  expect has_notes(window.state, "A3")
-  window.send("gx{backspace}")
-  expect has_notes(window.state, "A3") and window.state.draft is none
-  window.send("b3")
-  expect has_notes(window.state, "B3")
-}
-
-test "another letter starts afresh, Enter spoils nothing, and a capital B begins a note" {
-  expect notes_after("fxa3 ef4 c\r5") == "A3 F4 C5"
-  expect notes_after("B3 Bb3 bbb3 F##4") == "B3 Bb3 Bbb3 F##4"
-}
-
-test "a spoiled note outlasts a switch of level, but not a paste" {
-  var window = Window()
-  window.send("fxr4")
-  expect window.state.sheet().level is :strict(_) and has_notes(window.state, "")
-  expect window.reply() == bad_sign
-  window.send("fx" + pasted("a3"))
-  expect has_notes(window.state, "A3") and window.state.draft is none
-}
-
-test "more signs leave a note spoiled, and it's shown struck through" {
-  (state, frame) = after_typing("f#x" + each("", " ", "\r", "r", "s") + each("#", "b", "B", "♭"))
-  expect state.notice == bad_sign and frame.text().contains("Tenor   F#_")
-  expect frame.runs()
-      .flat_map(row => row.filter_map(run => if run.style.strike { run.text } else { none }))
-    == ["F#_"]
-}
-
-test "any other key drops or keeps a spoiled note just as it does a valid one" {
-  event = each(usual_events + [Event.key(:char(' '), :plain), :paste(" "), :paste("c4c4")])
-  if event is :key(:char('b' | '#' | '3'..='5' | 'y'), :plain) { return }
-  before = each("a3{down}", "pa3", "a3{right.repeat(3)}{up}")
-  var valid = Window(), spoiled = Window()
-  valid.send("{before}e#")
-  spoiled.send("{before}e#x")
-  spoiled.state.notice.clear()
-  valid.session.send_event(event)
-  spoiled.session.send_event(event)
-  expect spoiled.screen() == valid.screen()
-
-  sharp = Spelling { letter: :e, accidental: :sharp }
-  if valid.state.draft == :valid(sharp) { valid.state.draft = :spoiled(sharp) }
-  expect spoiled.state == valid.state
 }

@@ -2,6 +2,7 @@
 import extra/term_ui as ui
 import extra/tui { Frame }
 import ./app { App }
+import ./samples
 import ./view
 import ./voice { Upper }
 
@@ -46,6 +47,11 @@ pub fn Window.screen(edit self) -> Text { @draw().text() }
 
 // Returns the first line of the list under the picture, without the scroll bar of a long list.
 pub fn Window.reply(edit self) -> Text { @screen().lines()[19].trim_suffix("┃").trim_end() }
+
+// Whether these are the first exercise's notes, written as for `samples.written`.
+pub fn has_notes(state: App, notes: Str) -> Bool {
+  state.sheet().columns == samples.first_exercise(notes)
+}
 
 // This and the functions below each type into a new Window.
 pub fn after_typing(keys: Str, size: (Int, Int) = (80, 24)) -> (App, Frame) {
