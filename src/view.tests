@@ -1,15 +1,15 @@
 import system { FakeDisk }
 import extra/tui { Color, Frame }
-import ./app { Cursor, Draft }
+import ./app { Cursor }
 import ./exercises { Exercise, Version }
 import ./note { Note }
 import ./samples { Changes, every_note, other_answer, readme_answer }
-import ./steps { Steps, keys_of, press, usual_events }
 import ./voice { Upper }
 import ./window {
   Window, after_typing, backspace, delete, down, has_notes, left, notes_after, page_down, pasted,
   quits_after, right, screen_after, up,
 }
+import ./pasting { not_notes }
 
 with Fs, Disk, FileInfo, FileControl = FakeDisk.new()
 
@@ -274,227 +274,6 @@ test "a save that can't remove its unfinished file says so" {
   expect state.notice
     == "Not saved: \"./four-steps-home.txt\": the disk is full. four-steps-home.txt couldn't be removed, and may be unfinished."
   expect frame.text().contains("unfinished.") and state.has_unsaved_notes()
-}
-
-test "no note is erased or written in a window that's too small" {
-  var window = Window()
-  window.send("a3f4c5")
-  window.resize(60, 20)
-  window.send("{backspace}{backspace}ng3" + pasted("c4"))
-  window.resize(80, 24)
-  expect window.screen().contains("Exercise 1 of 8") and window.screen().contains("3/12 notes")
-  expect has_notes(window.state, "A3 F4 C5") and window.state.cursor == Cursor { at: 1 }
-}
-
-test "a half-typed note waits while the window is too small" {
-  var window = Window()
-  window.send("a3f#")
-  window.resize(80, 23)
-  window.send("5")
-  window.resize(80, 24)
-  window.send("4")
-  expect has_notes(window.state, "A3 F#4")
-  expect window.screen().contains("[1] Wrong note in chord 1: Alto F#4")
-}
-
-// Random events rarely do anything, so `usual` picks from those that do in a larger window.
-type Input = usual(u8) | other(Event)
-type Inputs = List<Input> where it.size <= 20
-
-const small_sizes: List<(Int, Int)> = [(79, 24), (80, 23), (60, 20), (200, 5), (1, 60), (0, 0)]
-
-test "a window that's too small takes only q and its answers, and keeps nothing for later" (
-  is_solved: Bool,
-  steps: Steps,
-  draft: Draft?,
-  size: u8,
-  inputs: Inputs,
-) {
-  set_time_limit(120s)
-  var window = Window()
-  if is_solved {
-    window.send(other_answer)
-  } else {
-    for step in steps { press(edit window, step) }
-  }
-
-  window.send(keys_of(draft))
-  var expected = copy window.state
-
-  (columns, rows) = small_sizes[size % small_sizes.size]
-  window.resize(columns, rows)
-  for input in inputs {
-    event = match input {
-      :usual(choice) => usual_events[choice % usual_events.size]
-      :other(any_event) => any_event
-    }
-
-    var should_quit = event is :key(:char('c'), :ctrl)
-    match (event, expected.is_confirming_quit) {
-      (:key(:char('q'), :plain), false) if expected.has_unsaved_notes() =>
-        expected.is_confirming_quit = true
-      (:key(:char('q'), :plain), false) | (:key(:char('y'), :plain), true) => should_quit = true
-      (:key(:char('n') | :escape, :plain), true) => expected.is_confirming_quit = false
-      else => {}
-    }
-
-    window.session.send_event(event)
-    _ = window.screen()
-    expect window.state == expected and Fs.files.is_empty()
-    expect window.session.has_quit() == should_quit
-    if should_quit { return }
-  }
-
-  window.resize(80, 24)
-  _ = window.screen()
-  expect window.state == expected and Fs.files.is_empty()
-}
-
-test "a pasted solution solves the exercise" {
-  expect screen_after(pasted(readme_answer)).contains("Solved!")
-}
-
-const not_notes = "Not pasted: paste only notes, such as c4 f#4 bb3."
-
-test "a refused paste's reply is at the top of a list that was scrolled" {
-  var window = Window()
-  window.send("c#4".repeat(10) + page_down + pasted("x"))
-  expect window.reply() == not_notes
-  window.send(page_down + pasted("c4c4c4"))
-  expect window.reply() == "Not pasted: 3 notes, but room for 2."
-}
-
-test "a pasted solution is only saved once the window has room" {
-  var window = Window()
-  window.send(pasted(readme_answer))
-  window.resize(79, 24)
-  window.send("sq")
-  expect Fs.files.is_empty() and window.screen().contains("Quit?")
-  window.send("n")
-  expect not window.screen().contains("Quit?") and not window.session.has_quit()
-  window.resize(80, 24)
-  window.send("s")
-  expect Fs.files["four-steps-home.txt"] == samples.readme_file
-}
-
-test "a paste goes to the open exercise, and keeps its spelling" {
-  (state, frame) = after_typing("nnnn" + pasted("G4c5\nD#5\n"))
-  expect state.sheet().columns == samples.written(Exercise.lament.blank(), "G4 C5 D#5")
-  expect state.sheet().complaints.size == 1 and state.cursor == Cursor { at: 1 }
-  expect frame.text().contains("[1] Misspelled note in chord 1: Soprano D#5")
-}
-
-test "a paste that isn't whole notes is refused" {
-  var window = Window()
-  window.send("a3" + pasted(each("f4 h5", "f4 c", "fb#4", "f###4", "f44", "n", "qy")))
-  expect window.reply() == not_notes and not window.session.has_quit()
-  expect has_notes(window.state, "A3") and window.state.cursor == Cursor { upper: :alto }
-}
-
-test "a paste may fill the exercise's last place, but not go past it" {
-  var window = Window()
-  window.send(right.repeat(3) + pasted("g3 e4 c5 c5"))
-  expect window.reply() == "Not pasted: 4 notes, but room for 3." and has_notes(window.state, "")
-  window.send(pasted("g3 e4 c5 c5 x"))
-  expect window.reply() == not_notes
-  window.send(pasted("g3 e4 c5"))
-  expect has_notes(window.state, "- | - | - | G3 E4 C5")
-  expect window.state.cursor == Cursor { at: 3, upper: :soprano }
-}
-
-test "a half-typed note outlasts a refused paste, but not one that's written" {
-  var window = Window()
-  window.send("f#" + pasted("x") + "3")
-  expect has_notes(window.state, "F#3")
-  window.send("{down}g#" + pasted("a3"))
-  expect has_notes(window.state, "A3") and window.state.draft is none
-  expect window.state.cursor == Cursor { upper: :alto }
-}
-
-test "a paste doesn't answer q's question, or wait for the answer" {
-  var window = Window()
-  window.send("a3q" + pasted("y") + pasted("f4"))
-  expect window.screen().contains("Quit?") and not window.session.has_quit()
-  window.send("n")
-  expect has_notes(window.state, "A3")
-}
-
-// The program after any work, with the list scrolled down from a reply, and perhaps a draft.
-fn window_after(steps: Steps, draft: Draft?) -> Window {
-  var window = Window()
-  for step in steps { press(edit window, step) }
-  window.send((if draft is none { "h" } else { "{keys_of(draft)} " }) + page_down)
-  window
-}
-
-type Written { sung: Note, is_capital: Bool, gap: u8 }
-type Run = List<Written> where 1 <= it.size <= 26  // The longest exercise has 24 places.
-
-const gaps: List<Text> = ["", " ", "\t", "\n", "\r", "\r\n", "  \n\t"]
-
-fn text_of(run: [Written]) -> Text {
-  run
-    .map(written => {
-      name = if written.is_capital { "{written.sung}" } else { "{written.sung}".lower_ascii() }
-      gaps[written.gap % gaps.size] + name + gaps[written.gap / gaps.size % gaps.size]
-    })
-    .join("")
-}
-
-test "pasted notes do what typing them does if there's room for all, and else are refused" (
-  steps: Steps,
-  draft: Draft?,
-  run: Run,
-) {
-  var window = window_after(steps, draft), typist = window_after(steps, draft)
-  cursor = window.state.cursor
-  room = 3 * (window.state.sheet().columns.size - cursor.at) - Int(cursor.upper)
-  window.send(pasted(text_of(run)))
-
-  if run.size <= room {
-    typist.session.send_event(:key(:escape, :plain))
-    for written in run { typist.send("{written.sung}") }
-    expect window.state == typist.state and window.screen() == typist.screen()
-  } else {
-    notice = "Not pasted: {run.size} notes, but room for {room}."
-    expect window.state == App { ..typist.state, notice } and window.reply() == notice
-  }
-}
-
-// None of these becomes a note by what stands before or after it.
-const strays: List<Text> = [
-  "s", "q", "qy", "n", "p", "r", "t", "4", "#4", "c ", "f# 4", "h5", "fb#4", "fB4", "f###4",
-  "bbbb3", ",", "é", "\x03", "\x7f", "\x1b[C",
-]
-
-test "a paste with anything else in it is refused whole, and is never a command" (
-  steps: Steps,
-  draft: Draft?,
-  run: Run,
-  at: u8,
-  stray: u8,
-) {
-  var window = window_after(steps, draft)
-  expected = App { ..window.state, notice: not_notes }
-  split = at % (run.size + 1)
-  window.send(pasted(text_of(run[..split]) + strays[stray % strays.size] + text_of(run[split..])))
-  expect window.state == expected and window.reply() == not_notes
-  expect not window.session.has_quit() and Fs.files.is_empty()
-}
-
-test "a blank paste does nothing, and nor does any while q is asking" {
-  var window = Window()
-  window.send("c#4".repeat(9) + each("f# ", "f#h") + page_down)
-  text = if each(false, true) {
-    each(gaps)
-  } else {
-    window.send("q")
-    each("y", "n", "\x1b", "f4", "x")
-  }
-
-  (state, screen) = (copy window.state, window.screen())
-  window.send(pasted(text))
-  expect window.state == state and window.screen() == screen and not window.session.has_quit()
 }
 
 // Returns the warning and the complaints, which all have to be on the screen.
