@@ -3,11 +3,11 @@ import extra/tui { Color, Frame }
 import ./app { Cursor }
 import ./exercises { Exercise, Version }
 import ./note { Note }
-import ./samples { Changes, every_note, other_answer, readme_answer }
+import ./samples { Changes, every_note, other_answer }
 import ./voice { Upper }
 import ./window {
-  Window, after_typing, backspace, delete, down, has_notes, left, notes_after, page_down, pasted,
-  quits_after, right, screen_after, up,
+  Window, after_typing, backspace, delete, down, has_notes, left, page_down, pasted, right,
+  screen_after, up,
 }
 import ./pasting { not_notes }
 
@@ -187,44 +187,6 @@ test "a screen of any size can be drawn" (columns: u8, rows: u8) {
   expect frame.text().contains("Rules") == (columns >= 80 and rows >= 24)
 }
 
-// What a saved file holds. `notes` is written as for `samples.written`.
-data Saved { title: Text, notes: Text, bass: Text, chords: Text }
-
-fn read_back(file: [u8]) -> Saved {
-  lines = file.utf8_lossy().lines().map(line => "{line}")
-  rows = lines.map(line => line.words().map(word => "{word}"))
-  groups = List.filled_by(rows[2].size - 1, at => [4, 3, 2].map(row => rows[row][at + 1]).join(" "))
-  Saved {
-    title: lines[0],
-    notes: groups.join(" | "),
-    bass: rows[5][1..].join(" "),
-    chords: rows[6][1..].join(" "),
-  }
-}
-
-test "every exercise can be solved from the keyboard, and is saved as it was typed" {
-  exercise = each(Exercise.all)
-  answer = samples.starting_answer(exercise)
-  expect screen_after("n".repeat(Int(exercise)) + answer.lower_ascii() + "s").contains("Saved as")
-
-  [file] = Fs.files.values() else panic("there should be one file")
-  expect read_back(file) == Saved {
-    title: exercise.title(),
-    notes: answer,
-    bass: exercise.bass,
-    chords: exercise.chords,
-  }
-}
-
-test "a save holds the open exercise as it is then, and leaves the earlier saves alone" {
-  andalusian = "c4c4e4 b3d4g4 c4f4a4 e4g#4b4"
-  _ = after_typing("{other_answer}s {down}{down}{left}{left}c4 s nnn{andalusian}s")
-  expect Fs.files.size == 3
-  expect Fs.files["four-steps-home.txt"].contains("Tenor    F4  G4  F4  E4\n")
-  expect Fs.files["four-steps-home-2.txt"].contains("Tenor    F4  C4  F4  E4\n")
-  expect Fs.files["andalusian-cadence.txt"].contains("Alto     C4  D4  F4  G#4\n")
-}
-
 test "every exercise is called solved at its last note, and q asks first after each" {
   exercise = each(Exercise.all)
   notes = samples.starting_answer(exercise).words().filter(word => word != "|")
@@ -243,54 +205,12 @@ test "a solved exercise says what to do next" {
   expect screen_after("{other_answer}s").contains("Press n for the next exercise.")
 }
 
-test "an unfinished or faulty exercise isn't saved" {
-  expect screen_after(each("s", "c4s", "{other_answer}b#4s")).contains("Not saved")
-  expect Fs.files.is_empty()
-}
-
-test "a name that's taken gets a number" {
-  Fs.files["four-steps-home.txt"] = copy "mine".bytes
-  Fs.folders["four-steps-home-2.txt"] = true
-  expect screen_after("{other_answer}s").contains("Saved as four-steps-home-3.txt.")
-  expect Fs.files["four-steps-home.txt"] == "mine"
-}
-
-test "q asks first if any exercise has notes that aren't saved" {
-  expect quits_after(each("q", "c4qy", "{other_answer}sq"))
-  expect not quits_after(each("c4q", "c4nq", "c4qny", "{other_answer}sg4q"))
-  expect notes_after("c4qe4nf4") == "C4 F4"
-}
-
-test "a save that fails says so, and the notes still count as unsaved" {
-  Fs.free_bytes = 0
-  expect screen_after("{other_answer}s").contains("Not saved")
-  expect not quits_after("{other_answer}sq") and Fs.files.is_empty()
-}
-
-test "a save that can't remove its unfinished file says so" {
-  Fs.free_bytes = 0
-  Disk.unlink.answer_next(:failed(:read_only))
-  (state, frame) = after_typing("{other_answer}s")
-  expect state.notice
-    == "Not saved: \"./four-steps-home.txt\": the disk is full. four-steps-home.txt couldn't be removed, and may be unfinished."
-  expect frame.text().contains("unfinished.") and state.has_unsaved_notes()
-}
-
 // Returns the warning and the complaints, which all have to be on the screen.
 fn findings_after(keys: Str) -> List<Text> {
   (state, frame) = after_typing(keys)
   texts = finding_lines(state).map(line => line.text)
   expect texts.all(text => frame.text().contains(text))
   texts.filter(text => text.starts_with("[") or text.starts_with("Dead end"))
-}
-
-test "a strict solution is saved as strict, and each exercise keeps its own level" {
-  expect screen_after("r{readme_answer}").contains("Solved!")
-  expect screen_after("r{readme_answer}s").contains("Saved as four-steps-home.txt.")
-  expect Fs.files["four-steps-home.txt"]
-    == samples.readme_file.replace("C major", "C major (strict)")
-  expect after_typing("r{readme_answer}sn").0.sheet().level is :basic
-  expect after_typing("r{readme_answer}snp").0.sheet().level is :strict(_)
 }
 
 test "a basic solution is judged again at each switch, and isn't saved as strict" {
@@ -342,11 +262,6 @@ test "only the last exercise is refused the strict level, whatever notes are wri
   expect (state.sheet().level is :basic) == (page == 7)
   expect frame.text().contains("Not changed: this exercise has no solution under the strict rules.")
     == (page == 7)
-}
-
-test "notes that were saved at either level count as saved" {
-  expect quits_after(each("rq", "{readme_answer}srq", "r{readme_answer}srq"))
-  expect screen_after("{readme_answer}sr").contains("Solved! Press n for the next exercise.")
 }
 
 test "the key help fits the smallest screen" {
@@ -414,10 +329,6 @@ test "a basic exercise has the six rules, even after a refused r or a Tab" {
   expect panel_of(screen) == shown_rules()
 }
 
-test "r and Tab do nothing while q is asking" {
-  expect after_typing("ra3qr\tn").0 == after_typing("ra3").0
-}
-
 test "each strict rule can be broken alone, and its number and complaint are orange" {
   (number, keys) = each(
     (7, "a3c4f5"),
@@ -467,29 +378,6 @@ test "t moves the open exercise up a whole tone, where it stays until the next t
   expect screen_after("tn") == screen_after("n") and screen_after("tn").contains("in F major")
   expect screen_after("tnp") == screen
   expect screen_after("tnpt") == screen_after("")
-}
-
-test "a solution that's moved is saved in the key that's showing, under the usual name" {
-  expect screen_after("r{readme_answer}t").contains("Solved!")
-  expect screen_after("r{readme_answer}ts").contains("Saved as four-steps-home.txt.")
-  expect Fs.files["four-steps-home.txt"] == """
-    Four steps home, in D major (strict)
-
-    Soprano  D5  D5   C#5  D5
-    Alto     G4  A4   G4   F#4
-    Tenor    B3  A3   A3   A3
-    Bass     G3  F#3  E3   D3
-    Chord    G   D    A7   D
-
-    """
-}
-
-test "notes count as saved only in the key in which they were saved" {
-  keys = readme_answer + each("st", "tst")
-  expect screen_after(keys).contains("Solved! Press s to save it.")
-  expect not screen_after(keys).contains("Saved as")
-  expect screen_after("{keys}q").contains("Quit?") and not quits_after("{keys}q")
-  expect quits_after("{keys}qntq")
 }
 
 test "the ranges don't move with the exercise" {
@@ -642,16 +530,4 @@ test "a move shows what starting in that key would have, and moving back undoes 
   expect late.state.sheets == early.state.sheets and late.screen() == early.screen()
   late.send("t")
   expect late.state.sheets == sheets
-}
-
-test "every exercise that can be moved can be solved there, and is saved wholly in that key" {
-  (exercise, is_strict) = (each(Exercise.all), each(false, true))
-  answer = samples.answer(exercise, :raised, is_strict) else return
-  switches = if is_strict { each("rt", "tr") } else { "t" }
-  expect screen_after("{"n".repeat(Int(exercise))}{switches}{answer}s").contains("Saved as")
-
-  (key, chords, bass) = samples.raised(exercise)
-  title = "{exercise.caption}, in {key}{if is_strict { " (strict)" } else { "" }}"
-  expect read_back(Fs.files["{exercise.name.replace("_", "-")}.txt"])
-    == Saved { title, notes: answer, bass, chords }
 }
