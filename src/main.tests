@@ -21,6 +21,13 @@ test "q quits, and the terminal is put back" {
   expect Stdout.out.contains("Soprano")
 }
 
+test "q doesn't ask about a note that was erased, or one that's half typed" {
+  run_as_written()
+  Stdin.after(1s, each("a3\x7f", "f#"))
+  Stdin.after(2s, "q")
+  expect main() == 0 and not Stdout.out.contains("Quit?")
+}
+
 test "Ctrl-C isn't a success" {
   run_as_written()
   Stdin.after(1s, "\x03")

@@ -3,7 +3,7 @@ import system { FakeDisk }
 import tasks
 import ./exercises { Exercise }
 import ./samples { first_exercise, other_answer, readme_answer }
-import ./window { after_typing, down, left, quits_after, screen_after }
+import ./window { Window, after_typing, down, left, quits_after, screen_after }
 
 with Fs, Disk, FileInfo, FileControl = FakeDisk.new()
 
@@ -149,6 +149,17 @@ test "a name that's taken gets a number" {
   Fs.folders["four-steps-home-2.txt"] = true
   expect screen_after("{other_answer}s").contains("Saved as four-steps-home-3.txt.")
   expect Fs.files["four-steps-home.txt"] == "mine"
+}
+
+test "each save takes the first number that's free" {
+  taken = ["four-steps-home.txt", "four-steps-home-3.txt"]
+  for name in taken { Fs.files["{name}"] = copy "mine".bytes }
+  var window = Window()
+  window.send("{readme_answer}s")
+  expect window.reply() == "Saved as four-steps-home-2.txt."
+  window.send("s")
+  expect window.reply() == "Saved as four-steps-home-4.txt."
+  for name in taken { expect Fs.files[name] == "mine" }
 }
 
 test "a save that fails says so, and the notes still count as unsaved" {

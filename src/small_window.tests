@@ -8,6 +8,17 @@ import ./window { Window, backspace, has_notes, pasted }
 
 with Fs, Disk, FileInfo, FileControl = FakeDisk.new()
 
+test "a window that's too small shows only how to go on, and hides the reply and the warning" {
+  var window = Window()
+  window.send("f3 f4s")
+  expect window.list()[..2] == [
+    "Not saved: write every note and clear every complaint first.",
+    "Dead end: no legal way to finish chord 1 with Tenor F3, Alto F4 in chord 1.",
+  ]
+  window.resize(79, 24)
+  expect window.screen().trim() == "Make the window at least 80 by 24, or press q to quit."
+}
+
 test "no note is erased or written in a window that's too small" {
   var window = Window()
   window.send("a3f4c5")

@@ -6,7 +6,7 @@ import ./note { Note }
 import ./samples { Changes, every_note, other_answer }
 import ./voice { Upper }
 import ./window {
-  Window, after_typing, backspace, delete, down, has_notes, left, page_down, pasted, right,
+  Window, after_typing, backspace, delete, down, has_notes, left, page_down, page_up, pasted, right,
   screen_after, up,
 }
 import ./pasting { not_notes }
@@ -118,12 +118,30 @@ test "complaints, warnings and success appear as the notes are typed" {
   expect screen_after(other_answer).contains("Solved!")
 }
 
+test "a note is only called misspelled if the right spelling has an octave from 0 to 9" {
+  expect findings_after("b#8")[0] == "[1] Misspelled note in chord 1: Tenor B#8 is C9 in F (F A C)."
+  expect findings_after("b#9")[0] == "[1] Wrong note in chord 1: Tenor B#9 isn't in F (F A C)."
+}
+
 test "the latest complaints come first, and Page Down reaches the rest" {
   wrong = "c#4".repeat(12)
   expect screen_after(wrong).contains("12 complaints")
   expect screen_after(wrong).contains("chord 4: Soprano")
     and not screen_after(wrong).contains("chord 1:")
   expect screen_after(wrong + page_down.repeat(3)).contains("chord 1: Soprano")
+}
+
+test "Page Up undoes Page Down, and does nothing at the top of the list" {
+  var window = Window()
+  window.send("c#4".repeat(12))
+  top = window.screen()
+  expect window.list()[0] == "[1] Wrong note in chord 4: Tenor C#4 isn't in C (C E G)."
+  window.send(page_down)
+  expect window.list()[0] == "[1] Wrong note in chord 3: Tenor C#4 isn't in G7 (G B D F)."
+  for _ in 0..2 {
+    window.send(page_up)
+    expect window.screen() == top
+  }
 }
 
 test "a refused save says so again after the list has been scrolled" {

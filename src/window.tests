@@ -13,6 +13,7 @@ pub const right = "\x1b[C"
 pub const left = "\x1b[D"
 pub const delete = "\x1b[3~"
 pub const page_down = "\x1b[6~"
+pub const page_up = "\x1b[5~"
 pub const backspace = "\x7f"
 
 // Returns what a terminal that marks pastes sends for this text.
@@ -45,8 +46,12 @@ pub fn Window.resize(edit self, columns: Int, rows: Int) {
 
 pub fn Window.screen(edit self) -> Text { @draw().text() }
 
-// Returns the first line of the list under the picture, without the scroll bar of a long list.
-pub fn Window.reply(edit self) -> Text { @screen().lines()[19].trim_suffix("┃").trim_end() }
+// Returns the rows of the list under the picture, without the scroll bar of a long list.
+pub fn Window.list(edit self) -> List<Text> {
+  @screen().lines()[19..23].map(line => line.trim_suffix("┃").trim_suffix("│").trim_end())
+}
+
+pub fn Window.reply(edit self) -> Text { @list()[0] }
 
 // Whether these are the first exercise's notes, written as for `samples.written`.
 pub fn has_notes(state: App, notes: Str) -> Bool {
