@@ -3,18 +3,15 @@ import io
 import extra/term_ui as ui
 import extra/tui { Event, Key, Style }
 import ./app { App, typing_help }
+import ./layout { is_too_small, min_columns, min_rows }
 import ./note
+import ./panel
 import ./rulebook
 import ./rules { Complaint }
 import ./saving
 import ./score
 import ./sheet { Sheet }
-import ./wording { Rule, basic_rules, strict_rules }
-
-// This much room shows the longest exercise beside all of the rules.
-const min_columns = 80
-const min_rows = 24
-const rules_width = 28
+import ./wording
 
 const findings_list = "findings"
 const key_help = "c4 note  ←↑↓→ Bksp edit  PgDn more  n/p exercise  r rules  t key  s save  q quit"
@@ -35,25 +32,20 @@ pub fn show(edit state: App, window: (Int, Int)) {
     heading(state)
     ui.row(height: :fill, () => {
       ui.canvas((edit frame) => score.draw(edit frame, state))
-      rules_panel(state, rows)
+      panel.show(state, rows)
     })
 
-    ui.column(height: :fixed(findings_height(rows)), () => findings(state))
+    ui.column(height: :fixed(layout.findings_height(rows)), () => findings(state))
     ui.label(key_help, style: Style { dim: true })
   })
 
   ui.on_event(event => match event {
     :paste(text) => handle_paste(edit state, text)
-    :key(:tab, :plain) if has_split_panel(state, window.1) => swap_panel(edit state)
+    :key(:tab, :plain) if panel.is_split(state, window.1) => swap_panel(edit state)
     else => handle_key(edit state, event)
   })
 
   if state.is_confirming_quit { quit_dialog(edit state) }
-}
-
-fn is_too_small(size: (Int, Int)) -> Bool {
-  (columns, rows) = size
-  columns < min_columns or rows < min_rows
 }
 
 // The student can't see the notes, so this takes every key and paste before the rest of the view
@@ -192,43 +184,6 @@ fn progress(current: Sheet) -> Text {
   count = current.complaints.size
   if count == 0 { notes } else { "{count.with_noun("complaint", "complaints")}, {notes}" }
 }
-
-fn rules_panel(state: App, rows: Int) {
-  is_basic = state.sheet().level is :basic
-  ui.panel(if is_basic { "Rules" } else { "Strict rules" }, width: :fixed(rules_width), () => {
-    if not has_split_panel(state, rows) {
-      return list_rules(if is_basic { basic_rules } else { Rule.all })
-    }
-
-    list_rules(if state.is_panel_swapped { basic_rules } else { strict_rules })
-    ui.label("Tab shows the rest.", style: Style { dim: true })
-  })
-}
-
-// Each rule's number has the color of the lines that break it, so this is also their legend.
-fn list_rules(shown: [Rule]) {
-  for rule in shown {
-    ui.row(gap: 1, () => {
-      ui.label("{rule.number()}", style: Style { color: score.rule_color(rule), reverse: true })
-      ui.text(rule.statement(), width: :fill)
-    })
-  }
-}
-
-// Whether a window of this height only has room for half of the open exercise's rules.
-fn has_split_panel(state: App, rows: Int) -> Bool {
-  // The heading, the key help and the panel's two borders have a row each.
-  room = rows - findings_height(rows) - 4
-  state.sheet().level is :strict(_) and Rule.all.sum(rule_height) > room
-}
-
-// A rule wraps between the panel's two borders, after its number and a gap.
-fn rule_height(rule: Rule) -> Int {
-  width = rules_width - 2 - "{rule.number()} ".size
-  tui.wrap([tui.Run { text: rule.statement(), style: Style {} }], width).size
-}
-
-fn findings_height(rows: Int) -> Int { rows / 5 }
 
 data Line { text: Text, style: Style = Style {} }
 
