@@ -3,8 +3,9 @@ import extra/tui { Color, Frame }
 import ./rules
 import ./samples { every_note }
 import ./voice { Upper }
-import ./window { Window, after_typing, down, has_notes, page_down, right, screen_after, up }
-import ./view { findings_after }
+import ./window {
+  Window, after_typing, down, findings_after, has_notes, page_down, right, screen_after, up,
+}
 
 with Fs, Disk, FileInfo, FileControl = FakeDisk.new()
 

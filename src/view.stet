@@ -2,18 +2,15 @@
 import io
 import extra/term_ui as ui
 import extra/tui { Event, Key, Style }
-import ./app { App, typing_help }
+import ./app { App }
+import ./findings
 import ./layout { is_too_small, min_columns, min_rows }
 import ./note
 import ./panel
-import ./rulebook
-import ./rules { Complaint }
 import ./saving
 import ./score
 import ./sheet { Sheet }
-import ./wording
 
-const findings_list = "findings"
 const key_help = "c4 note  ←↑↓→ Bksp edit  PgDn more  n/p exercise  r rules  t key  s save  q quit"
 
 // This runs again after every key, so the state only changes inside a handler.
@@ -35,7 +32,7 @@ pub fn show(edit state: App, window: (Int, Int)) {
       panel.show(state, rows)
     })
 
-    ui.column(height: :fixed(layout.findings_height(rows)), () => findings(state))
+    ui.column(height: :fixed(layout.findings_height(rows)), () => findings.show(state))
     ui.label(key_help, style: Style { dim: true })
   })
 
@@ -96,8 +93,7 @@ fn handle_key(edit state: App, event: Event) -> Bool {
     else => return false
   }
 
-  // The reply to this key, the warning and the nearest complaints are all at the top.
-  ui.scroll_to(findings_list, 0)
+  findings.scroll_to_top()
   true
 }
 
@@ -130,7 +126,7 @@ fn handle_paste(edit state: App, text: Str) -> Bool {
     state.notice = "Not pasted: paste only notes, such as c4 f#4 bb3."
   }
 
-  ui.scroll_to(findings_list, 0)
+  findings.scroll_to_top()
   true
 }
 
@@ -183,75 +179,4 @@ fn progress(current: Sheet) -> Text {
   notes = "{current.notes_written()}/{3 * current.columns.size} notes"
   count = current.complaints.size
   if count == 0 { notes } else { "{count.with_noun("complaint", "complaints")}, {notes}" }
-}
-
-data Line { text: Text, style: Style = Style {} }
-
-fn findings(state: App) {
-  lines = finding_lines(state)
-  ui.scroll_list(
-    findings_list,
-    lines.size,
-    takes_focus: false,
-    i => ui.text(lines[i].text, style: lines[i].style),
-  )
-}
-
-fn finding_lines(state: App) -> List<Line> {
-  // The warning and every complaint have a line.
-  claim if state.sheet().dead_end is some(dead_end) {
-    result.any(line => line.text == wording.dead_end_text(dead_end, state.sheet().columns))
-  }
-
-  claim every complaint in state.sheet().complaints {
-    result.any(line => line.text == cited(complaint, state.sheet()))
-  }
-
-  current = state.sheet()
-  var lines = List<Line>()
-  if not state.notice.is_empty() {
-    lines.push(Line { text: state.notice, style: Style { bold: true } })
-  }
-
-  if current.dead_end is some(dead_end) {
-    text = wording.dead_end_text(dead_end, current.columns)
-    lines.push(Line { text, style: Style { color: score.dead_end_color, bold: true } })
-  }
-
-  // Those nearest the cursor come first, so that older ones don't push a new one out of sight.
-  for complaint in current.complaints.sorted_by(complaint => complaint.distance(state.cursor.at)) {
-    rule = wording.rule_of(complaint.fault)
-    lines.push(Line {
-      text: cited(complaint, current),
-      style: Style { color: score.rule_color(rule) },
-    })
-  }
-
-  if lines.is_empty() or current.is_solved() {
-    lines.push(all_clear(current, state.is_saved(current)))
-  }
-
-  lines
-}
-
-fn cited(complaint: Complaint, current: Sheet) -> Text {
-  number = wording.rule_of(complaint.fault).number()
-  "[{number}] {wording.complaint_text(complaint, current.columns)}"
-}
-
-fn all_clear(current: Sheet, is_saved: Bool) -> Line {
-  // The student is only told that all is well while there's a way to finish.
-  proved require rulebook.can_be_finished(current.columns, current.level)
-
-  // And only a solution is called solved.
-  claim result.text.starts_with("Solved!") == rulebook.is_solution(current.columns, current.level)
-
-  if current.is_solved() {
-    next = if is_saved { "n for the next exercise" } else { "s to save it" }
-    Line { text: "Solved! Press {next}.", style: Style { color: :green, bold: true } }
-  } else if current.notes_written() == 0 {
-    Line { text: typing_help }
-  } else {
-    Line { text: "No rule is broken, and there's still a way to finish." }
-  }
 }

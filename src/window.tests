@@ -2,6 +2,7 @@
 import extra/term_ui as ui
 import extra/tui { Frame }
 import ./app { App }
+import ./findings
 import ./samples
 import ./view
 import ./voice { Upper }
@@ -79,6 +80,14 @@ pub fn notes_after(keys: Str) -> Text {
 
   while notes.ends_with(" -") { notes.truncate(notes.size - 2) }
   notes.trim()
+}
+
+// Returns the warning and the complaints, which all have to be on the screen.
+pub fn findings_after(keys: Str) -> List<Text> {
+  (state, frame) = after_typing(keys)
+  texts = findings.finding_lines(state).map(line => line.text)
+  expect texts.all(text => frame.text().contains(text))
+  texts.filter(text => text.starts_with("[") or text.starts_with("Dead end"))
 }
 
 pub fn quits_after(keys: Str) -> Bool {
