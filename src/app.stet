@@ -85,6 +85,8 @@ fn App.finish_draft(edit self, draft: Draft, octave: Octave) {
   }
 }
 
+pub fn App.drop_draft(edit self) { @draft = none }
+
 // Writes the notes from the cursor as typing them would, but only if there's room for them all.
 pub fn App.paste(edit self, notes: [Note]) {
   claim @page == old @page
@@ -189,6 +191,8 @@ pub fn App.turn_page(edit self, pages: Int) {
   @draft = none
   @is_panel_swapped = false
 }
+
+pub fn App.swap_panel(edit self) { @is_panel_swapped = not @is_panel_swapped }
 
 pub fn App.switch_level(edit self) {
   // No note changes, whether it's written or half typed, and no other exercise's level does.
