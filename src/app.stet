@@ -199,7 +199,8 @@ pub fn App.switch_level(edit self) {
   claim @page == old @page and @cursor == old @cursor and @draft == old @draft
   claim @sheets.size == (old self).sheets.size and every page, before in old @sheets {
     if page == @page {
-      @sheets[page].columns == before.columns and @sheets[page].version == before.version
+      @sheets[page].columns == before.columns
+        and @sheets[page].transposition == before.transposition
     } else {
       @sheets[page] == before
     }
@@ -207,7 +208,7 @@ pub fn App.switch_level(edit self) {
 
   @is_panel_swapped = false
   if not @sheets[@page].switch_level() {
-    @notice = if @sheet().exercise.has_strict_solution(@sheet().version.other()) {
+    @notice = if @sheet().exercise.has_strict_solution(@sheet().transposition.other()) {
       "Not changed: this exercise has no strict solution in this key."
     } else {
       "Not changed: this exercise has no solution under the strict rules."
@@ -216,19 +217,23 @@ pub fn App.switch_level(edit self) {
 }
 
 // Drops the draft, unless the exercise has to stay in its key.
-pub fn App.switch_key(edit self) {
-  // Either the open exercise moves and the draft is dropped, or only the reply changes.
-  claim if (old self).sheet().can_move() {
+pub fn App.transpose(edit self) {
+  // Either the open exercise is transposed and the draft is dropped, or only the reply changes.
+  claim if (old self).sheet().can_transpose() {
     identical(self, App { ..old self, sheets: @sheets, draft: none })
       and @sheets.size == (old self).sheets.size
       and every page, before in old @sheets {
-        if page == @page { sheet.is_moved(@sheets[page], before) } else { @sheets[page] == before }
+        if page == @page {
+          sheet.is_transposed(@sheets[page], before)
+        } else {
+          @sheets[page] == before
+        }
       }
   } else {
     identical(self, App { ..old self, notice: @notice })
   }
 
-  @sheets[@page].switch_key() catch refusal {
+  @sheets[@page].transpose() catch refusal {
     solution = if @sheet().level is :basic { "solution" } else { "strict solution" }
     @notice = match refusal {
       :unwritable(sung) => "Not moved: {sung} can't be written in the other key."
@@ -277,7 +282,7 @@ pub spec fn has_written_run(after: App, before: App, notes: [Note]) -> Bool {
 
 spec fn has_run(after: Sheet, before: Sheet, start: Cursor, notes: [Note]) -> Bool {
   after.exercise == before.exercise
-    and after.version == before.version
+    and after.transposition == before.transposition
     and after.level == before.level
     and after.columns.size == before.columns.size
     and every at in 0..before.columns.size {

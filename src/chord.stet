@@ -39,9 +39,9 @@ fn above(root: Spelling, steps: Int, semitones: Int) -> Spelling? {
 }
 
 // The chord of the same quality that's a whole tone higher, if its tones can be written.
-pub fn Chord.raised(self) -> Chord? {
+pub fn Chord.transposed_up(self) -> Chord? {
   root = @tones[0]
-  Chord.parse("{try root.raised()}{@name.trim_prefix("{root}")}")
+  Chord.parse("{try root.transposed_up()}{@name.trim_prefix("{root}")}")
 }
 
 // Only a 7 chord has one.

@@ -38,12 +38,12 @@ test "other names aren't chords" {
   expect Chord.parse(each("", "m", "H", "Cm7", "C9", "B##")) is none
 }
 
-test "a chord that's raised keeps its quality, and its root is two fifths further on" {
+test "a chord that's transposed up keeps its quality, and its root is two fifths further on" {
   names = circle_of_fifths.words().list()
   suffix = each("", "m", "dim", "7")
   for at, root in names {
     chord = Chord.parse(root + suffix) else continue
-    expect chord.raised()
+    expect chord.transposed_up()
       == if names.get(at + 2) is some(higher) { Chord.parse(higher + suffix) } else { none }
   }
 }

@@ -19,82 +19,82 @@ pub table Exercise   | caption: Str         | keynote: Str | mode: Str | chords:
 }
 
 // Which of its two keys an exercise is in: its own, or the one that's a whole tone higher.
-pub table Version | to_other: Direction {
-  original        | :up
-  raised          | :down
+pub table Transposition | to_other: Direction {
+  original              | :up
+  transposed            | :down
 }
 
-pub fn Version.other(self) -> Version {
-  if self is :original { :raised } else { :original }
+pub fn Transposition.other(self) -> Transposition {
+  if self is :original { :transposed } else { :original }
 }
 
-pub fn Exercise.title(self, version: Version = :original) -> Text {
-  "{@caption}, in {@given(version).keynote} {@mode}"
+pub fn Exercise.title(self, transposition: Transposition = :original) -> Text {
+  "{@caption}, in {@given(transposition).keynote} {@mode}"
 }
 
 // Returns the chords and the bass, with no upper notes.
-pub fn Exercise.blank(self, version: Version = :original) -> List<Column> {
+pub fn Exercise.blank(self, transposition: Transposition = :original) -> List<Column> {
   // Every exercise has a solution in its own key.
-  claim if version is :original { rulebook.can_be_finished(result, :basic) }
+  claim if transposition is :original { rulebook.can_be_finished(result, :basic) }
 
-  @given(version).columns
+  @given(transposition).columns
 }
 
 // The strict level, in the key that the title gives.
-pub fn Exercise.strict_level(self, version: Version = :original) -> Level {
-  :strict(@given(version).keynote)
+pub fn Exercise.strict_level(self, transposition: Transposition = :original) -> Level {
+  :strict(@given(transposition).keynote)
 }
 
-pub fn Exercise.has_solution(self, version: Version, level: Level) -> Bool {
-  claim result == rulebook.can_be_finished(@blank(version), level)
+pub fn Exercise.has_solution(self, transposition: Transposition, level: Level) -> Bool {
+  claim result == rulebook.can_be_finished(@blank(transposition), level)
 
-  is_solvable(@blank(version), level)
+  is_solvable(@blank(transposition), level)
 }
 
-pub fn Exercise.has_strict_solution(self, version: Version = :original) -> Bool {
-  claim result == rulebook.can_be_finished(@blank(version), @strict_level(version))
+pub fn Exercise.has_strict_solution(self, transposition: Transposition = :original) -> Bool {
+  claim result == rulebook.can_be_finished(@blank(transposition), @strict_level(transposition))
 
-  @has_solution(version, @strict_level(version))
+  @has_solution(transposition, @strict_level(transposition))
 }
 
 // What the student is given in one key.
 type Given { columns: List<Column>, keynote: Spelling }
 
-// The ranges don't move with an exercise, so the raised one may have no solution.
-type Versions { original: Given, raised: Given }
+// The ranges aren't transposed with an exercise, so it may then have no solution.
+type Givens { original: Given, transposed: Given }
   claim rulebook.can_be_finished(@original.columns, :basic)
-  claim @raised.columns.size == @original.columns.size
+  claim @transposed.columns.size == @original.columns.size
 
 // The build works these out, so it stops at an exercise that has no basic solution in its own key,
 // or that can't be written in both.
-const all_versions: List<Versions> = Exercise.all.map(exercise => exercise.versions())
+const all_givens: List<Givens> = Exercise.all.map(exercise => exercise.givens())
 
-fn Exercise.given(self, version: Version) -> read Given {
-  match version {
-    :original => all_versions[Int(self)].original
-    :raised => all_versions[Int(self)].raised
+fn Exercise.given(self, transposition: Transposition) -> read Given {
+  match transposition {
+    :original => all_givens[Int(self)].original
+    :transposed => all_givens[Int(self)].transposed
   }
 }
 
-fn Exercise.versions(self) -> Versions {
+fn Exercise.givens(self) -> Givens {
   keynote = Spelling.parse(@keynote) else panic("{@keynote} isn't a keynote")
   original = Given { columns: @parsed(), keynote }
   if not is_solvable(original.columns, :basic) { panic("{@name} has no solution") }
 
-  raised = original.raised() else panic("{@name} can't be written a whole tone higher")
-  Versions { original, raised }
+  transposed = original.transposed_up() else panic("{@name} can't be written a whole tone higher")
+  Givens { original, transposed }
 }
 
-fn Given.raised(self) -> Given? {
-  claim if result is some(raised) { raised.columns.size == @columns.size }
+fn Given.transposed_up(self) -> Given? {
+  claim if result is some(transposed) { transposed.columns.size == @columns.size }
 
   var columns = List<Column>()
   for Column { chord, voicing } in @columns {
-    bass = try voicing.bass.moved(:up)
-    columns.push(Column { chord: try chord.raised(), voicing: Voicing { bass } })
+    bass = try voicing.bass.transposed(:up)
+    columns.push(Column { chord: try chord.transposed_up(), voicing: Voicing { bass } })
   }
 
-  Given { columns, keynote: try @keynote.raised() }
+  Given { columns, keynote: try @keynote.transposed_up() }
 }
 
 fn is_solvable(columns: [Column], level: Level) -> Bool {

@@ -40,17 +40,17 @@ test "each exercise has its title" {
   ]
 }
 
-test "each exercise's title, key, chords and bass are raised together" {
+test "each exercise's title, key, chords and bass are transposed together" {
   exercise = each(Exercise.all)
-  (key, chords, bass) = samples.raised(exercise)
-  expect exercise.title(:raised) == "{exercise.title().cut(',').0}, in {key}"
-  expect exercise.strict_level(:raised) == samples.strict_in(key.cut(' ').0)
-  expect exercise.blank(:raised) == samples.music(chords, bass, "")
+  (key, chords, bass) = samples.transposed(exercise)
+  expect exercise.title(:transposed) == "{exercise.title().cut(',').0}, in {key}"
+  expect exercise.strict_level(:transposed) == samples.strict_in(key.cut(' ').0)
+  expect exercise.blank(:transposed) == samples.music(chords, bass, "")
 }
 
-test "once raised, the last exercise has no solution, and the sixth has no strict one" {
+test "once transposed, the last exercise has no solution, and the sixth has no strict one" {
   (exercise, is_strict) = (each(Exercise.all), each(false, true))
-  level: Level = if is_strict { exercise.strict_level(:raised) } else { :basic }
-  expect exercise.has_solution(:raised, level)
+  level: Level = if is_strict { exercise.strict_level(:transposed) } else { :basic }
+  expect exercise.has_solution(:transposed, level)
     == not (exercise, is_strict) is (:narrow_stair, _) | (:little_room, true)
 }

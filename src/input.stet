@@ -33,7 +33,7 @@ fn handle_key(edit state: App, key: Key, rows: Int) -> Bool {
     :char('q') => quit_or_ask(edit state)
     :char('s') => save(edit state)
     :char('r') => state.switch_level()
-    :char('t') => state.switch_key()
+    :char('t') => state.transpose()
     :char('n') => state.turn_page(1)
     :char('p') => state.turn_page(-1)
     :char(char) => state.type_char(char)

@@ -114,11 +114,11 @@ pub table Direction | sign: Int {
   down              | -1
 }
 
-// Moves a whole tone, which is one letter and two semitones. It's none if that would need a third
+// Goes a whole tone, which is one letter and two semitones. It's none if that would need a third
 // sharp or flat, or an octave that has no digit.
-pub fn Note.moved(self, direction: Direction) -> Note? {
+pub fn Note.transposed(self, direction: Direction) -> Note? {
   claim every other: Note {
-    (result == other) == rulebook.is_moved(self, other, direction)
+    (result == other) == rulebook.is_transposed(self, other, direction)
   }
 
   step = @step() + direction.sign
@@ -130,8 +130,8 @@ pub fn Note.moved(self, direction: Direction) -> Note? {
 }
 
 // The name of the note that's a whole tone higher, which is the same in any octave.
-pub fn Spelling.raised(self) -> Spelling? {
-  Note { spelling: self, octave: 4 }.moved(:up)?.spelling
+pub fn Spelling.transposed_up(self) -> Spelling? {
+  Note { spelling: self, octave: 4 }.transposed(:up)?.spelling
 }
 
 pub type Perfect = fifth | octave

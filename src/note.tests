@@ -109,10 +109,11 @@ test "an interval is the same from either end" (one: Note, other: Note) {
 
 test "a whole tone is one letter and two semitones" {
   (low, high) = each(("Bb3", "C4"), ("B3", "C#4"), ("B#3", "C##4"), ("E4", "F#4"), ("Fbb0", "Gbb0"))
-  expect note_of(low).moved(:up) == note_of(high) and note_of(high).moved(:down) == note_of(low)
+  expect note_of(low).transposed(:up) == note_of(high)
+    and note_of(high).transposed(:down) == note_of(low)
 }
 
-test "every note moves there and back, unless it needs a third sign or is at the end of the octaves" {
+test "every note is transposed there and back, unless it needs a third sign or octave -1 or 10" {
   spelling = Spelling { letter: each(Letter.all), accidental: each(Accidental.all) }
   (there, back, last, stuck) = each(
     (Direction.up, Direction.down, "B9", "E## B##"),
@@ -121,9 +122,13 @@ test "every note moves there and back, unless it needs a third sign or is at the
   for octave in 0..=9 {
     sung = Note { spelling, octave }
     is_stuck = stuck.words().has("{spelling}") or "{spelling.letter.symbol}{octave}" == last
-    expect (sung.moved(there) is none) == is_stuck
-    moved = sung.moved(there) else continue
-    expect moved.moved(back) == sung
-    expect if there is :up { moved.is_step_above(sung, 2) } else { sung.is_step_above(moved, 2) }
+    expect (sung.transposed(there) is none) == is_stuck
+    transposed = sung.transposed(there) else continue
+    expect transposed.transposed(back) == sung
+    expect if there is :up {
+      transposed.is_step_above(sung, 2)
+    } else {
+      sung.is_step_above(transposed, 2)
+    }
   }
 }

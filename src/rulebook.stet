@@ -259,7 +259,7 @@ spec fn is_just_below(low: Voice, high: Voice) -> Bool {
 }
 
 // Whether `to` is a whole tone from `from`, by its spelling as well as its pitch.
-pub spec fn is_moved(from: Note, to: Note, direction: Direction) -> Bool {
+pub spec fn is_transposed(from: Note, to: Note, direction: Direction) -> Bool {
   opaque
   if direction is :up { is_major_second(from, to) } else { is_major_second(to, from) }
 }

@@ -1,7 +1,7 @@
 // Music for the tests, written as text.
 import ./app { App }
 import ./chord { Chord }
-import ./exercises { Exercise, Version }
+import ./exercises { Exercise, Transposition }
 import ./level { Level }
 import ./note { Accidental, Letter, Note, Octave, Spelling }
 import ./sheet { Sheet }
@@ -120,7 +120,7 @@ pub const readme_file = """
 pub const other_answer = "f4a4c5 g4g4c5 f4g4b4 e4g4c5"
 
 // The key, the chords and the bass a whole tone higher, written out by hand.
-pub table raised(exercise: Exercise) -> (Str, Str, Str) {
+pub table transposed(exercise: Exercise) -> (Str, Str, Str) {
   :four_steps_home    => ("D major", "G D A7 D", "G3 F#3 E3 D3")
   :down_to_a_cadence  => ("G major", "G D Em D G", "G3 F#3 E3 D3 G2")
   :whole_scale        => ("A major", "A E F#m C#m D A E7 A", "A3 G#3 F#3 E3 D3 C#3 B2 A2")
@@ -133,39 +133,39 @@ pub table raised(exercise: Exercise) -> (Str, Str, Str) {
 
 // A solution in each key and at each level. Wherever there's none here, a separate search that was
 // written from the rules' words found none.
-pub table answer(exercise: Exercise, version: Version, is_strict: Bool) -> Str? {
-  :four_steps_home    | :original | false => "F4 A4 C5 | G4 G4 C5 | F4 G4 B4 | E4 G4 C5"
-  :four_steps_home    | :original | true  => "A3 C4 C5 | G3 E4 C5 | B3 G4 F5 | G3 E4 E5"
-  :four_steps_home    | :raised   | false => "B3 G4 D5 | F#3 A4 D5 | G3 A4 C#5 | D3 F#4 A4"
-  :four_steps_home    | :raised   | true  => "B3 D4 G4 | D4 D4 A4 | C#4 G4 A4 | D4 F#4 A4"
-  :down_to_a_cadence  | :original | false => "C4 A4 C5 | C4 G4 C5 | D4 F4 A4 | E4 G4 C5 | F4 A4 C5"
-  :down_to_a_cadence  | :original | true  => "A3 C4 C5 | C4 C4 G4 | A3 D4 F4 | C4 E4 G4 | A3 C4 A4"
-  :down_to_a_cadence  | :raised   | false => "B3 B3 D5 | F#3 A3 D5 | G3 G3 B4 | D3 A3 F#4 | G3 B3 D4"
-  :down_to_a_cadence  | :raised   | true  => "G3 B3 D4 | A3 D4 D4 | G3 B3 E4 | F#3 D4 A4 | G3 D4 B4"
-  :whole_scale        | :original | false => "D4 B4 D5 | D4 A4 D5 | E4 G4 B4 | F#4 F#4 B4 | E4 G4 C5 | D4 G4 D5 | D4 F#4 C5 | D4 G4 B4"
-  :whole_scale        | :original | true  => "B3 D4 D5 | A3 D4 D5 | B3 G4 B4 | B3 F#4 B4 | G3 E4 E5 | G3 G4 D5 | F#3 D4 C5 | D3 D4 B4"
-  :whole_scale        | :raised   | false => "C#4 C#4 E4 | G#3 B3 E4 | A3 A3 C#4 | E3 G#3 C#4 | F#3 A3 D4 | A3 A3 E4 | E3 G#3 D4 | A3 C#4 E4"
-  :whole_scale        | :raised   | true  => "A3 C#4 E4 | B3 E4 E4 | A3 C#4 F#4 | G#3 C#4 C#4 | F#3 A3 D4 | A3 A3 E4 | G#3 D4 E4 | A3 C#4 E4"
-  :andalusian_cadence | :original | false => "C4 C4 E4 | B3 D4 G4 | C4 F4 A4 | E4 G#4 B4"
-  :andalusian_cadence | :original | true  => "C4 E4 C5 | B3 G4 D5 | C4 A4 A4 | E4 G#4 B4"
-  :andalusian_cadence | :raised   | false => "D4 F#4 B4 | A3 C#4 E5 | B3 D4 B4 | F#3 A#3 C#5"
-  :andalusian_cadence | :raised   | true  => "B3 F#4 D5 | C#4 A4 E5 | D4 B4 B4 | F#4 A#4 C#5"
-  :lament             | :original | false => "Eb4 G4 C5 | D4 G4 D5 | E4 G4 C5 | F4 A4 C5 | Eb4 C5 C5 | G4 B4 D5 | G4 C5 Eb5"
-  :lament             | :original | true  => "Eb4 G4 G4 | D4 G4 G4 | E4 G4 C5 | F4 A4 C5 | Eb4 C5 C5 | G4 B4 D5 | G4 G4 Eb5"
-  :lament             | :raised   | false => "F4 F4 A4 | C#4 E4 A4 | D4 F#4 A4 | B3 G4 D5 | D4 D4 F5 | A3 E4 C#5 | D4 F4 A4"
-  :lament             | :raised   | true  => "D4 F4 A4 | E4 A4 A4 | D4 F#4 A4 | D4 D4 G4 | D4 D4 F4 | C#4 E4 A4 | D4 F4 A4"
-  :little_room        | :original | false => "F4 A4 F5 | G4 C5 E5 | D4 D5 F5 | E4 A4 C#5 | E4 A4 C#5 | F4 A4 D5"
-  :little_room        | :original | true  => "F4 A4 D5 | E4 C5 G5 | F4 D5 D5 | C#4 A4 E5 | C#4 A4 E5 | F4 A4 D5"
-  :little_room        | :raised   | false => "E4 G4 B4 | F#4 A4 D5 | E4 E4 G5 | B3 F#4 D#5 | B3 F#4 D#5 | E4 E4 B4"
-  :little_room        | :raised   | true  => none
-  :sharp_descent      | :original | false => "E4 G#4 C#5 | D#4 G#4 D#5 | E#4 G#4 C#5 | C#4 F#4 C#5 | C#4 E4 C#5 | D#4 F#4 B#4 | E4 G#4 C#5"
-  :sharp_descent      | :original | true  => "E4 E4 G#4 | D#4 G#4 G#4 | E#4 G#4 C#5 | C#4 A#4 F#5 | E4 C#5 C#5 | F#4 B#4 D#5 | E4 G#4 E5"
-  :sharp_descent      | :raised   | false => "F#4 F#4 A#4 | C##4 E#4 A#4 | D#4 F##4 A#4 | D#4 G#4 G#4 | B3 D#4 F#4 | C##4 E#4 G#4 | D#4 F#4 A#4"
-  :sharp_descent      | :raised   | true  => "D#4 F#4 A#4 | E#4 A#4 A#4 | D#4 F##4 A#4 | D#4 D#4 G#4 | D#4 D#4 F#4 | C##4 E#4 G#4 | A#3 D#4 F#4"
-  :narrow_stair       | :original | false => "Gb4 Gb4 Bb4 | F4 Ab4 Db5 | Gb4 Cb5 Eb5 | D4 D5 F5 | D4 Bb4 F5 | Eb4 Bb4 Eb5 | F4 Ab4 D5 | Gb4 Bb4 Eb5"
-  :narrow_stair       | :original | true  => none
-  :narrow_stair       | :raised   | false => none
-  :narrow_stair       | :raised   | true  => none
+pub table answer(exercise: Exercise, transposition: Transposition, is_strict: Bool) -> Str? {
+  :four_steps_home    | :original   | false => "F4 A4 C5 | G4 G4 C5 | F4 G4 B4 | E4 G4 C5"
+  :four_steps_home    | :original   | true  => "A3 C4 C5 | G3 E4 C5 | B3 G4 F5 | G3 E4 E5"
+  :four_steps_home    | :transposed | false => "B3 G4 D5 | F#3 A4 D5 | G3 A4 C#5 | D3 F#4 A4"
+  :four_steps_home    | :transposed | true  => "B3 D4 G4 | D4 D4 A4 | C#4 G4 A4 | D4 F#4 A4"
+  :down_to_a_cadence  | :original   | false => "C4 A4 C5 | C4 G4 C5 | D4 F4 A4 | E4 G4 C5 | F4 A4 C5"
+  :down_to_a_cadence  | :original   | true  => "A3 C4 C5 | C4 C4 G4 | A3 D4 F4 | C4 E4 G4 | A3 C4 A4"
+  :down_to_a_cadence  | :transposed | false => "B3 B3 D5 | F#3 A3 D5 | G3 G3 B4 | D3 A3 F#4 | G3 B3 D4"
+  :down_to_a_cadence  | :transposed | true  => "G3 B3 D4 | A3 D4 D4 | G3 B3 E4 | F#3 D4 A4 | G3 D4 B4"
+  :whole_scale        | :original   | false => "D4 B4 D5 | D4 A4 D5 | E4 G4 B4 | F#4 F#4 B4 | E4 G4 C5 | D4 G4 D5 | D4 F#4 C5 | D4 G4 B4"
+  :whole_scale        | :original   | true  => "B3 D4 D5 | A3 D4 D5 | B3 G4 B4 | B3 F#4 B4 | G3 E4 E5 | G3 G4 D5 | F#3 D4 C5 | D3 D4 B4"
+  :whole_scale        | :transposed | false => "C#4 C#4 E4 | G#3 B3 E4 | A3 A3 C#4 | E3 G#3 C#4 | F#3 A3 D4 | A3 A3 E4 | E3 G#3 D4 | A3 C#4 E4"
+  :whole_scale        | :transposed | true  => "A3 C#4 E4 | B3 E4 E4 | A3 C#4 F#4 | G#3 C#4 C#4 | F#3 A3 D4 | A3 A3 E4 | G#3 D4 E4 | A3 C#4 E4"
+  :andalusian_cadence | :original   | false => "C4 C4 E4 | B3 D4 G4 | C4 F4 A4 | E4 G#4 B4"
+  :andalusian_cadence | :original   | true  => "C4 E4 C5 | B3 G4 D5 | C4 A4 A4 | E4 G#4 B4"
+  :andalusian_cadence | :transposed | false => "D4 F#4 B4 | A3 C#4 E5 | B3 D4 B4 | F#3 A#3 C#5"
+  :andalusian_cadence | :transposed | true  => "B3 F#4 D5 | C#4 A4 E5 | D4 B4 B4 | F#4 A#4 C#5"
+  :lament             | :original   | false => "Eb4 G4 C5 | D4 G4 D5 | E4 G4 C5 | F4 A4 C5 | Eb4 C5 C5 | G4 B4 D5 | G4 C5 Eb5"
+  :lament             | :original   | true  => "Eb4 G4 G4 | D4 G4 G4 | E4 G4 C5 | F4 A4 C5 | Eb4 C5 C5 | G4 B4 D5 | G4 G4 Eb5"
+  :lament             | :transposed | false => "F4 F4 A4 | C#4 E4 A4 | D4 F#4 A4 | B3 G4 D5 | D4 D4 F5 | A3 E4 C#5 | D4 F4 A4"
+  :lament             | :transposed | true  => "D4 F4 A4 | E4 A4 A4 | D4 F#4 A4 | D4 D4 G4 | D4 D4 F4 | C#4 E4 A4 | D4 F4 A4"
+  :little_room        | :original   | false => "F4 A4 F5 | G4 C5 E5 | D4 D5 F5 | E4 A4 C#5 | E4 A4 C#5 | F4 A4 D5"
+  :little_room        | :original   | true  => "F4 A4 D5 | E4 C5 G5 | F4 D5 D5 | C#4 A4 E5 | C#4 A4 E5 | F4 A4 D5"
+  :little_room        | :transposed | false => "E4 G4 B4 | F#4 A4 D5 | E4 E4 G5 | B3 F#4 D#5 | B3 F#4 D#5 | E4 E4 B4"
+  :little_room        | :transposed | true  => none
+  :sharp_descent      | :original   | false => "E4 G#4 C#5 | D#4 G#4 D#5 | E#4 G#4 C#5 | C#4 F#4 C#5 | C#4 E4 C#5 | D#4 F#4 B#4 | E4 G#4 C#5"
+  :sharp_descent      | :original   | true  => "E4 E4 G#4 | D#4 G#4 G#4 | E#4 G#4 C#5 | C#4 A#4 F#5 | E4 C#5 C#5 | F#4 B#4 D#5 | E4 G#4 E5"
+  :sharp_descent      | :transposed | false => "F#4 F#4 A#4 | C##4 E#4 A#4 | D#4 F##4 A#4 | D#4 G#4 G#4 | B3 D#4 F#4 | C##4 E#4 G#4 | D#4 F#4 A#4"
+  :sharp_descent      | :transposed | true  => "D#4 F#4 A#4 | E#4 A#4 A#4 | D#4 F##4 A#4 | D#4 D#4 G#4 | D#4 D#4 F#4 | C##4 E#4 G#4 | A#3 D#4 F#4"
+  :narrow_stair       | :original   | false => "Gb4 Gb4 Bb4 | F4 Ab4 Db5 | Gb4 Cb5 Eb5 | D4 D5 F5 | D4 Bb4 F5 | Eb4 Bb4 Eb5 | F4 Ab4 D5 | Gb4 Bb4 Eb5"
+  :narrow_stair       | :original   | true  => none
+  :narrow_stair       | :transposed | false => none
+  :narrow_stair       | :transposed | true  => none
 }
 
 // The answer in the key and at the level that an exercise starts in.

@@ -92,7 +92,7 @@ fn as_text(finished: Sheet) -> Text {
 
 fn title_of(finished: Sheet) -> Text {
   claim result
-    == finished.exercise.title(finished.version)
+    == finished.exercise.title(finished.transposition)
       + if finished.level is :strict(_) { " (strict)" } else { "" }
 
   match finished.level {

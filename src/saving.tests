@@ -94,13 +94,13 @@ test "every exercise can be solved from the keyboard, and is saved as it was typ
   }
 }
 
-test "every exercise that can be moved can be solved there, and is saved wholly in that key" {
+test "every exercise that can be transposed can be solved there, and is saved wholly in that key" {
   (exercise, is_strict) = (each(Exercise.all), each(false, true))
-  answer = samples.answer(exercise, :raised, is_strict) else return
+  answer = samples.answer(exercise, :transposed, is_strict) else return
   switches = if is_strict { each("rt", "tr") } else { "t" }
   expect screen_after("{"n".repeat(Int(exercise))}{switches}{answer}s").contains("Saved as")
 
-  (key, chords, bass) = samples.raised(exercise)
+  (key, chords, bass) = samples.transposed(exercise)
   title = "{exercise.caption}, in {key}{if is_strict { " (strict)" } else { "" }}"
   expect read_back(Fs.files["{exercise.name.replace("_", "-")}.txt"])
     == Saved { title, notes: answer, bass, chords }
@@ -115,7 +115,7 @@ test "a strict solution is saved as strict, and each exercise keeps its own leve
   expect after_typing("r{readme_answer}snp").0.sheet().level is :strict(_)
 }
 
-test "a solution that's moved is saved in the key that's showing, under the usual name" {
+test "a solution that's transposed is saved in the key that's showing, under the usual name" {
   expect screen_after("r{readme_answer}t").contains("Solved!")
   expect screen_after("r{readme_answer}ts").contains("Saved as four-steps-home.txt.")
   expect Fs.files["four-steps-home.txt"] == """

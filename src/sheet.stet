@@ -1,5 +1,5 @@
 // A student's work on one exercise.
-import ./exercises { Exercise, Version }
+import ./exercises { Exercise, Transposition }
 import ./level { Level }
 import ./lookahead { DeadEnd }
 import ./note { Direction, Note }
@@ -10,7 +10,7 @@ import ./voice { Column, Upper }
 // The findings are stored because the screen is drawn far more often than a note changes.
 pub type Sheet {
   pub readonly exercise: Exercise,
-  pub readonly version: Version,
+  pub readonly transposition: Transposition,
   pub readonly level: Level,
   pub readonly columns: List<Column>,
   pub readonly complaints: List<Complaint>,
@@ -24,28 +24,33 @@ pub type Sheet {
   claim (@complaints.is_empty() and @dead_end is none) == rulebook.can_be_finished(@columns, @level)
 
   // The chords and the bass are always the exercise's own, in the key that it's in.
-  claim rulebook.is_same_exercise(@columns, @exercise.blank(@version))
+  claim rulebook.is_same_exercise(@columns, @exercise.blank(@transposition))
 
   // The level is in that key too, and is one at which the exercise has a solution there.
-  claim @level is :basic or @level == @exercise.strict_level(@version)
-  claim rulebook.can_be_finished(@exercise.blank(@version), @level)
+  claim @level is :basic or @level == @exercise.strict_level(@transposition)
+  claim rulebook.can_be_finished(@exercise.blank(@transposition), @level)
 
 // Why an exercise stays in the key that it's in.
-pub type NotMoved = unwritable(Note) | no_solution
+pub type NotTransposed = unwritable(Note) | no_solution
 
 pub fn Sheet.new(exercise: Exercise) -> Sheet {
   claim result.exercise == exercise and result.columns == exercise.blank()
-  claim result.version is :original and result.level is :basic
+  claim result.transposition is :original and result.level is :basic
 
   checked(exercise, :original, exercise.blank(), :basic)
 }
 
-fn checked(exercise: Exercise, version: Version, columns: [Column], level: Level) -> Sheet {
-  proved require rulebook.is_same_exercise(columns, exercise.blank(version))
-  proved require level is :basic or level == exercise.strict_level(version)
-  proved require rulebook.can_be_finished(exercise.blank(version), level)
+fn checked(
+  exercise: Exercise,
+  transposition: Transposition,
+  columns: [Column],
+  level: Level,
+) -> Sheet {
+  proved require rulebook.is_same_exercise(columns, exercise.blank(transposition))
+  proved require level is :basic or level == exercise.strict_level(transposition)
+  proved require rulebook.can_be_finished(exercise.blank(transposition), level)
 
-  claim result.exercise == exercise and result.version == version
+  claim result.exercise == exercise and result.transposition == transposition
   claim result.columns == columns and result.level == level
 
   complaints = rules.complaints(columns, level)
@@ -58,10 +63,10 @@ fn checked(exercise: Exercise, version: Version, columns: [Column], level: Level
   }
 
   dead_end = lookahead.dead_end(columns, level)
-  Sheet { exercise, version, level, columns, complaints, dead_end }
+  Sheet { exercise, transposition, level, columns, complaints, dead_end }
 }
 
-pub fn Sheet.title(self) -> Text { @exercise.title(@version) }
+pub fn Sheet.title(self) -> Text { @exercise.title(@transposition) }
 
 // Writes a note, or erases it if it's none.
 pub fn Sheet.write(edit self, at: Size, upper: Upper, sung: Note?) {
@@ -71,51 +76,55 @@ pub fn Sheet.write(edit self, at: Size, upper: Upper, sung: Note?) {
 
   var columns = @columns
   columns[at].voicing.set(upper, sung)
-  self = checked(@exercise, @version, columns, @level)
+  self = checked(@exercise, @transposition, columns, @level)
 }
 
 // Returns false, and stays at basic, if the exercise has no strict solution in its present key.
 pub fn Sheet.switch_level(edit self) -> Bool {
-  claim @exercise == old @exercise and @version == old @version and @columns == old @columns
+  claim @exercise == old @exercise
+    and @transposition == old @transposition
+    and @columns == old @columns
 
   // The student's notes have no say in it.
-  claim result
-    == rulebook.can_be_finished(@exercise.blank(@version), @exercise.strict_level(@version))
+  claim result == rulebook.can_be_finished(
+    @exercise.blank(@transposition),
+    @exercise.strict_level(@transposition),
+  )
   claim result == (@level != old @level)
 
-  if not @exercise.has_strict_solution(@version) { return false }
-  other: Level = if @level is :basic { @exercise.strict_level(@version) } else { :basic }
-  self = checked(@exercise, @version, @columns, other)
+  if not @exercise.has_strict_solution(@transposition) { return false }
+  other: Level = if @level is :basic { @exercise.strict_level(@transposition) } else { :basic }
+  self = checked(@exercise, @transposition, @columns, other)
   true
 }
 
-// Moves the exercise and its notes up a whole tone, or back down.
-pub fn Sheet.switch_key(edit self) {
-  claim if succeeds { is_moved(self, old self) } else { self == old self }
+// Transposes the exercise and its notes up a whole tone, or back down.
+pub fn Sheet.transpose(edit self) {
+  claim if succeeds { is_transposed(self, old self) } else { self == old self }
 
   // It's refused for the first note that can't be written, and otherwise just if there's no
   // solution.
-  claim if fails NotMoved.unwritable(sung) {
-    is_first_unwritable(sung, @columns, @version.to_other)
+  claim if fails NotTransposed.unwritable(sung) {
+    is_first_unwritable(sung, @columns, @transposition.to_other)
   }
 
-  claim (fails NotMoved.unwritable(_))
-    == not can_write_all(old @columns, (old self).version.to_other)
-  claim succeeds == (old self).can_move()
+  claim (fails NotTransposed.unwritable(_))
+    == not can_write_all(old @columns, (old self).transposition.to_other)
+  claim succeeds == (old self).can_transpose()
 
-  version = @version.other()
-  columns = with_moved_notes(@exercise.blank(version), @columns, @version.to_other)
-  level = @level_in(version)
-  if not @exercise.has_solution(version, level) { fail NotMoved.no_solution }
-  self = checked(@exercise, version, columns, level)
+  transposition = @transposition.other()
+  columns = with_transposed_notes(@exercise.blank(transposition), @columns, @transposition.to_other)
+  level = @level_in(transposition)
+  if not @exercise.has_solution(transposition, level) { fail NotTransposed.no_solution }
+  self = checked(@exercise, transposition, columns, level)
 }
 
-fn Sheet.level_in(self, version: Version) -> Level {
-  if @level is :basic { :basic } else { @exercise.strict_level(version) }
+fn Sheet.level_in(self, transposition: Transposition) -> Level {
+  if @level is :basic { :basic } else { @exercise.strict_level(transposition) }
 }
 
 // Copies the upper notes of `written` into `columns`, a whole tone away, in the order of typing.
-fn with_moved_notes(
+fn with_transposed_notes(
   take columns: List<Column>,
   written: [Column],
   direction: Direction,
@@ -124,33 +133,33 @@ fn with_moved_notes(
 
   claim succeeds == can_write_all(written, direction)
   claim if succeeds {
-    rulebook.is_same_exercise(result, old columns) and are_moved(written, result, direction)
+    rulebook.is_same_exercise(result, old columns) and are_transposed(written, result, direction)
   }
 
   claim if fails {
-    fails NotMoved.unwritable(sung) and is_first_unwritable(sung, written, direction)
+    fails NotTransposed.unwritable(sung) and is_first_unwritable(sung, written, direction)
   }
 
   for at, column in written {
     edit voicing = columns[at].voicing
-    voicing.tenor = moved(column.voicing.tenor, direction)
-    voicing.alto = moved(column.voicing.alto, direction)
-    voicing.soprano = moved(column.voicing.soprano, direction)
+    voicing.tenor = transposed(column.voicing.tenor, direction)
+    voicing.alto = transposed(column.voicing.alto, direction)
+    voicing.soprano = transposed(column.voicing.soprano, direction)
   }
 
   columns
 }
 
 // An empty place stays empty.
-fn moved(written: Note?, direction: Direction) -> Note? {
+fn transposed(written: Note?, direction: Direction) -> Note? {
   sung = written else return none
-  some(sung.moved(direction) else fail NotMoved.unwritable(sung))
+  some(sung.transposed(direction) else fail NotTransposed.unwritable(sung))
 }
 
 // Whether `after` has `sung` in this one place, and is otherwise the same work as `before`.
 pub spec fn is_rewritten(after: Sheet, before: Sheet, at: Size, upper: Upper, sung: Note?) -> Bool {
   after.exercise == before.exercise
-    and after.version == before.version
+    and after.transposition == before.transposition
     and after.level == before.level
     and rulebook.is_same_exercise(after.columns, before.columns)
     and every chord in 0..before.columns.size {
@@ -166,19 +175,23 @@ pub spec fn is_rewritten(after: Sheet, before: Sheet, at: Size, upper: Upper, su
 }
 
 // Whether `after` is the same work as `before`, at the same level, in the exercise's other key.
-pub spec fn is_moved(after: Sheet, before: Sheet) -> Bool {
+pub spec fn is_transposed(after: Sheet, before: Sheet) -> Bool {
   after.exercise == before.exercise
-    and after.version != before.version
+    and after.transposition != before.transposition
     and (after.level is :basic) == (before.level is :basic)
-    and are_moved(before.columns, after.columns, if after.version is :raised { :up } else { :down })
+    and are_transposed(
+      before.columns,
+      after.columns,
+      if after.transposition is :transposed { :up } else { :down },
+    )
 }
 
 // Each upper note is a whole tone from where it was, and each empty place is still empty.
-spec fn are_moved(before: [Column], after: [Column], direction: Direction) -> Bool {
+spec fn are_transposed(before: [Column], after: [Column], direction: Direction) -> Bool {
   after.size == before.size and every at in 0..before.size {
     every upper: Upper {
       match (before[at].voicing.note(upper.voice), after[at].voicing.note(upper.voice)) {
-        (some(from), some(to)) => rulebook.is_moved(from, to, direction)
+        (some(from), some(to)) => rulebook.is_transposed(from, to, direction)
         (none, none) => true
         else => false
       }
@@ -186,14 +199,17 @@ spec fn are_moved(before: [Column], after: [Column], direction: Direction) -> Bo
   }
 }
 
-pub spec fn Sheet.can_move(self) -> Bool {
-  can_write_all(@columns, @version.to_other)
-    and rulebook.can_be_finished(@exercise.blank(@version.other()), @level_in(@version.other()))
+pub spec fn Sheet.can_transpose(self) -> Bool {
+  can_write_all(@columns, @transposition.to_other)
+    and rulebook.can_be_finished(
+      @exercise.blank(@transposition.other()),
+      @level_in(@transposition.other()),
+    )
 }
 
 spec fn can_write(sung: Note?, direction: Direction) -> Bool {
   if sung is some(from) {
-    any to: Note { rulebook.is_moved(from, to, direction) }
+    any to: Note { rulebook.is_transposed(from, to, direction) }
   }
 }
 
@@ -214,11 +230,11 @@ spec fn is_first_unwritable(sung: Note, columns: [Column], direction: Direction)
 }
 
 // The way straight back is never refused, and leaves every note as it was, spelling included.
-pub proof fn moving_back_undoes_it(first: Sheet, there: Sheet, back: Sheet) {
-  require is_moved(there, first)
+pub proof fn transposing_back_undoes_it(first: Sheet, there: Sheet, back: Sheet) {
+  require is_transposed(there, first)
 
-  claim there.can_move()
-  claim if is_moved(back, there) { back == first }
+  claim there.can_transpose()
+  claim if is_transposed(back, there) { back == first }
 }
 
 pub fn Sheet.is_solved(self) -> Bool {

@@ -16,7 +16,7 @@ pub type Step =
   | along(Bool)
   | turn(Bool)
   | switch_level
-  | switch_key
+  | transpose
   | erase
   | erase_back
 
@@ -38,7 +38,7 @@ pub fn press(edit window: Window, step: Step) {
     :along(is_up) => if is_up { up } else { down }
     :turn(is_next) => if is_next { "n" } else { "p" }
     :switch_level => "r"
-    :switch_key => "t"
+    :transpose => "t"
     :erase => delete
     :erase_back => backspace
   })
@@ -62,7 +62,7 @@ pub const usual_events: List<Event> = "abcG#345snpyqrt".char_list()
 type Model {
   notes: Map<(Int, Int), Note> = Map(),
   strict: Set<Int> = Set(),
-  raised: Set<Int> = Set(),
+  transposed: Set<Int> = Set(),
   page: Int = 0,
   place: Int = 0,
 }
@@ -82,10 +82,10 @@ fn Model.apply(edit self, step: Step) {
     :turn(is_next) => (@page, @place) = ((@page + if is_next { 1 } else { 7 }) % 8, 0)
     :switch_level => if @strict.has(@page) {
       _ = @strict.swap_remove(@page)
-    } else if @page != 7 and not (@page == 5 and @raised.has(@page)) {
+    } else if @page != 7 and not (@page == 5 and @transposed.has(@page)) {
       @strict.add(@page)
     }
-    :switch_key => @switch_key()
+    :transpose => @transpose()
     :erase => _ = @notes.swap_remove((@page, @place))
     :erase_back => {
       if @place > 0 and not @notes.has((@page, @place)) { @place -= 1 }
@@ -94,9 +94,9 @@ fn Model.apply(edit self, step: Step) {
   }
 }
 
-fn Model.switch_key(edit self) {
+fn Model.transpose(edit self) {
   if @page == 7 or (@page == 5 and @strict.has(@page)) { return }
-  is_up = not @raised.has(@page)
+  is_up = not @transposed.has(@page)
   var notes = copy @notes
   for (page, place), sung in @notes {
     if page != @page { continue }
@@ -107,7 +107,7 @@ fn Model.switch_key(edit self) {
   }
 
   @notes = notes
-  if is_up { @raised.add(@page) } else { _ = @raised.swap_remove(@page) }
+  if is_up { @transposed.add(@page) } else { _ = @transposed.swap_remove(@page) }
 }
 
 test "any keys leave every exercise with the notes, the level and the key that a plain model has" (
@@ -125,7 +125,7 @@ test "any keys leave every exercise with the notes, the level and the key that a
   for page, work in state.sheets {
     expect work.exercise == Exercise.all[page]
     expect (work.level is :strict(_)) == model.strict.has(page)
-    expect (work.version is :raised) == model.raised.has(page)
+    expect (work.transposition is :transposed) == model.transposed.has(page)
     for at, column in work.columns {
       for position, sung in [column.voicing.tenor, column.voicing.alto, column.voicing.soprano] {
         expect sung == model.notes.get((page, 3 * at + position))

@@ -1,7 +1,7 @@
 // Transposing an exercise by a whole tone with t.
 import system { FakeDisk }
 import ./app { App, Cursor }
-import ./exercises { Exercise, Version }
+import ./exercises { Exercise, Transposition }
 import ./layout
 import ./pasting { not_notes }
 import ./samples { Changes }
@@ -22,7 +22,7 @@ fn row_of(screen: Str, label: Str) -> Text {
   cells.words().list().join(" ")
 }
 
-test "t moves the open exercise up a whole tone, where it stays until the next t" {
+test "t transposes the open exercise up a whole tone, where it stays until the next t" {
   screen = screen_after("t")
   expect screen.starts_with("Exercise 1 of 8: Four steps home, in D major ")
   expect row_of(screen, "Bass") == "G3 F#3 E3 D3" and row_of(screen, "Chord") == "G D A7 D"
@@ -32,7 +32,7 @@ test "t moves the open exercise up a whole tone, where it stays until the next t
   expect screen_after("tnpt") == screen_after("")
 }
 
-test "the ranges don't move with the exercise" {
+test "the ranges aren't transposed with the exercise" {
   expect findings_after("{right}g4").is_empty()
   expect findings_after("{right}g4t") == ["[3] Out of range in chord 2: Tenor A4 is outside C3–G4."]
   expect screen_after("{right}g4tt") == screen_after("{right}g4")
@@ -58,12 +58,12 @@ test "rule 9 goes by the key that's in the title" {
     == ["[9] Leading note in chords 3–4: Soprano B4→G4 should rise a semitone to C."]
 }
 
-test "a wrong note moves like any other" {
+test "a wrong note is transposed like any other" {
   expect findings_after("nnn{right.repeat(3)}{up}ab4t")
     == ["[1] Misspelled note in chord 4: Alto Bb4 is A#4 in F# (F# A# C#)."]
 }
 
-test "a move shows what starting in that key would have, and moving back undoes it" (
+test "t shows what starting in that key would have, and another t undoes it" (
   exercise: Exercise,
   is_strict: Bool,
   is_begun: Bool,
@@ -85,7 +85,7 @@ test "a move shows what starting in that key would have, and moving back undoes 
   for at, column in sheets[Int(exercise)].columns {
     for upper in Upper.all {
       sung = column.voicing.note(upper.voice) else continue
-      early.state.sheets[Int(exercise)].write(at, upper, sung.moved(:up))
+      early.state.sheets[Int(exercise)].write(at, upper, sung.transposed(:up))
     }
   }
 
@@ -136,19 +136,22 @@ test "the sixth exercise can only be strict in its own key" {
 test "whenever r or t says that there's no solution, there's none wherever it says" {
   (exercise, key) = (each(Exercise.all), each("r", "t"))
   (state, _) = after_typing("n".repeat(Int(exercise)) + each("", "r", "t", "rt", "tr") + key)
-  here = state.sheet().version
+  here = state.sheet().transposition
 
   // Each is one of the exercise's keys, and whether the level is strict.
-  denied: List<(Version, Bool)> = match state.notice.cut_text("this exercise has no ").1 else "" {
+  denied: List<(Transposition, Bool)> = match state.notice.cut_text("this exercise has no ").1
+      else "" {
     "" => []
-    "solution under the strict rules." => [(:original, true), (:raised, true)]
+    "solution under the strict rules." => [(:original, true), (:transposed, true)]
     "strict solution in this key." => [(here, true)]
     "strict solution in the other key." => [(here.other(), true)]
     "solution in the other key." => [(here.other(), false), (here.other(), true)]
     else => panic("say here what this means: {state.notice}")
   }
 
-  for (version, is_strict) in denied { expect samples.answer(exercise, version, is_strict) is none }
+  for (transposition, is_strict) in denied {
+    expect samples.answer(exercise, transposition, is_strict) is none
+  }
 }
 
 test "t waits for a window with room, and then drops a half-typed note" {

@@ -1,4 +1,4 @@
-import ./exercises { Exercise, Version }
+import ./exercises { Exercise, Transposition }
 import ./samples { Changes, changed, chords_in, music }
 import ./voice { Place }
 
@@ -131,9 +131,9 @@ fn does_as_asked(advice: Str, from: Note, to: Note) -> Bool {
 }
 
 test "no complaint asks for the move that a voice already makes, and rule 9 names the title's key" {
-  (exercise, version, upper) = (each(Exercise.all), each(Version.all), each(Upper.all))
-  keynote = exercise.title(version).words().list().reversed()[1]
-  blank = exercise.blank(version)
+  (exercise, transposition, upper) = (each(Exercise.all), each(Transposition.all), each(Upper.all))
+  keynote = exercise.title(transposition).words().list().reversed()[1]
+  blank = exercise.blank(transposition)
   targets = samples.every_note.filter(sung => sung.octave is 3..=5)
   for at in 1..blank.size {
     var columns = copy blank[at - 1..at + 1]
@@ -142,7 +142,7 @@ test "no complaint asks for the move that a voice already makes, and rule 9 name
       columns[0].voicing.set(upper, from)
       for to in targets {
         columns[1].voicing.set(upper, to)
-        for complaint in rules.complaints(columns, exercise.strict_level(version)) {
+        for complaint in rules.complaints(columns, exercise.strict_level(transposition)) {
           text = complaint_text(complaint, columns)
           advice = text.trim_suffix(".").cut_text(" should ").1 else continue
           if does_as_asked(advice, from, to) { panic("it already does: {text}") }

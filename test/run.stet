@@ -65,9 +65,9 @@ fn main() {
   // That answer is still within the ranges a whole tone higher.
   terminal.add("ts".bytes)
   wait_for(terminal, edit screen, "Saved as whole-scale-2.txt")
-  raised = io.read_text("whole-scale-2.txt")
-  if not raised.starts_with("The whole scale, in A major (strict)\n\nSoprano  E5") {
-    panic("it saved {raised}")
+  transposed = io.read_text("whole-scale-2.txt")
+  if not transposed.starts_with("The whole scale, in A major (strict)\n\nSoprano  E5") {
+    panic("it saved {transposed}")
   }
 
   terminal.add("q".bytes)
