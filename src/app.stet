@@ -207,11 +207,10 @@ pub fn App.switch_level(edit self) {
   }
 
   @is_panel_swapped = false
-  if not @sheets[@page].switch_level() {
-    @notice = if @sheet().exercise.has_strict_solution(@sheet().transposition.other()) {
-      "Not changed: this exercise has no strict solution in this key."
-    } else {
-      "Not changed: this exercise has no solution under the strict rules."
+  @sheets[@page].switch_level() catch refusal {
+    @notice = match refusal {
+      :in_this_key => "Not changed: this exercise has no strict solution in this key."
+      :in_either_key => "Not changed: this exercise has no solution under the strict rules."
     }
   }
 }

@@ -28,12 +28,12 @@ pub fn Transposition.other(self) -> Transposition {
   if self is :original { :transposed } else { :original }
 }
 
-pub fn Exercise.title(self, transposition: Transposition = :original) -> Text {
+pub fn Exercise.title(self, transposition: Transposition) -> Text {
   "{@caption}, in {@given(transposition).keynote} {@mode}"
 }
 
 // Returns the chords and the bass, with no upper notes.
-pub fn Exercise.blank(self, transposition: Transposition = :original) -> List<Column> {
+pub fn Exercise.blank(self, transposition: Transposition) -> List<Column> {
   // Every exercise has a solution in its own key.
   claim if transposition is :original { rulebook.can_be_finished(result, :basic) }
 
@@ -41,20 +41,14 @@ pub fn Exercise.blank(self, transposition: Transposition = :original) -> List<Co
 }
 
 // The strict level, in the key that the title gives.
-pub fn Exercise.strict_level(self, transposition: Transposition = :original) -> Level {
+pub fn Exercise.strict_level(self, transposition: Transposition) -> Level {
   :strict(@given(transposition).keynote)
 }
 
 pub fn Exercise.has_solution(self, transposition: Transposition, level: Level) -> Bool {
   claim result == rulebook.can_be_finished(@blank(transposition), level)
 
-  is_solvable(@blank(transposition), level)
-}
-
-pub fn Exercise.has_strict_solution(self, transposition: Transposition = :original) -> Bool {
-  claim result == rulebook.can_be_finished(@blank(transposition), @strict_level(transposition))
-
-  @has_solution(transposition, @strict_level(transposition))
+  lookahead.blocked_at(@blank(transposition), level) is none
 }
 
 // What the student is given in one key.
@@ -79,7 +73,7 @@ fn Exercise.given(self, transposition: Transposition) -> read Given {
 fn Exercise.givens(self) -> Givens {
   keynote = Spelling.parse(@keynote) else panic("{@keynote} isn't a keynote")
   original = Given { columns: @parsed(), keynote }
-  if not is_solvable(original.columns, :basic) { panic("{@name} has no solution") }
+  if lookahead.blocked_at(original.columns, :basic) is not none { panic("{@name} has no solution") }
 
   transposed = original.transposed_up() else panic("{@name} can't be written a whole tone higher")
   Givens { original, transposed }
@@ -95,12 +89,6 @@ fn Given.transposed_up(self) -> Given? {
   }
 
   Given { columns, keynote: try @keynote.transposed_up() }
-}
-
-fn is_solvable(columns: [Column], level: Level) -> Bool {
-  claim result == rulebook.can_be_finished(columns, level)
-
-  lookahead.blocked_at(columns, level) is none
 }
 
 fn Exercise.parsed(self) -> List<Column> {

@@ -3,7 +3,7 @@ import ./samples
 
 test "every bass falls, and each of its notes belongs to its chord" {
   exercise = each(Exercise.all)
-  columns = exercise.blank()
+  columns = exercise.blank(:original)
   expect columns.size == exercise.chords.words().count()
   for at, column in columns {
     expect column.chord.tones.has(column.voicing.bass.spelling)
@@ -12,23 +12,21 @@ test "every bass falls, and each of its notes belongs to its chord" {
 }
 
 test "each exercise is in its title's key" {
-  expect Exercise.all.map(exercise => exercise.strict_level())
+  expect Exercise.all.map(exercise => exercise.strict_level(:original))
     == "C F G A C D C# Eb".words().map(samples.strict_in)
 }
 
 test "every exercise but the last has a strict solution, which passes at either level" {
   exercise = each(Exercise.all)
   known = samples.answer(exercise, :original, is_strict: true)
-  expect exercise.has_strict_solution() == (known is not none)
+  strict = exercise.strict_level(:original)
+  expect exercise.has_solution(:original, strict) == (known is not none)
   answer = known else return
-  expect rules.passes(
-    samples.written(exercise.blank(), answer),
-    each(Level.basic, exercise.strict_level()),
-  )
+  expect rules.passes(samples.written(exercise.blank(:original), answer), each(Level.basic, strict))
 }
 
 test "each exercise has its title" {
-  expect Exercise.all.map(exercise => exercise.title()) == [
+  expect Exercise.all.map(exercise => exercise.title(:original)) == [
     "Four steps home, in C major",
     "Down to a cadence, in F major",
     "The whole scale, in G major",
@@ -43,7 +41,7 @@ test "each exercise has its title" {
 test "each exercise's title, key, chords and bass are transposed together" {
   exercise = each(Exercise.all)
   (key, chords, bass) = samples.transposed(exercise)
-  expect exercise.title(:transposed) == "{exercise.title().cut(',').0}, in {key}"
+  expect exercise.title(:transposed) == "{exercise.title(:original).cut(',').0}, in {key}"
   expect exercise.strict_level(:transposed) == samples.strict_in(key.cut(' ').0)
   expect exercise.blank(:transposed) == samples.music(chords, bass, "")
 }

@@ -3,7 +3,7 @@ import ./exercises { Exercise }
 import ./samples { written }
 
 fn after_writing(exercise: Exercise, notes: Str) -> DeadEnd? {
-  dead_end(written(exercise.blank(), notes), :basic)
+  dead_end(written(exercise.blank(:original), notes), :basic)
 }
 
 test "no exercise starts at a dead end, or is at one when it's solved" {
@@ -55,7 +55,7 @@ test "a dead end waits while one of its causes has a complaint, but not for a ne
 
 // Each pick writes a tone of the chord that's in the voice's range.
 fn scattered(exercise: Exercise, picks: [(u8, Upper, u8)]) -> List<Column> {
-  var columns = exercise.blank()
+  var columns = exercise.blank(:original)
   for (chord, upper, choice) in picks {
     edit column = columns[chord % columns.size]
     notes = choices(column, upper)
@@ -97,7 +97,7 @@ test "a student who heeds every warning always finishes" (
   seed: u64,
 ) {
   level = samples.level_of(exercise, is_strict)
-  var columns = exercise.blank(), rng = random.new(seed)
+  var columns = exercise.blank(:original), rng = random.new(seed)
   for at in 0..columns.size {
     for upper in Upper.all {
       var notes = choices(columns[at], upper)

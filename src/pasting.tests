@@ -20,7 +20,7 @@ test "a pasted solution solves the exercise" {
 
 test "a paste goes to the open exercise, and keeps its spelling" {
   (state, frame) = after_typing("nnnn" + pasted("G4c5\nD#5\n"))
-  expect state.sheet().columns == samples.written(Exercise.lament.blank(), "G4 C5 D#5")
+  expect state.sheet().columns == samples.written(Exercise.lament.blank(:original), "G4 C5 D#5")
   expect state.sheet().complaints.size == 1 and state.cursor == Cursor { at: 1 }
   expect frame.text().contains("[1] Misspelled note in chord 1: Soprano D#5")
 }

@@ -7,7 +7,7 @@ fn faults(chords: Str, bass: Str, notes: Str) -> List<Fault> {
 
 test "every exercise has an answer that passes" {
   exercise = each(Exercise.all)
-  expect passes(written(exercise.blank(), samples.starting_answer(exercise)), :basic)
+  expect passes(written(exercise.blank(:original), samples.starting_answer(exercise)), :basic)
 }
 
 test "an unfinished answer draws no complaint, and doesn't pass" {

@@ -24,7 +24,8 @@ pub fn strict_in(keynote: Str) -> Level {
 
 // An exercise with no strict solution is always at basic.
 pub fn level_of(exercise: Exercise, is_strict: Bool) -> Level {
-  if is_strict and exercise.has_strict_solution() { exercise.strict_level() } else { :basic }
+  strict = exercise.strict_level(:original)
+  if is_strict and exercise.has_solution(:original, strict) { strict } else { :basic }
 }
 
 // Adds upper notes such as "C4 E4 A4 | B3 - G4" to the first chords. Each group has the tenor, the
@@ -40,7 +41,7 @@ pub fn written(take columns: List<Column>, notes: Str) -> List<Column> {
 }
 
 pub fn first_exercise(notes: Str) -> List<Column> {
-  written(Exercise.four_steps_home.blank(), notes)
+  written(Exercise.four_steps_home.blank(:original), notes)
 }
 
 pub fn music(chords: Str, bass: Str, notes: Str) -> List<Column> {
@@ -61,7 +62,8 @@ pub type Changes = List<Change> where it.size <= 12
 
 // Starts from a solution or from nothing. Each change writes a tone of the chord, or a stray note.
 pub fn changed(exercise: Exercise, is_begun: Bool, changes: Changes) -> List<Column> {
-  var columns = written(exercise.blank(), if is_begun { starting_answer(exercise) } else { "" })
+  var columns =
+    written(exercise.blank(:original), if is_begun { starting_answer(exercise) } else { "" })
   for change in changes {
     edit column = columns[change.at % columns.size]
     tone = column.chord.tones[change.tone % column.chord.tones.size]

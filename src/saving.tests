@@ -87,7 +87,7 @@ test "every exercise can be solved from the keyboard, and is saved as it was typ
 
   [file] = Fs.files.values() else panic("there should be one file")
   expect read_back(file) == Saved {
-    title: exercise.title(),
+    title: exercise.title(:original),
     notes: answer,
     bass: exercise.bass,
     chords: exercise.chords,

@@ -30,14 +30,17 @@ pub type Sheet {
   claim @level is :basic or @level == @exercise.strict_level(@transposition)
   claim rulebook.can_be_finished(@exercise.blank(@transposition), @level)
 
+// Why an exercise stays at the basic level: the keys in which it has no strict solution.
+pub type NoStrictSolution = in_this_key | in_either_key
+
 // Why an exercise stays in the key that it's in.
 pub type NotTransposed = unwritable(Note) | no_solution
 
 pub fn Sheet.new(exercise: Exercise) -> Sheet {
-  claim result.exercise == exercise and result.columns == exercise.blank()
+  claim result.exercise == exercise and result.columns == exercise.blank(:original)
   claim result.transposition is :original and result.level is :basic
 
-  checked(exercise, :original, exercise.blank(), :basic)
+  checked(exercise, :original, exercise.blank(:original), :basic)
 }
 
 fn checked(
@@ -79,23 +82,30 @@ pub fn Sheet.write(edit self, at: Size, upper: Upper, sung: Note?) {
   self = checked(@exercise, @transposition, columns, @level)
 }
 
-// Returns false, and stays at basic, if the exercise has no strict solution in its present key.
-pub fn Sheet.switch_level(edit self) -> Bool {
+// Goes from the basic level to the strict one, or back.
+pub fn Sheet.switch_level(edit self) {
   claim @exercise == old @exercise
     and @transposition == old @transposition
     and @columns == old @columns
 
   // The student's notes have no say in it.
-  claim result == rulebook.can_be_finished(
-    @exercise.blank(@transposition),
-    @exercise.strict_level(@transposition),
-  )
-  claim result == (@level != old @level)
+  claim succeeds == can_be_strict(@exercise, @transposition)
+  claim succeeds == (@level != old @level)
+  claim (fails NoStrictSolution.in_either_key)
+    == every transposition: Transposition { not can_be_strict(@exercise, transposition) }
 
-  if not @exercise.has_strict_solution(@transposition) { return false }
-  other: Level = if @level is :basic { @exercise.strict_level(@transposition) } else { :basic }
-  self = checked(@exercise, @transposition, @columns, other)
-  true
+  strict = @exercise.strict_level(@transposition)
+  if not @exercise.has_solution(@transposition, strict) {
+    other = @transposition.other()
+    if @exercise.has_solution(other, @exercise.strict_level(other)) {
+      fail NoStrictSolution.in_this_key
+    }
+
+    fail NoStrictSolution.in_either_key
+  }
+
+  self =
+    checked(@exercise, @transposition, @columns, if @level is :basic { strict } else { :basic })
 }
 
 // Transposes the exercise and its notes up a whole tone, or back down.
@@ -197,6 +207,10 @@ spec fn are_transposed(before: [Column], after: [Column], direction: Direction) 
       }
     }
   }
+}
+
+spec fn can_be_strict(exercise: Exercise, transposition: Transposition) -> Bool {
+  rulebook.can_be_finished(exercise.blank(transposition), exercise.strict_level(transposition))
 }
 
 pub spec fn Sheet.can_transpose(self) -> Bool {

@@ -8,7 +8,7 @@ fn said(chords: Str, bass: Str, notes: Str) -> Text {
 }
 
 fn warning(exercise: Exercise, notes: Str) -> Text {
-  columns = samples.written(exercise.blank(), notes)
+  columns = samples.written(exercise.blank(:original), notes)
   dead_end_text(lookahead.dead_end(columns, :basic) else panic("no dead end"), columns)
 }
 
