@@ -3,9 +3,7 @@ import ./exercises { Exercise }
 import ./note { Letter, Note, Octave, Spelling }
 import ./sheet { Sheet }
 import ./voice { Column, Upper }
-
-pub const typing_help = "Type a letter, then any # or b, then the octave: c4 (middle C), f#4, bb3."
-const sign_help = "Not written: a note's sign is #, ##, b or bb, with a small b."
+import ./wording
 
 pub data Cursor { at: Size = 0, upper: Upper = :tenor }
 
@@ -13,6 +11,7 @@ pub data Cursor { at: Size = 0, upper: Upper = :tenor }
 // no note has, and only keeps its earlier spelling to show it.
 pub type Draft = valid(Spelling) | spoiled(Spelling)
 
+// Other modules read these fields, and change them through the methods below.
 pub data App {
   // One for each exercise, so that turning to another loses nothing.
   sheets: List<Sheet>,
@@ -41,6 +40,20 @@ pub fn App.has_unsaved_notes(self) -> Bool {
   @sheets.any(work => work.notes_written() > 0 and not @is_saved(work))
 }
 
+// Records that the open exercise has been written to this file.
+pub fn App.mark_saved(edit self, name: Str) {
+  @saved.push(@sheet().columns)
+  @notice = wording.saved_as(name)
+}
+
+pub fn App.set_notice(edit self, take text: Text) { @notice = text }
+
+pub fn App.clear_notice(edit self) { @notice.clear() }
+
+pub fn App.ask_to_quit(edit self) { @is_confirming_quit = true }
+
+pub fn App.cancel_quit(edit self) { @is_confirming_quit = false }
+
 // A letter starts a note afresh, except that b and B are taken for signs while there's a draft.
 pub fn App.type_char(edit self, char: Char) {
   // A digit writes a valid draft at the cursor. Nothing else changes a note.
@@ -61,7 +74,7 @@ pub fn App.type_char(edit self, char: Char) {
   if Letter.from_name("{char.lower_ascii()}") is some(letter) {
     @draft = :valid(Spelling { letter })
   } else if not char.is_space() or @draft is not none {
-    @notice = typing_help
+    @notice = wording.typing_help
   }
 }
 
@@ -70,7 +83,7 @@ fn App.add_sign(edit self, draft: Draft, sign: Char) {
     :valid(spelling) if spelling.with_sign(sign) is some(signed) => @draft = :valid(signed)
     :valid(spelling) | :spoiled(spelling) => {
       @draft = :spoiled(spelling)
-      @notice = sign_help
+      @notice = wording.sign_help
     }
   }
 }
@@ -80,7 +93,7 @@ fn App.finish_draft(edit self, draft: Draft, octave: Octave) {
     :valid(spelling) => @enter(Note { spelling, octave })
     :spoiled(_) => {
       @draft = none
-      @notice = sign_help
+      @notice = wording.sign_help
     }
   }
 }
@@ -99,7 +112,7 @@ pub fn App.paste(edit self, notes: [Note]) {
 
   room = @room()
   if notes.size > room {
-    @notice = "Not pasted: {notes.size} notes, but room for {room}."
+    @notice = wording.no_room_to_paste(notes.size, room)
     return
   }
 
@@ -207,12 +220,7 @@ pub fn App.switch_level(edit self) {
   }
 
   @is_panel_swapped = false
-  @sheets[@page].switch_level() catch refusal {
-    @notice = match refusal {
-      :in_this_key => "Not changed: this exercise has no strict solution in this key."
-      :in_either_key => "Not changed: this exercise has no solution under the strict rules."
-    }
-  }
+  @sheets[@page].switch_level() catch refusal { @notice = wording.no_strict_solution(refusal) }
 }
 
 // Drops the draft, unless the exercise has to stay in its key.
@@ -233,12 +241,7 @@ pub fn App.transpose(edit self) {
   }
 
   @sheets[@page].transpose() catch refusal {
-    solution = if @sheet().level is :basic { "solution" } else { "strict solution" }
-    @notice = match refusal {
-      :unwritable(sung) => "Not moved: {sung} can't be written in the other key."
-      :no_solution => "Not moved: this exercise has no {solution} in the other key."
-    }
-
+    @notice = wording.not_transposed(refusal, @sheet().level)
     return
   }
 

@@ -1,7 +1,7 @@
 // The list under the picture, which has the reply, the warning and the complaints.
 import extra/term_ui as ui
 import extra/tui { Style }
-import ./app { App, typing_help }
+import ./app { App }
 import ./rulebook
 import ./rules { Complaint }
 import ./score
@@ -78,7 +78,7 @@ fn all_clear(current: Sheet, is_saved: Bool) -> Line {
     next = if is_saved { "n for the next exercise" } else { "s to save it" }
     Line { text: "Solved! Press {next}.", style: Style { color: :green, bold: true } }
   } else if current.notes_written() == 0 {
-    Line { text: typing_help }
+    Line { text: wording.typing_help }
   } else {
     Line { text: "No rule is broken, and there's still a way to finish." }
   }

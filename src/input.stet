@@ -9,6 +9,7 @@ import ./note
 import ./panel
 import ./quitting { quit_or_ask }
 import ./saving
+import ./wording
 
 // Returns whether the event was taken. `rows` is the window's height.
 pub fn handle(edit state: App, event: Event, rows: Int) -> Bool {
@@ -28,7 +29,7 @@ fn handle_key(edit state: App, key: Key, rows: Int) -> Bool {
     return true
   }
 
-  state.notice.clear()
+  state.clear_notice()
   match key {
     :char('q') => quit_or_ask(edit state)
     :char('s') => save(edit state)
@@ -55,18 +56,14 @@ fn handle_key(edit state: App, key: Key, rows: Int) -> Bool {
 
 fn save(edit state: App) {
   name = saving.save(state.sheet()) catch e {
-    state.notice = match e {
-      saving.NotSolved(_) => "Not saved: write every note and clear every complaint first."
-      io.Error(problem) => "Not saved: {problem}"
-      saving.LeftBehind(left) =>
-        "Not saved: {left.cause}. {left.name} couldn't be removed, and may be unfinished."
-    }
-
-    return
+    return state.set_notice(match e {
+      saving.NotSolved(_) => wording.not_solved
+      io.Error(problem) => wording.disk_failed(problem)
+      saving.LeftBehind(left) => wording.left_behind(left.name, left.cause)
+    })
   }
 
-  state.saved.push(state.sheet().columns)
-  state.notice = "Saved as {name}."
+  state.mark_saved(name)
 }
 
 fn handle_paste(edit state: App, text: Str) -> Bool {
@@ -86,10 +83,10 @@ fn handle_paste(edit state: App, text: Str) -> Bool {
 
   if note.parse_run(text) is some(notes) {
     if notes.is_empty() { return false }
-    state.notice.clear()
+    state.clear_notice()
     state.paste(notes)
   } else {
-    state.notice = "Not pasted: paste only notes, such as c4 f#4 bb3."
+    state.set_notice(wording.not_notes)
   }
 
   findings.scroll_to_top()

@@ -3,7 +3,7 @@ import extra/term_ui as ui
 import ./app { App }
 
 pub fn quit_or_ask(edit state: App) {
-  if state.has_unsaved_notes() { state.is_confirming_quit = true } else { ui.quit() }
+  if state.has_unsaved_notes() { state.ask_to_quit() } else { ui.quit() }
 }
 
 // While this is shown, it takes the keys in place of src/input.stet.
@@ -11,9 +11,7 @@ pub fn show_question(edit state: App) {
   ui.dialog("quit", "Quit?", () => {
     ui.text("Notes that you haven't saved will be lost.")
     if ui.is_pressed(:char('y'), help: "quit") { ui.quit() }
-    if ui.is_pressed(:char('n'), help: "stay") or ui.is_pressed(:escape) {
-      state.is_confirming_quit = false
-    }
+    if ui.is_pressed(:char('n'), help: "stay") or ui.is_pressed(:escape) { state.cancel_quit() }
 
     ui.key_help()
   })

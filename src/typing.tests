@@ -1,7 +1,7 @@
 // Typing and erasing notes, and moving among them.
 import system { FakeDisk }
 import extra/tui { Event }
-import ./app { App, Cursor, typing_help }
+import ./app { App, Cursor }
 import ./note { Spelling }
 import ./samples { other_answer }
 import ./steps { usual_events }
@@ -9,6 +9,7 @@ import ./window {
   Window, after_typing, backspace, delete, down, has_notes, left, notes_after, pasted, right,
   screen_after, up,
 }
+import ./wording { typing_help }
 
 with Fs, Disk, FileInfo, FileControl = FakeDisk.new()
 

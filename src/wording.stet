@@ -1,9 +1,12 @@
-// The rules, the complaints and the warning, in the words that the student reads. Chords are
-// numbered from 1 here.
+// The rules, the replies, the complaints and the warning, in the words that the student reads.
+// Chords are numbered from 1 here.
+import io
 import ./chord { Chord }
+import ./level { Level }
 import ./lookahead { DeadEnd }
 import ./note { Note, Octave }
 import ./rules { Complaint, Fault, max_leap }
+import ./sheet { NoStrictSolution, NotTransposed }
 import ./voice { Column, Upper, Voice, Voicing }
 
 pub type Rule =
@@ -60,6 +63,40 @@ pub fn Rule.statement(self) -> Text {
 }
 
 fn range(upper: Upper) -> Text { "{upper.lowest}–{upper.highest}" }
+
+// The replies to keys and pastes.
+
+pub const typing_help = "Type a letter, then any # or b, then the octave: c4 (middle C), f#4, bb3."
+pub const sign_help = "Not written: a note's sign is #, ##, b or bb, with a small b."
+pub const not_notes = "Not pasted: paste only notes, such as c4 f#4 bb3."
+pub const not_solved = "Not saved: write every note and clear every complaint first."
+
+pub fn no_room_to_paste(notes: Int, room: Int) -> Text {
+  "Not pasted: {notes} notes, but room for {room}."
+}
+
+pub table no_strict_solution(refusal: NoStrictSolution) -> Str {
+  :in_this_key   => "Not changed: this exercise has no strict solution in this key."
+  :in_either_key => "Not changed: this exercise has no solution under the strict rules."
+}
+
+pub fn not_transposed(refusal: NotTransposed, level: Level) -> Text {
+  solution = if level is :basic { "solution" } else { "strict solution" }
+  match refusal {
+    :unwritable(sung) => "Not moved: {sung} can't be written in the other key."
+    :no_solution => "Not moved: this exercise has no {solution} in the other key."
+  }
+}
+
+pub fn saved_as(name: Str) -> Text { "Saved as {name}." }
+
+pub fn disk_failed(cause: io.Error) -> Text { "Not saved: {cause}" }
+
+pub fn left_behind(name: Str, cause: io.Error) -> Text {
+  "Not saved: {cause}. {name} couldn't be removed, and may be unfinished."
+}
+
+// The complaints and the warning.
 
 // The complaint has to be one that was found in these columns.
 pub fn complaint_text(complaint: Complaint, columns: [Column]) -> Text {
