@@ -4,7 +4,7 @@ import ./app { App }
 import ./plot { Plot, Point, dots_across, dots_down }
 import ./rules { Complaint, Fault }
 import ./sheet { Sheet }
-import ./voice { Pair, Place, Upper, Voice }
+import ./voice { Overlap, Pair, Place, Upper, Voice }
 import ./wording { Rule }
 
 const label_width = 8
@@ -14,12 +14,42 @@ const table_rows = 6
 
 pub const dead_end_color = Color.cyan
 
+// A fault is drawn as its `strokes`, in the color of its rule.
 pub table rule_color(rule: Rule) -> Color {
-  :chord_tones or :complete or :range => :red
-  :crossing                           => :yellow
-  :parallels                          => :magenta
-  :leaps                              => :numbered(12)   // bright blue
-  else                                => :numbered(208)  // orange, for rules 7 to 12
+  :chord_tones or :complete or :range        => :red
+  :crossing                                  => :yellow
+  :parallels                                 => :magenta
+  :leaps                                     => :numbered(12)   // bright blue
+  :spacing or :doubling or :leading_note     => :numbered(208)  // orange
+  :seventh or :augmented_second or :overlaps => :numbered(208)  // orange
+}
+
+// These are placed at the complaint's chord, and are drawn for the voices that it involves.
+type Shape =
+  | line_in            // from each voice's note in the chord before
+  | line_out           // to each voice's note in the next chord
+  | upright            // through the upper voices
+  | dash               // on each note's left, since it may have no neighbors to be joined to
+  | bracket(Pair)      // on the two notes' left, since initials could cover a line between them
+  | overtake(Overlap)  // from the note that was left to the one that went past it
+
+// A later layer is drawn over an earlier one. Rules 7 to 12 never cover the others. A fault in a
+// move has only its lines to show it, and a leap still shows by its slope when it's part of a
+// parallel. The shortest strokes go on top, so that the longer ones still show beside them.
+type Layer = strict | notes | leaps | parallels | dashes | crossings
+
+fn strokes(fault: Fault) -> List<(Shape, Layer)> {
+  match fault {
+    :wrong_note(_) | :out_of_range(_) => [(:line_in, :notes), (:line_out, :notes), (:dash, :dashes)]
+    :missing(_) => [(:upright, :notes), (:dash, :dashes)]
+    :crossed(pair) => [(:bracket(pair), :crossings)]
+    :parallel(_, _) => [(:line_in, :parallels)]
+    :leap(_) => [(:line_in, :leaps)]
+    :wide(pair) | :doubled_leading_note(pair) => [(:bracket(pair), :strict)]
+    :unresolved_leading_note | :unresolved_seventh(_) => [(:line_in, :strict)]
+    :augmented_second(_) => [(:line_in, :strict)]
+    :overlap(overlap) => [(:overtake(overlap), :strict)]
+  }
 }
 
 pub fn draw(edit frame: Frame, state: App) {
@@ -37,38 +67,10 @@ fn Graph.draw(self, edit frame: Frame) {
   @draw_axis(edit frame)
   var lines = Plot.new()
   plain = if @sheet.is_solved() { Style { color: :green } } else { Style { dim: true } }
-  for place in @places() {
-    if place.at > 0 {
-      @join(edit lines, Place { ..place, at: place.at - 1 }, place, plain)
-    }
-  }
-
-  for complaint in @sheet.complaints.sorted_by(complaint => layer(complaint.fault)) {
-    style = line_style(complaint.fault)
-    for (from, to) in @faulty_lines(complaint) { @join(edit lines, from, to, style) }
-    if complaint.fault is :wide(pair) | :doubled_leading_note(pair) {
-      @add_bracket(edit lines, complaint.at, pair, style)
-    }
-  }
-
-  // The shortest go on top, so that the longer ones still show beside them.
-  @add_dashes(edit lines)
-  @add_crossings(edit lines)
+  for place in @places() { @join_to_previous(edit lines, place, plain) }
+  @add_faults(edit lines)
   lines.draw(edit frame)
   @draw_heads(edit frame)
-}
-
-fn line_style(fault: Fault) -> Style {
-  Style { color: rule_color(wording.rule_of(fault)), bold: true }
-}
-
-// A higher layer is drawn over a lower one. A fault in a move has only its lines to show it, and a
-// leap still shows by its slope when it's part of a parallel.
-table layer(fault: Fault) -> Int {
-  :parallel(_, _) => 2
-  :leap(_)        => 1
-  :wrong_note(_) or :missing(_) or :out_of_range(_) or :crossed(_) => 0
-  else            => -1  // Rules 7 to 12 never cover the others.
 }
 
 fn Graph.draw_axis(self, edit frame: Frame) {
@@ -96,57 +98,52 @@ fn Graph.draw_heads(self, edit frame: Frame) {
   }
 }
 
-// A wrong note colors the lines on both sides of it. A pair in one chord has only its bracket.
-fn Graph.faulty_lines(self, complaint: Complaint) -> List<(Place, Place)> {
+fn Graph.add_faults(self, edit lines: Plot) {
+  var pending = List<(Layer, Shape, Complaint)>()
+  for complaint in @sheet.complaints {
+    for (shape, layer) in strokes(complaint.fault) { pending.push((layer, shape, complaint)) }
+  }
+
+  pending.sort_by(((layer, _, _)) => Int(layer))
+  for (_, shape, complaint) in pending { @add_shape(edit lines, shape, complaint) }
+}
+
+fn Graph.add_shape(self, edit lines: Plot, shape: Shape, complaint: Complaint) {
   Complaint { at, fault } = complaint
-  if fault is :crossed(_) | :wide(_) | :doubled_leading_note(_) { return [] }
-  if fault is :overlap(overlap) {
-    return [(Place { at: at - 1, voice: overlap.neighbor }, Place { at, voice: overlap.mover })]
-  }
-
-  if fault is :missing(_) {
-    return [(Place { at, voice: :tenor }, Place { at, voice: :soprano })]
-  }
-
-  var lines = List<(Place, Place)>()
-  for singer in fault.voices() {
-    place = Place { at, voice: singer }
-    if at > 0 { lines.push((Place { ..place, at: at - 1 }, place)) }
-    if at + 1 < @sheet.columns.size and not fault.is_in_move() {
-      lines.push((place, Place { ..place, at: at + 1 }))
+  style = Style { color: rule_color(wording.rule_of(fault)), bold: true }
+  match shape {
+    :line_in => for singer in fault.voices() {
+      @join_to_previous(edit lines, Place { at, voice: singer }, style)
     }
-  }
-
-  lines
-}
-
-// Two characters lead into each note that's at fault in its own chord, since it may have no
-// neighbors to be joined to.
-fn Graph.add_dashes(self, edit lines: Plot) {
-  for Complaint { at, fault } in @sheet.complaints {
-    if fault is not :wrong_note(_) | :missing(_) | :out_of_range(_) { continue }
-    for singer in fault.voices() {
+    :line_out => for singer in fault.voices() {
+      @join_to_previous(edit lines, Place { at: at + 1, voice: singer }, style)
+    }
+    :upright => @join(edit lines, Place { at, voice: :tenor }, Place { at, voice: :soprano }, style)
+    :dash => for singer in fault.voices() {
       head = @blamed_point(at, singer)
-      lines.line(head.left_by(2), head, line_style(fault))
+      lines.line(head.left_by(2), head, style)
+    }
+    :bracket(pair) => {
+      (one, other) = (@blamed_point(at, pair.low), @blamed_point(at, pair.high))
+      lines.line(one.left_by(1), other.left_by(1), style)
+      for head in [one, other] { lines.line(head.left_by(1), head, style) }
+    }
+    :overtake(overlap) => {
+      left = Place { at: at - 1, voice: overlap.neighbor }
+      @join(edit lines, left, Place { at, voice: overlap.mover }, style)
     }
   }
-}
-
-fn Graph.add_crossings(self, edit lines: Plot) {
-  for Complaint { at, fault } in @sheet.complaints {
-    if fault is :crossed(pair) { @add_bracket(edit lines, at, pair, line_style(fault)) }
-  }
-}
-
-// Two notes of a chord are joined on their left, since initials could cover a line between them.
-fn Graph.add_bracket(self, edit lines: Plot, at: Size, pair: Pair, style: Style) {
-  (one, other) = (@blamed_point(at, pair.low), @blamed_point(at, pair.high))
-  lines.line(one.left_by(1), other.left_by(1), style)
-  for head in [one, other] { lines.line(head.left_by(1), head, style) }
 }
 
 fn Graph.blamed_point(self, at: Size, singer: Voice) -> Point {
   @point(Place { at, voice: singer }) else panic("only a note that's written can be blamed")
+}
+
+// No line leads into the first chord, or out of the last.
+fn Graph.join_to_previous(self, edit lines: Plot, place: Place, style: Style) {
+  if 0 < place.at < @sheet.columns.size {
+    @join(edit lines, Place { ..place, at: place.at - 1 }, place, style)
+  }
 }
 
 fn Graph.join(self, edit lines: Plot, from: Place, to: Place, style: Style) {
@@ -221,5 +218,5 @@ fn marking(current: Sheet, place: Place) -> (Text, Color) {
 // Rules 7 to 12 may name the bass, but only mark upper notes.
 fn marks(complaint: Complaint, place: Place) -> Bool {
   complaint.involves(place)
-    and not (place.voice is :bass and wording.rule_of(complaint.fault).is_strict())
+    and not (place.voice is :bass and wording.rule_of(complaint.fault).is_strict)
 }

@@ -120,7 +120,7 @@ test "every complaint has a line of its color beside its notes" (
 
       // A character has one color, so a gap needs three of them to show red, yellow and magenta.
       is_crowded = at > 0 and spacing - most_initials(frame, before, here - 1) < 3
-      colors: List<Color> = if wording.rule_of(fault).is_strict() {
+      colors: List<Color> = if wording.rule_of(fault).is_strict {
         // Another complaint's color may cover it, if that reaches these chords.
         state.sheet().complaints
           .filter(other => other.distance(at) <= 1)

@@ -9,22 +9,24 @@ import ./rules { Complaint, Fault, max_leap }
 import ./sheet { NoStrictSolution, NotTransposed }
 import ./voice { Column, Upper, Voice, Voicing }
 
-pub type Rule =
-  | chord_tones
-  | complete
-  | range
-  | crossing
-  | parallels
-  | leaps
-  | spacing
-  | doubling
-  | leading_note
-  | seventh
-  | augmented_second
-  | overlaps
+// These are in the order of their numbers.
+pub table Rule     | is_strict: Bool {
+  chord_tones      | false
+  complete         | false
+  range            | false
+  crossing         | false
+  parallels        | false
+  leaps            | false
+  spacing          | true
+  doubling         | true
+  leading_note     | true
+  seventh          | true
+  augmented_second | true
+  overlaps         | true
+}
 
-pub const basic_rules: List<Rule> = Rule.all.filter(rule => not rule.is_strict())
-pub const strict_rules: List<Rule> = Rule.all.filter(rule => rule.is_strict())
+pub const basic_rules: List<Rule> = Rule.all.filter(rule => not rule.is_strict)
+pub const strict_rules: List<Rule> = Rule.all.filter(rule => rule.is_strict)
 
 pub table rule_of(fault: Fault) -> Rule {
   :wrong_note(_)           => :chord_tones
@@ -42,8 +44,6 @@ pub table rule_of(fault: Fault) -> Rule {
 }
 
 pub fn Rule.number(self) -> Int { Int(self) + 1 }
-
-pub fn Rule.is_strict(self) -> Bool { @number() > 6 }
 
 pub fn Rule.statement(self) -> Text {
   match self {
