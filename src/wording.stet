@@ -102,7 +102,10 @@ pub fn left_behind(name: Str, cause: io.Error) -> Text {
 pub fn complaint_text(complaint: Complaint, columns: [Column]) -> Text {
   Complaint { at, fault } = complaint
   Column { chord, voicing } = columns[at]
-  chords = if fault.is_in_move() { span(at - 1, at) } else { span(at, at) }
+
+  // A fault in a move begins in the chord before.
+  first = if fault.is_in_move() { at - 1 } else { at }
+  (from, chords) = (columns[first].voicing, span(first, at))
   match fault {
     :wrong_note(upper) => {
       sung = written(voicing, upper.voice)
@@ -119,12 +122,11 @@ pub fn complaint_text(complaint: Complaint, columns: [Column]) -> Text {
       "Out of range in {chords}: {singing(voicing, upper.voice)} is outside {range(upper)}."
     :crossed(pair) => "Crossed voices in {chords}: {singing(voicing, pair.high)} is below {singing(voicing, pair.low)}."
     :parallel(pair, interval) => {
-      from = columns[at - 1].voicing
       moves = "{moving(from, voicing, pair.low)} and {moving(from, voicing, pair.high)}"
       "Parallel {interval.name}s in {chords}: {moves}."
     }
     :leap(upper) => {
-      move = moving(columns[at - 1].voicing, voicing, upper.voice)
+      move = moving(from, voicing, upper.voice)
       "Leap in {chords}: {move} is more than {max_leap} semitones."
     }
     :wide(pair) => {
@@ -136,25 +138,20 @@ pub fn complaint_text(complaint: Complaint, columns: [Column]) -> Text {
       "Doubled leading note in {chords}: {low} and {high}."
     }
     :unresolved_leading_note => {
-      move = moving(columns[at - 1].voicing, voicing, :soprano)
+      move = moving(from, voicing, :soprano)
 
       // The rule only applies when this chord's root is the keynote.
       "Leading note in {chords}: {move} should rise a semitone to {chord.tones[0]}."
     }
     :unresolved_seventh(upper) => {
-      from = columns[at - 1].voicing
-      (seventh, next) = (written(from, upper.voice), written(voicing, upper.voice))
-
-      // A voice that already falls a step is told what's wrong with it.
-      is_step_down = next.step() == seventh.step() - 1 and next.pitch() < seventh.pitch()
-      step = if is_step_down { "a step of 1 or 2 semitones" } else { "a step" }
+      step = step_to_fall(written(from, upper.voice), written(voicing, upper.voice))
       "Unresolved seventh in {chords}: {moving(from, voicing, upper.voice)} should fall {step}."
     }
     :augmented_second(upper) =>
-      "Augmented second in {chords}: {moving(columns[at - 1].voicing, voicing, upper.voice)}."
+      "Augmented second in {chords}: {moving(from, voicing, upper.voice)}."
     :overlap(overlap) => {
       reached = "{singing(voicing, overlap.mover)} in {span(at, at)}"
-      left = "{singing(columns[at - 1].voicing, overlap.neighbor)} in {span(at - 1, at - 1)}"
+      left = "{singing(from, overlap.neighbor)} in {span(first, first)}"
       side = if overlap.is_upward() { "above" } else { "below" }
       "Overlap: {reached} is {side} {left}."
     }
@@ -177,6 +174,13 @@ pub fn dead_end_text(dead_end: DeadEnd, columns: [Column]) -> Text {
 fn respelled(sung: Note, chord: Chord) -> Note? {
   spelling = try chord.tones.first_where(tone => tone.sounds_like(sung.spelling))
   Note { spelling, octave: try Octave.of((sung.pitch() - spelling.semitones()) / 12) }
+}
+
+// What rule 10 asks of a seventh that went to `next`. One that already falls a step is told the
+// step's size, since a complaint mustn't ask for what the voice already does.
+fn step_to_fall(seventh: Note, next: Note) -> Text {
+  is_step_down = next.step() == seventh.step() - 1 and next.pitch() < seventh.pitch()
+  if is_step_down { "a step of 1 or 2 semitones" } else { "a step" }
 }
 
 fn span(first: Int, last: Int) -> Text {
