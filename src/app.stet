@@ -58,7 +58,7 @@ pub fn App.cancel_quit(edit self) { @is_confirming_quit = false }
 pub fn App.type_char(edit self, char: Char) {
   // A digit writes a valid draft at the cursor. Nothing else changes a note.
   claim if (old self).draft is some(:valid(spelling)) and char.to_digit(10) is some(digit) {
-    has_written(self, old self, (old self).cursor, Note { spelling, octave: Octave(digit) })
+    has_written(self, old self, (old self).cursor, [Note { spelling, octave: Octave(digit) }])
   } else {
     @sheets == old @sheets
   }
@@ -105,7 +105,7 @@ pub fn App.paste(edit self, notes: [Note]) {
   claim @page == old @page
 
   claim if typing_order(old @cursor) + notes.size <= 3 * (old self).sheet().columns.size {
-    has_written_run(self, old self, notes)
+    has_written(self, old self, old @cursor, notes.map(sung => some(sung)))
   } else {
     identical(self, App { ..old self, notice: @notice })
   }
@@ -117,7 +117,8 @@ pub fn App.paste(edit self, notes: [Note]) {
   }
 
   for index, sung in notes {
-    invariant @page == old @page and has_written_run(self, old self, notes[..index])
+    invariant @page == old @page
+    invariant has_written(self, old self, old @cursor, notes[..index].map(done => some(done)))
     invariant if index < notes.size { typing_order(@cursor) == typing_order(old @cursor) + index }
 
     @enter(sung)
@@ -131,7 +132,7 @@ fn App.room(self) -> Int {
 
 // The cursor goes up through a chord, and then on to the next.
 fn App.enter(edit self, sung: Note) {
-  claim @page == old @page and has_written(self, old self, old @cursor, sung)
+  claim @page == old @page and has_written(self, old self, old @cursor, [sung])
   claim if (old self).room() > 1 { typing_order(@cursor) == typing_order(old @cursor) + 1 }
 
   @write(sung)
@@ -147,7 +148,7 @@ fn App.write(edit self, sung: Note?) { @sheets[@page].write(@cursor.at, @cursor.
 // Drops the draft, or else the note at the cursor.
 pub fn App.erase(edit self) {
   claim if old @draft is none {
-    has_written(self, old self, @cursor, none)
+    has_written(self, old self, @cursor, [none])
   } else {
     @sheets == old @sheets
   }
@@ -160,7 +161,7 @@ pub fn App.erase(edit self) {
 // Like `erase`, but on an empty place it first steps back in the order of typing.
 pub fn App.erase_back(edit self) {
   claim if old @draft is none {
-    has_written(self, old self, @cursor, none)
+    has_written(self, old self, @cursor, [none])
   } else {
     @sheets == old @sheets
   }
@@ -210,14 +211,9 @@ pub fn App.swap_panel(edit self) { @is_panel_swapped = not @is_panel_swapped }
 pub fn App.switch_level(edit self) {
   // No note changes, whether it's written or half typed, and no other exercise's level does.
   claim @page == old @page and @cursor == old @cursor and @draft == old @draft
-  claim @sheets.size == (old self).sheets.size and every page, before in old @sheets {
-    if page == @page {
-      @sheets[page].columns == before.columns
-        and @sheets[page].transposition == before.transposition
-    } else {
-      @sheets[page] == before
-    }
-  }
+  claim keeps_other_exercises(self, old self)
+  claim @sheet().columns == (old self).sheet().columns
+    and @sheet().transposition == (old self).sheet().transposition
 
   @is_panel_swapped = false
   @sheets[@page].switch_level() catch refusal { @notice = wording.no_strict_solution(refusal) }
@@ -228,14 +224,8 @@ pub fn App.transpose(edit self) {
   // Either the open exercise is transposed and the draft is dropped, or only the reply changes.
   claim if (old self).sheet().can_transpose() {
     identical(self, App { ..old self, sheets: @sheets, draft: none })
-      and @sheets.size == (old self).sheets.size
-      and every page, before in old @sheets {
-        if page == @page {
-          sheet.is_transposed(@sheets[page], before)
-        } else {
-          @sheets[page] == before
-        }
-      }
+      and keeps_other_exercises(self, old self)
+      and sheet.is_transposed(@sheet(), (old self).sheet())
   } else {
     identical(self, App { ..old self, notice: @notice })
   }
@@ -259,45 +249,25 @@ spec fn is_typed(spelling: Spelling, draft: Draft?, char: Char) -> Bool {
       and if char == ' ' { spelling == before } else { note.is_signed(spelling, before, char) })
 }
 
-// Whether the only change to any exercise is that the open one has `sung` at this place.
-spec fn has_written(after: App, before: App, place: Cursor, sung: Note?) -> Bool {
-  after.sheets.size == before.sheets.size and every page in 0..before.sheets.size {
-    if page == before.page {
-      sheet.is_rewritten(after.sheets[page], before.sheets[page], place.at, place.upper, sung)
-    } else {
-      after.sheets[page] == before.sheets[page]
+// Whether every exercise is still there, and none has changed but the one that was open.
+spec fn keeps_other_exercises(after: App, before: App) -> Bool {
+  before.page < before.sheets.size
+    and after.sheets.size == before.sheets.size
+    and every page in 0..before.sheets.size {
+      page == before.page or after.sheets[page] == before.sheets[page]
     }
-  }
 }
 
 // Whether the only change to any exercise is that the open one has `notes` in the order of typing,
-// from where the cursor was.
-pub spec fn has_written_run(after: App, before: App, notes: [Note]) -> Bool {
-  after.sheets.size == before.sheets.size and every page in 0..before.sheets.size {
-    if page == before.page {
-      has_run(after.sheets[page], before.sheets[page], before.cursor, notes)
-    } else {
-      after.sheets[page] == before.sheets[page]
-    }
-  }
+// from `start`. A note that's none is an empty place.
+pub spec fn has_written(after: App, before: App, start: Cursor, notes: [Note?]) -> Bool {
+  keeps_other_exercises(after, before)
+    and sheet.is_rewritten(
+      after.sheets[before.page],
+      before.sheets[before.page],
+      typing_order(start),
+      notes,
+    )
 }
 
-spec fn has_run(after: Sheet, before: Sheet, start: Cursor, notes: [Note]) -> Bool {
-  after.exercise == before.exercise
-    and after.transposition == before.transposition
-    and after.level == before.level
-    and after.columns.size == before.columns.size
-    and every at in 0..before.columns.size {
-      every upper: Upper {
-        index = typing_order(Cursor { at, upper }) - typing_order(start)
-        after.columns[at].voicing.note(upper.voice)
-          == if 0 <= index < notes.size {
-            some(notes[index])
-          } else {
-            before.columns[at].voicing.note(upper.voice)
-          }
-      }
-    }
-}
-
-spec fn typing_order(cursor: Cursor) -> Int { 3 * cursor.at + Int(cursor.upper) }
+spec fn typing_order(cursor: Cursor) -> Int { sheet.typing_order(cursor.at, cursor.upper) }

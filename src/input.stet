@@ -79,7 +79,8 @@ fn handle_paste(edit state: App, text: Str) -> Bool {
 
   // It writes all of its notes, or none.
   claim state.sheets == old state.sheets
-    or (note.parse_run(text) is some(notes) and app.has_written_run(state, old state, notes))
+    or (note.parse_run(text) is some(notes)
+      and app.has_written(state, old state, (old state).cursor, notes.map(sung => some(sung))))
 
   if note.parse_run(text) is some(notes) {
     if notes.is_empty() { return false }

@@ -75,7 +75,7 @@ pub fn Sheet.title(self) -> Text { @exercise.title(@transposition) }
 pub fn Sheet.write(edit self, at: Size, upper: Upper, sung: Note?) {
   require at < @columns.size
 
-  claim is_rewritten(self, old self, at, upper, sung)
+  claim is_rewritten(self, old self, typing_order(at, upper), [sung])
 
   var columns = @columns
   columns[at].voicing.set(upper, sung)
@@ -166,19 +166,24 @@ fn transposed(written: Note?, direction: Direction) -> Note? {
   some(sung.transposed(direction) else fail NotTransposed.unwritable(sung))
 }
 
-// Whether `after` has `sung` in this one place, and is otherwise the same work as `before`.
-pub spec fn is_rewritten(after: Sheet, before: Sheet, at: Size, upper: Upper, sung: Note?) -> Bool {
+// Counts the places that come before this one, going up through each chord and on to the next.
+pub spec fn typing_order(at: Int, upper: Upper) -> Int { 3 * at + Int(upper) }
+
+// Whether `after` has `notes` in the order of typing, from the place `first`, and is otherwise the
+// same work as `before`. A note that's none is an empty place.
+pub spec fn is_rewritten(after: Sheet, before: Sheet, first: Int, notes: [Note?]) -> Bool {
   after.exercise == before.exercise
     and after.transposition == before.transposition
     and after.level == before.level
     and rulebook.is_same_exercise(after.columns, before.columns)
-    and every chord in 0..before.columns.size {
-      every other: Upper {
-        after.columns[chord].voicing.note(other.voice)
-          == if chord == at and other == upper {
-            sung
+    and every at in 0..before.columns.size {
+      every upper: Upper {
+        index = typing_order(at, upper) - first
+        after.columns[at].voicing.note(upper.voice)
+          == if 0 <= index < notes.size {
+            notes[index]
           } else {
-            before.columns[chord].voicing.note(other.voice)
+            before.columns[at].voicing.note(upper.voice)
           }
       }
     }
