@@ -15,29 +15,45 @@
 12. No complaint, warning or "Solved!" is left over from the other level or the other key.
 
 ## Other rules
+
+### Judging the notes
 - A level's rules, six at basic and twelve at strict, are all that's checked. What they don't forbid passes, even at strict, such as hidden fifths, fifths by contrary motion, or an unresolved leading note in the alto or tenor.
+- The octave's number goes with the letter, so B#3 sounds as C4. Rules 3, 4, 6, 7 and 12 go by pitch alone, and rules 5 and 8 to 11 by spelling too.
 - A step's letter and pitch go the same way. So B4 to Cbb5 doesn't resolve a seventh, and E##4 to Fbb4 isn't an augmented second. Nor is an augmented ninth.
-- Rule 9 goes by the next chord's root alone, so in C minor it holds before C7 as well as Cm, whatever is in the bass. Its complaint ends by naming the title's keynote, with no octave.
-- Rule 10's complaint says "should fall a step". If the voice already falls a step, but too wide a one, as from F4 to Ebb4, it says "should fall a step of 1 or 2 semitones".
-- The octave's number goes with the letter, so B#3 sounds as C4. Parallels go by spelling and pitch, and ranges, crossings and leaps by pitch alone.
 - A chord's name doesn't give its inversion. The bass shows that.
-- Notes can be written in any order, and neither a complaint nor a warning stops the typing.
-- Any character spoils a half-typed note unless it's a digit from 0 to 9, a sign that fits, a letter that starts afresh, a plain space or a command. So a no-break space does, and so does a capital S. Space and Enter bring up the typing help, whether the note is spoiled or not.
-- A missing note is only reported once its chord is full and has no wrong note.
+- Rule 9 goes by the next chord's root alone, so in C minor it holds before C7 as well as Cm, whatever is in the bass.
+- No complaint asks for the move that a voice already makes. So rule 9's ends by naming the title's keynote, with no octave. Rule 10's says "should fall a step", and adds "of 1 or 2 semitones" if the voice falls too wide a step, as from F4 to Ebb4.
 - The look-ahead treats a note that has a complaint as unwritten, so a dead end that depends on it shows once the complaint is gone.
-- A warning names the earliest chords that are blocked, and only notes that are needed to block them. Changing one may uncover another dead end.
-- The warning is listed first, and then the complaints, from those nearest the cursor. A move or an overlap is as near as the nearer of its chords. Ties go in the order of their chords (for a move, the later one), and then by the rule's number. Typing, pasting, erasing, moving, `r` or `t` scrolls the list back to its top.
+- A warning names the first passage that can't be finished, and the shortest one that ends there. Changing a note that it blames may uncover another dead end.
+
+### Typing and pasting
+- Notes can be written in any order, and neither a complaint nor a warning stops the typing.
+- A note's letter may be in either case. While a note is half typed, a and c to g start afresh, but b and B are taken for signs.
+- Any character spoils a half-typed note unless it's a digit from 0 to 9, a sign that fits, a letter that starts afresh, a plain space or a command. So `x`, `♯`, the b of `#b`, a capital B or S and a no-break space all do. A spoiled note is struck through, and its digit drops it with a reply.
+- Enter acts as a space. Both bring up the typing help while a note is half typed, whether it's spoiled or not.
+- Backspace and Delete drop a half-typed note, and otherwise erase the note at the cursor. On an empty place, Backspace first steps back by one. Ctrl-H is Backspace, since some terminals send that for it.
+- Keys do the same however quickly they arrive, except that Esc followed at once by `[` or `O` begins a key's code. Most terminals send Alt and a key as Esc and that key, so that's what it does.
+- A paste drops any half-typed note, and writes as typing would. A refused one changes only the reply.
+- Pasted notes may have spaces, tabs or line ends (LF or CR) around them, and need none. Any other white space, such as a no-break space, has the paste refused, and so does a capital B as a flat.
+- A paste that holds anything but notes is refused for that, even if it's too long as well. One that's blank, or made while `q` is asking, does nothing at all.
+
+### Levels and keys
+- `r` and `t` change only the open exercise, and leave the cursor where it is. `t` keeps the level and drops a half-typed note, and `r` keeps both the key and that note.
+- Whether an exercise has a solution, for `r` or `t`, doesn't depend on the notes that are written. In the transposed exercise 6, `r` says that there's no strict solution in this key.
+- A refused `t` changes only the reply. That names the first note, in the order of typing, that can't be written, even if the other key has no solution either. Going straight back is never refused.
+
+### The screen
+- The warning is listed first, and then each complaint once, from those nearest the cursor. A move or an overlap is as near as the nearer of its chords. Ties go in the order of their chords (for a move, the later one), and then by the rule's number. Typing, pasting, erasing, moving, `r` or `t` scrolls the list back to its top.
+- A solution always has "Solved!" in the list, and "solved" in the heading.
 - A line that breaks several rules has one color: that of parallels first, then that of a leap, and that of rules 7 to 12 last.
-- Two notes of one chord that break rule 7 or 8 are joined by a bracket on their left.
-- A panel that has no room for all twelve rules goes back to 7 to 12 after `r`, `n` or `p`. Tab swaps nothing while every rule of the level is showing.
-- If `t` meets both a note that can't be written and a key with no solution, the reply names the note. A refused `t` keeps a half-typed note, and no `t` swaps the panel.
+- Two notes of one chord that break rule 7 or 8 are joined by a bracket on their left. Rules 7 to 12 never mark the bass.
 - A note that breaks rule 1, 2 or 3 also has a red dash on its left, and crossed voices have a yellow bracket there. Those go on top, so where three or four initials stand side by side in a long exercise, one rule's color may cover another's.
 - A note above G5 or below the bass's last note is drawn at the edge of the picture.
-- Keys do the same however quickly they arrive, except that Esc followed at once by `[` or `O` begins a key's code. Most terminals send Alt and a key as Esc and that key, so that's what it does.
-- A window that's too small ignores Ctrl-Z, Ctrl-L and Page Down too, and Esc there only answers `q`'s question. A key goes by the size that the window has when the key is read.
-- A paste's white space is spaces, tabs and line ends (LF or CR). Any other kind, such as a no-break space, has it refused, and so does a capital B as a flat.
-- A paste that holds anything but notes is refused for that, even if it's too long as well. One that's blank, or made while `q` is asking, does nothing at all.
-- Ctrl-H is Backspace, since some terminals send that for it.
-- Each save makes a new file, and adds -2, -3 and so on if the name is taken. Files aren't read back.
+- The panel shows all twelve strict rules in a window of 42 rows or more, where Tab swaps nothing. Otherwise it shows six at a time, and goes back to 7 to 12 after `r`, `n` or `p`, but not `t`.
+- In a window that's too small, only `q`, the answers to its question (`y`, `n` and Esc) and Ctrl-C work. Even Ctrl-Z, Ctrl-L and Page Down are ignored. A key goes by the size that the window has when the key is read.
+
+### Saving
+- A save is in the key that's showing, and has " (strict)" after its title at the strict level. Files aren't read back.
+- Notes count as saved at either level, but only in the key in which they were saved.
 - A save also counts as failed, and its file is removed, if the text was written but couldn't be flushed to the disk.
-- Each exercise keeps its notes until the program ends. `q` asks first if any aren't saved in the key that they're in now, and Ctrl-C quits at once.
+- Ctrl-C waits for a save to end.
