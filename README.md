@@ -124,7 +124,7 @@ The rest is only tested, by `stet test --scripts`:
 - They check that each key does its job, that notes are read and shown by their right names, and
   when `q` asks first.
 - They check what the screen shows, including the lines, marks and colors, the panel's rules, and
-  the words of every reply, complaint and warning.
+  the words of the replies, complaints and warnings.
 - They check a saved file's name and layout, and saving on a failing disk or beside another program.
   Those disks are only simulated, one of them by a script that needs strace.
 
