@@ -67,7 +67,12 @@ fn Graph.draw(self, edit frame: Frame) {
   @draw_axis(edit frame)
   var lines = Plot.new()
   plain = if @sheet.is_solved() { Style { color: :green } } else { Style { dim: true } }
-  for place in @places() { @join_to_previous(edit lines, place, plain) }
+  for at in 1..@sheet.columns.size {
+    for singer in Voice.all {
+      @join_to_previous(edit lines, Place { at, voice: singer }, plain)
+    }
+  }
+
   @add_faults(edit lines)
   lines.draw(edit frame)
   @draw_heads(edit frame)
@@ -83,29 +88,29 @@ fn Graph.draw_axis(self, edit frame: Frame) {
 // Each note is its voice's initial. Those that fall in one cell stand side by side.
 fn Graph.draw_heads(self, edit frame: Frame) {
   var taken = List<(Int, Int)>()
-  for place in @places() {
-    point = @point(place) else continue
-    (column, row) = point.cell()
-    (sign, color) = marking(@sheet, place)
-    style = Style { color, bold: true, reverse: not sign.is_empty() }
-    frame.put(
-      column + taken.count(other => other == (column, row)),
-      row,
-      place.voice.title.first_bytes(1),
-      style,
-    )
-    taken.push((column, row))
+  for at in 0..@sheet.columns.size {
+    for singer in Voice.all {
+      place = Place { at, voice: singer }
+      point = @point(place) else continue
+      (column, row) = point.cell()
+      (sign, color) = marking(@sheet, place)
+      style = Style { color, bold: true, reverse: not sign.is_empty() }
+      beside = taken.count(other => other == (column, row))
+      frame.put(column + beside, row, singer.title.first_bytes(1), style)
+      taken.push((column, row))
+    }
   }
 }
 
 fn Graph.add_faults(self, edit lines: Plot) {
-  var pending = List<(Layer, Shape, Complaint)>()
-  for complaint in @sheet.complaints {
-    for (shape, layer) in strokes(complaint.fault) { pending.push((layer, shape, complaint)) }
+  all_strokes = @sheet.complaints.map(complaint => strokes(complaint.fault))
+  for layer in Layer.all {
+    for index, complaint in @sheet.complaints {
+      for (shape, its_layer) in all_strokes[index] {
+        if its_layer == layer { @add_shape(edit lines, shape, complaint) }
+      }
+    }
   }
-
-  pending.sort_by(((layer, _, _)) => Int(layer))
-  for (_, shape, complaint) in pending { @add_shape(edit lines, shape, complaint) }
 }
 
 fn Graph.add_shape(self, edit lines: Plot, shape: Shape, complaint: Complaint) {
@@ -148,15 +153,6 @@ fn Graph.join_to_previous(self, edit lines: Plot, place: Place, style: Style) {
 
 fn Graph.join(self, edit lines: Plot, from: Place, to: Place, style: Style) {
   if @point(from) is some(start) and @point(to) is some(end) { lines.line(start, end, style) }
-}
-
-fn Graph.places(self) -> List<Place> {
-  var places = List<Place>()
-  for at in 0..@sheet.columns.size {
-    places += Voice.all.map(singer => Place { at, voice: singer })
-  }
-
-  places
 }
 
 fn Graph.point(self, place: Place) -> Point? {
